@@ -9,11 +9,21 @@ pub table Note | value: Int {
   n50          | 50
 }
 
+// No motorbike could carry this many notes. The bound lets totals be proved not to overflow.
+pub type Count = Int where 0 <= it <= 1_000_000
+
 // A bundle holds particular notes, and never fewer than none of a kind.
-pub data Cash { n1000: Size = 0, n500: Size = 0, n200: Size = 0, n100: Size = 0, n50: Size = 0 }
+pub data Cash {
+  n1000: Count = 0,
+  n500: Count = 0,
+  n200: Count = 0,
+  n100: Count = 0,
+  n50: Count = 0,
+}
+
 pub Cash is Json
 
-pub fn Cash.count(self, note: Note) -> Size {
+pub fn Cash.count(self, note: Note) -> Count {
   match note {
     :n1000 => @n1000
     :n500 => @n500
@@ -23,7 +33,7 @@ pub fn Cash.count(self, note: Note) -> Size {
   }
 }
 
-pub fn Cash.set_count(edit self, note: Note, count: Size) {
+pub fn Cash.set_count(edit self, note: Note, count: Count) {
   claim every other: Note {
     @count(other) == if other == note { count } else { (old self).count(other) }
   }
@@ -39,7 +49,9 @@ pub fn Cash.set_count(edit self, note: Note, count: Size) {
 
 // What the bundle is worth, in naira.
 pub fn Cash.total(self) -> Int {
-  1000 * Int(@n1000) + 500 * Int(@n500) + 200 * Int(@n200) + 100 * Int(@n100) + 50 * Int(@n50)
+  claim result == Note.all.sum(note => note.value * @count(note))
+
+  1000 * @n1000 + 500 * @n500 + 200 * @n200 + 100 * @n100 + 50 * @n50
 }
 
 // Whether every note of `part` is in this bundle.
@@ -109,7 +121,7 @@ pub fn Cash.change_for(self, amount: Int) -> Cash? {
   none
 }
 
-spec fn Cash.can_pay(self, amount: Int, part: Cash) -> Bool {
+pub spec fn Cash.can_pay(self, amount: Int, part: Cash) -> Bool {
   @holds(part) and part.total() == amount
 }
 

@@ -1,0 +1,119 @@
+// A rider's pouch, and the book that explains every note in it.
+import ./cash { Cash, Note }
+
+// At a bank, a rider hands in everything above this many naira.
+pub const kept_after_deposit = 3000
+
+// A sale has its parcel's number, and an exchange has the other rider's.
+pub type Reason = sale(parcel: Size) | deposit | exchange(rider: Size)
+
+pub data Entry { minute: Int, reason: Reason, took: Cash = Cash {}, gave: Cash = Cash {} }
+
+pub fn Entry.net(self) -> Int { @took.total() - @gave.total() }
+
+// Why a rider can't take a payment.
+pub type Trouble = no_change(needed: Int) | over_limit(would_hold: Int)
+
+pub type Quote = change(Cash) | trouble(Trouble)
+
+// What would happen if a rider with these notes were handed `tender` for a parcel at `price`. The
+// simulation and the look-ahead both go by this.
+pub fn quote(notes: Cash, limit: Int, price: Int, tender: Cash) -> Quote {
+  claim match result {
+    :change(change) =>
+      notes.can_pay(tender.total() - price, change) and notes.total() + price <= limit
+    :trouble(:over_limit(would_hold)) => would_hold == notes.total() + price and would_hold > limit
+    :trouble(:no_change(needed)) => needed == tender.total() - price
+      and every part: Cash { not notes.can_pay(needed, part) }
+  }
+
+  if notes.total() + price > limit { return :trouble(:over_limit(notes.total() + price)) }
+  needed = tender.total() - price
+  change = notes.change_for(needed) else return :trouble(:no_change(needed))
+  :change(change)
+}
+
+// Whether a rider with these notes can hand over `gives` and take `gets`.
+pub fn can_exchange(notes: Cash, limit: Int, gives: Cash, gets: Cash) -> Bool {
+  notes.holds(gives) and notes.total() - gives.total() + gets.total() <= limit
+}
+
+pub type Pouch {
+  pub readonly limit: Int,
+  pub readonly opening: Cash,
+  pub readonly notes: Cash,
+  pub readonly entries: List<Entry> = [],
+  // What customers have paid in cash, after their change.
+  pub readonly collected: Int = 0,
+  pub readonly deposited: Int = 0,
+  // What other riders have handed over, less what they were handed.
+  pub readonly exchanged: Int = 0,
+}
+  // Opening cash plus collections, less deposits and adjusted for exchanges, is the cash in hand.
+  claim @opening.total() + @collected - @deposited + @exchanged == @notes.total()
+  // Each kind of note is accounted for by itself, too.
+  claim every note: Note {
+    @notes.count(note)
+      == @opening.count(note)
+        + @entries.sum(entry => entry.took.count(note) - entry.gave.count(note))
+  }
+  // Each of those three figures is the sum of its lines in the book.
+  claim @collected == @entries.sum(entry => if entry.reason is :sale(_) { entry.net() } else { 0 })
+  claim @deposited == @entries.sum(entry => if entry.reason is :deposit { -entry.net() } else { 0 })
+  claim @exchanged
+    == @entries.sum(entry => if entry.reason is :exchange(_) { entry.net() } else { 0 })
+  claim @notes.total() <= @limit
+
+pub fn Pouch.new(opening: Cash, limit: Int) -> Pouch {
+  require opening.total() <= limit
+
+  Pouch { limit, opening, notes: opening }
+}
+
+// Takes a customer's notes and gives change, or else says why it can't.
+pub fn Pouch.sell(edit self, minute: Int, parcel: Size, price: Int, tender: Cash) -> Trouble? {
+  spec quoted = quote(old @notes, old @limit, price, tender)
+  claim match quoted {
+    :change(change) => result is none and @notes == (old @notes).minus(change).plus(tender)
+    :trouble(trouble) => result == trouble and identical(self, old self)
+  }
+
+  claim @collected == old @collected + (if result is none { price } else { 0 })
+  claim @exchanged == old @exchanged and @limit == old @limit
+
+  match quote(@notes, @limit, price, tender) {
+    :change(change) => @record(Entry { minute, reason: :sale(parcel), took: tender, gave: change })
+    :trouble(trouble) => return trouble
+  }
+
+  none
+}
+
+pub fn Pouch.deposit(edit self, minute: Int) {
+  claim @notes == (old @notes).smallest_within(kept_after_deposit)
+  claim @collected == old @collected and @exchanged == old @exchanged
+
+  gave = @notes.minus(@notes.smallest_within(kept_after_deposit))
+  if gave.total() > 0 { @record(Entry { minute, reason: :deposit, gave }) }
+}
+
+pub fn Pouch.exchange(edit self, minute: Int, rider: Size, gives: Cash, gets: Cash) {
+  require can_exchange(@notes, @limit, gives, gets)
+  claim @exchanged == old @exchanged + gets.total() - gives.total()
+  claim @collected == old @collected
+
+  @record(Entry { minute, reason: :exchange(rider), took: gets, gave: gives })
+}
+
+// This is the only code that changes the notes, and it can only give out those that were there.
+fn Pouch.record(edit self, entry: Entry) {
+  proved require can_exchange(@notes, @limit, entry.gave, entry.took)
+
+  @notes = @notes.minus(entry.gave).plus(entry.took)
+  @entries.push(entry)
+  match entry.reason {
+    :sale(_) => @collected += entry.net()
+    :deposit => @deposited -= entry.net()
+    :exchange(_) => @exchanged += entry.net()
+  }
+}
