@@ -1,7 +1,11 @@
 // Small, hand-made pieces of a day, for the tests to share.
 import ./cash { Cash }
 import ./city { Place }
-import ./parcel { Parcel }
+import ./day { Day }
+import ./load { Load }
+import ./parcel { Customer, Parcel }
+import ./rider { Rider }
+import ./route { Stop }
 
 pub fn phone_parcel(place: Place, price: Int) -> Parcel {
   Parcel { customer: "Ada", item: "Sandals", place, price, due: 12 * 60, payment: :phone }
@@ -11,3 +15,20 @@ pub fn phone_parcel(place: Place, price: Int) -> Parcel {
 pub fn cash_parcel(place: Place, price: Int) -> Parcel {
   Parcel { ..phone_parcel(place, price), payment: :cash(Cash { n1000: price.ceil_div(1000) }) }
 }
+
+// A rider who may carry ₦10,000, and takes the parcels in the order given.
+pub fn rider_with(float: Cash, parcels: [Parcel]) -> Rider {
+  route = List.filled_by(parcels.size, index => Stop.door(index))
+  Rider { name: "Tunde", load: Load(float, 10_000, parcels), route }
+}
+
+// A day on which every customer does as they said.
+pub fn honest_day(riders: [Rider]) -> Day {
+  Day(riders, riders.map(rider => rider.load.parcels.map(it => Customer { payment: it.payment })))
+}
+
+pub fn run_until(edit day: Day, minute: Int) {
+  while day.minute < minute and not day.is_over() { day.tick() }
+}
+
+pub fn finish(edit day: Day) { run_until(edit day, 24 * 60) }

@@ -1,0 +1,121 @@
+// One working day, which runs a minute at a time.
+import ./parcel { Customer, Payment }
+import ./radio { News, Report }
+import ./rider { Rider }
+import ./route { Meeting, Stop }
+
+pub const opening_time = 9 * 60
+
+// Anyone who's still out at this time is called in.
+pub const cutoff_time = 17 * 60
+
+pub type Day {
+  pub readonly minute: Int = opening_time,
+  pub readonly riders: List<Rider>,
+  pub readonly reports: List<Report> = [],
+  // There's one for each parcel of each rider. They're private, so the look-ahead can't peek.
+  customers: List<List<Customer>>,
+}
+  // Whatever one rider hands over at a meeting, another receives.
+  claim @riders.sum(rider => rider.load.pouch.exchanged) == 0
+
+pub fn Day.new(riders: [Rider], customers: [List<Customer>]) -> Day {
+  require riders.all(rider => rider.load.pouch.exchanged == 0)
+
+  Day { riders, customers }
+}
+
+pub fn Day.is_over(self) -> Bool { @riders.all(rider => rider.is_home()) }
+
+// Over all the riders, exchanges cancel out, so every naira is in a pouch or at a bank.
+pub proof fn fleet_balances(day: Day) {
+  claim day.riders.sum(rider => rider.load.pouch.notes.total())
+    == day.riders.sum(rider => rider.load.pouch.opening.total())
+      + day.riders.sum(rider => rider.load.pouch.collected)
+      - day.riders.sum(rider => rider.load.pouch.deposited)
+}
+
+pub fn Day.tick(edit self) {
+  if @is_over() { return }
+  @minute += 1
+  if @minute == cutoff_time { @call_in() }
+  for index in 0..@riders.size {
+    if @riders[index].busy_until <= @minute { @act(index) }
+  }
+}
+
+fn Day.call_in(edit self) {
+  for index in 0..@riders.size { @riders[index].route.clear() }
+}
+
+fn Day.act(edit self, index: Size) {
+  if @riders[index].place != @riders[index].destination() {
+    @riders[index].ride_on(@minute)
+    return
+  }
+
+  match copy @riders[index].route.first() {
+    some(:door(parcel)) => @knock(index, parcel)
+    some(:bank(_)) => @deposit(index)
+    some(:meeting(meeting)) => @meet(index, meeting)
+    none => @park(index)
+  }
+}
+
+fn Day.knock(edit self, index: Size, parcel: Size) {
+  edit rider = @riders[index]
+  payment = @customers[index][parcel].payment else {
+    rider.load.mark_refused(@minute, parcel)
+    rider.finish_stop(@minute)
+    @report(index, :refused(parcel))
+    return
+  }
+
+  was_surprise = payment != rider.load.parcels[parcel].payment
+  if rider.load.deliver(@minute, parcel, payment) is some(trouble) {
+    is_news = not rider.is_stopped()
+    rider.activity = :stopped(parcel, trouble)
+    if is_news { @report(index, :stopped(parcel, trouble)) }
+  } else {
+    rider.finish_stop(@minute)
+    @report(index, :delivered(parcel, was_surprise))
+  }
+}
+
+fn Day.deposit(edit self, index: Size) {
+  edit rider = @riders[index]
+  before = rider.load.pouch.deposited
+  rider.load.deposit(@minute)
+  rider.finish_stop(@minute)
+  @report(index, :deposited(rider.place, rider.load.pouch.deposited - before))
+}
+
+// The first to arrive waits. If the agreed notes have gone by then, neither hands anything over.
+fn Day.meet(edit self, index: Size, meeting: Meeting) {
+  partner = meeting.partner
+  if not @riders[partner].is_ready_to_meet(@minute) {
+    @riders[index].activity = :awaiting_partner
+    return
+  }
+
+  @riders[index].finish_stop(@minute)
+  @riders[partner].finish_stop(@minute)
+  if @riders[index].load.can_exchange(meeting.gives, meeting.gets)
+      and @riders[partner].load.can_exchange(meeting.gets, meeting.gives) {
+    @riders[index].load.exchange(@minute, partner, meeting.gives, meeting.gets)
+    @riders[partner].load.exchange(@minute, index, meeting.gets, meeting.gives)
+    @report(index, :exchanged(meeting))
+  } else {
+    @report(index, :exchange_failed(meeting))
+  }
+}
+
+fn Day.park(edit self, index: Size) {
+  if @riders[index].activity == :at_hub { return }
+  @riders[index].activity = :at_hub
+  @report(index, :home)
+}
+
+fn Day.report(edit self, rider: Size, news: News) {
+  @reports.push(Report { minute: @minute, rider, news })
+}

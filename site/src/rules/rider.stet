@@ -1,0 +1,63 @@
+// A rider: what they carry, where they're going, and what they're doing now.
+import ./city { Place, hub }
+import ./load { Load }
+import ./pouch { Trouble }
+import ./route { Meeting, Stop, meeting_in }
+
+pub type Activity =
+  | at_hub
+  | riding(from: Place, since: Int)
+  | serving(Stop)
+  | stopped(parcel: Size, trouble: Trouble)
+  | awaiting_transfer(parcel: Size)
+  | awaiting_partner
+
+pub data Rider {
+  name: Text,
+  load: Load,
+  route: List<Stop>,
+  // While they're riding, this is the next junction, which is the first place where they can turn.
+  place: Place = hub,
+  activity: Activity = :at_hub,
+  busy_until: Int = 0,
+  is_signed_off: Bool = false,
+}
+
+pub fn Rider.place_of(self, stop: Stop) -> Place {
+  match stop {
+    :door(index) => @load.parcels[index].place
+    :bank(place) => place
+    :meeting(meeting) => meeting.place
+  }
+}
+
+// A rider with no stops left goes back to the hub.
+pub fn Rider.destination(self) -> Place { @route.first().map(stop => @place_of(stop)) else hub }
+
+pub fn Rider.meeting(self) -> Meeting? { meeting_in(@route) }
+
+pub fn Rider.is_home(self) -> Bool { @activity == :at_hub and @route.is_empty() }
+
+// Whether they're stuck at a door, and haven't been told to go anywhere else.
+pub fn Rider.is_stopped(self) -> Bool {
+  @activity is :stopped(parcel, _) and @route.first() == Stop.door(parcel)
+}
+
+pub fn Rider.is_ready_to_meet(self, minute: Int) -> Bool {
+  @busy_until <= minute and @route.first() is some(:meeting(meeting)) and meeting.place == @place
+}
+
+// Begins the next stretch of road toward their destination.
+pub fn Rider.ride_on(edit self, minute: Int) {
+  next = city.next_toward(@place, @destination())
+  @activity = :riding(from: @place, since: minute)
+  @busy_until = minute + city.minutes_between(@place, next)
+  @place = next
+}
+
+// Crosses off the first stop, and spends the time that it takes.
+pub fn Rider.finish_stop(edit self, minute: Int) {
+  stop = @route.remove(0)
+  @activity = :serving(stop)
+  @busy_until = minute + stop.minutes()
+}

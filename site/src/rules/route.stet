@@ -1,0 +1,36 @@
+// The stops that a rider has still to make.
+import json { Json }
+import ./cash { Cash }
+import ./city { Place }
+
+pub const minutes_at_door = 8
+pub const minutes_at_bank = 12
+pub const minutes_at_meeting = 4
+
+// One rider's side of a meeting. The partner's route has the same meeting, the other way round.
+pub data Meeting { place: Place, partner: Size, gives: Cash, gets: Cash }
+pub Meeting is Json
+
+pub fn Meeting.mirrored(self, rider: Size) -> Meeting {
+  Meeting { place: @place, partner: rider, gives: @gets, gets: @gives }
+}
+
+// A door has the position of its parcel in the rider's load.
+pub type Stop = door(Size) | bank(Place) | meeting(Meeting)
+pub Stop is Json
+
+pub fn Stop.minutes(self) -> Int {
+  match self {
+    :door(_) => minutes_at_door
+    :bank(_) => minutes_at_bank
+    :meeting(_) => minutes_at_meeting
+  }
+}
+
+pub fn meeting_in(route: [Stop]) -> Meeting? {
+  for stop in route {
+    if stop is :meeting(meeting) { return meeting }
+  }
+
+  none
+}
