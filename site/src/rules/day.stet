@@ -1,5 +1,7 @@
 // One working day, which runs a minute at a time.
-import ./parcel { Customer, Payment }
+import json { Json }
+import ./parcel { Customer }
+import ./plan { Plan, replanned }
 import ./radio { News, Report }
 import ./rider { Rider }
 import ./route { Meeting, Stop }
@@ -8,6 +10,12 @@ pub const opening_time = 9 * 60
 
 // Anyone who's still out at this time is called in.
 pub const cutoff_time = 17 * 60
+
+pub const minutes_for_transfer = 15
+
+// What a dispatcher can tell the riders to do.
+pub type Order = replan(List<Plan>) | ask_for_transfer(rider: Size) | sign_off(rider: Size)
+pub Order is Json
 
 pub type Day {
   pub readonly minute: Int = opening_time,
@@ -27,12 +35,44 @@ pub fn Day.new(riders: [Rider], customers: [List<Customer>]) -> Day {
 
 pub fn Day.is_over(self) -> Bool { @riders.all(rider => rider.is_home()) }
 
+pub fn Day.is_closed(self) -> Bool { @riders.all(rider => rider.is_signed_off) }
+
+pub fn Day.takes_new_routes(self) -> Bool { @minute < cutoff_time and not @is_over() }
+
 // Over all the riders, exchanges cancel out, so every naira is in a pouch or at a bank.
 pub proof fn fleet_balances(day: Day) {
   claim day.riders.sum(rider => rider.load.pouch.notes.total())
     == day.riders.sum(rider => rider.load.pouch.opening.total())
       + day.riders.sum(rider => rider.load.pouch.collected)
       - day.riders.sum(rider => rider.load.pouch.deposited)
+}
+
+// Returns false if the order can't be followed.
+pub fn Day.give(edit self, order: Order) -> Bool {
+  claim result or identical(self, old self)
+
+  // No order moves money by itself. That takes a door, a bank or a meeting.
+  claim every i in 0..@riders.size { identical(@riders[i].load.pouch, old @riders[i].load.pouch) }
+
+  match order {
+    :replan(plans) => {
+      if not @takes_new_routes() { return false }
+      @riders = replanned(@riders, plans) else return false
+    }
+    :ask_for_transfer(index) => {
+      if index >= @riders.size { return false }
+      parcel = @riders[index].transfer_to_ask_for() else return false
+      @riders[index].load.mark_asked_to_transfer(parcel)
+      @riders[index].activity = :awaiting_transfer(parcel)
+      @riders[index].busy_until = @minute + minutes_for_transfer
+    }
+    :sign_off(index) => {
+      if index >= @riders.size or @riders[index].is_signed_off or not @is_over() { return false }
+      @riders[index].is_signed_off = true
+    }
+  }
+
+  true
 }
 
 pub fn Day.tick(edit self) {
@@ -49,6 +89,7 @@ fn Day.call_in(edit self) {
 }
 
 fn Day.act(edit self, index: Size) {
+  if @riders[index].activity is :awaiting_transfer(parcel) { @finish_transfer(index, parcel) }
   if @riders[index].place != @riders[index].destination() {
     @riders[index].ride_on(@minute)
     return
@@ -79,6 +120,17 @@ fn Day.knock(edit self, index: Size, parcel: Size) {
   } else {
     rider.finish_stop(@minute)
     @report(index, :delivered(parcel, was_surprise))
+  }
+}
+
+fn Day.finish_transfer(edit self, index: Size, parcel: Size) {
+  edit rider = @riders[index]
+  if @customers[index][parcel].can_transfer {
+    _ = rider.load.deliver(@minute, parcel, :phone)
+    rider.route.retain(stop => stop != :door(parcel))
+    @report(index, :delivered(parcel, true))
+  } else {
+    @report(index, :transfer_failed(parcel))
   }
 }
 

@@ -1,4 +1,5 @@
 import ./cash { Cash }
+import ./plan { without_stop }
 import ./samples { cash_parcel, finish, honest_day, phone_parcel, rider_with, run_until }
 
 // Surulere is 14 minutes from the hub, and Mushin is 10 from there and 15 from the hub.
@@ -65,4 +66,62 @@ test "if one rider lacks the agreed notes, nothing changes hands" {
   finish(edit day)
   expect day.reports.any(it => it.news is :exchange_failed(_))
   expect day.riders.map(it => it.load.pouch.notes) == [Cash { n1000: 1 }, Cash { n500: 1 }]
+}
+
+fn stuck_day(can_transfer: Bool) -> Day {
+  parcels = [cash_parcel(:surulere, 2500), phone_parcel(:mushin, 900)]
+  customers = parcels.map(it => Customer { payment: it.payment, can_transfer })
+  var day = Day([rider_with(Cash {}, parcels)], [customers])
+  run_until(edit day, opening_time + 20)
+  day
+}
+
+fn replan(route: [Stop]) -> Order { :replan([Plan { rider: 0, route }]) }
+
+test "a transfer frees a stuck rider" {
+  var day = stuck_day(true)
+  expect day.give(:ask_for_transfer(0)) and not day.give(:ask_for_transfer(0))
+  finish(edit day)
+  expect day.riders[0].load.parcels.map(it => it.fate) == [:paid_phone, :paid_phone]
+  expect day.riders[0].load.parcels[0].settled_at == opening_time + 35
+}
+
+test "a customer who can't transfer isn't asked again" {
+  var day = stuck_day(false)
+  expect day.give(:ask_for_transfer(0))
+  run_until(edit day, opening_time + 35)
+  expect day.riders[0].is_stopped() and not day.give(:ask_for_transfer(0))
+}
+
+test "a parcel that's left off the route comes back to the hub" {
+  var day = stuck_day(false)
+  expect day.give(replan([:door(1)]))
+  finish(edit day)
+  expect day.riders[0].load.parcels.map(it => it.fate) == [:aboard, :paid_phone]
+}
+
+test "routes that make no sense are refused" {
+  var day = stuck_day(false)
+  alone = Meeting { place: :yaba, partner: 0, gives: Cash {}, gets: Cash {} }
+  expect not day.give(replan([:door(1), :door(1)]))
+  expect not day.give(replan([:door(2)]))
+  expect not day.give(replan([:bank(:agege)]))
+  expect not day.give(replan([:meeting(alone)]))
+  expect not day.give(:replan([Plan { rider: 1, route: [] }]))
+}
+
+test "a meeting can only be called off for both riders" {
+  var day = day_with_meeting(Cash {})
+  expect not day.give(replan([]))
+  expect day.give(:replan(without_stop(day.riders, 0, 0)))
+  expect day.riders.map(it => it.route.size) == [0, 1]
+}
+
+test "a rider is signed off once, after everyone is home" {
+  var day = stuck_day(false)
+  expect not day.give(:sign_off(0))
+  finish(edit day)
+  expect not day.is_closed() and not day.give(replan([:door(1)]))
+  expect day.give(:sign_off(0)) and not day.give(:sign_off(0))
+  expect day.is_closed()
 }

@@ -43,8 +43,15 @@ pub fn Rider.is_stopped(self) -> Bool {
   @activity is :stopped(parcel, _) and @route.first() == Stop.door(parcel)
 }
 
+// A customer can be asked once to pay by phone, while the rider is stuck at their door.
+pub fn Rider.transfer_to_ask_for(self) -> Size? {
+  :stopped(parcel, _) = @activity else return none
+  if @is_stopped() and not @load.parcels[parcel].was_asked_to_transfer { parcel } else { none }
+}
+
 pub fn Rider.is_ready_to_meet(self, minute: Int) -> Bool {
-  @busy_until <= minute and @route.first() is some(:meeting(meeting)) and meeting.place == @place
+  some(:meeting(meeting)) = @route.first() else return false
+  @busy_until <= minute and meeting.place == @place and @activity is not :awaiting_transfer(_)
 }
 
 // Begins the next stretch of road toward their destination.

@@ -1,0 +1,91 @@
+// New routes for riders, and which of those can be followed.
+import json { Json }
+import ./city
+import ./rider { Rider }
+import ./route { Stop }
+
+// A parcel that's left off its rider's route goes back to the hub.
+pub data Plan { rider: Size, route: List<Stop> }
+pub Plan is Json
+
+// The riders as they'd be with these plans, or none if the plans make no sense.
+pub fn replanned(riders: [Rider], plans: [Plan]) -> List<Rider>? {
+  claim if result is some(after) {
+    after.size == riders.size
+      and every i in 0..riders.size { identical(after[i].load, riders[i].load) }
+  }
+
+  var after: List<Rider> = riders
+  for plan in plans {
+    if plan.rider >= after.size { return none }
+    after[plan.rider].route = plan.route
+  }
+
+  for index in 0..after.size {
+    if not can_follow_route(after, index) { return none }
+  }
+
+  after
+}
+
+// A rider has at most one meeting ahead, so two riders can never be waiting in different places for
+// each other.
+fn can_follow_route(riders: [Rider], index: Size) -> Bool {
+  rider = riders[index]
+  rider.route.count(stop => stop is :meeting(_)) <= 1 and rider.route.all(stop => match stop {
+    :door(parcel) => rider.load.is_aboard(parcel) and rider.route.count(it => it == stop) == 1
+    :bank(place) => city.banks.has(place)
+    :meeting(meeting) => meeting.partner != index
+      and meeting.partner < riders.size
+      and riders[meeting.partner].meeting() == meeting.mirrored(index)
+  })
+}
+
+// Plans that take one stop off a route. A meeting comes off the partner's route too.
+pub fn without_stop(riders: [Rider], index: Size, position: Size) -> List<Plan> {
+  var route = copy riders[index].route
+  stop = route.remove(position)
+  var plans: List<Plan> = [Plan { rider: index, route }]
+  if stop is :meeting(meeting) {
+    rest = riders[meeting.partner].route.filter(it => it is not :meeting(_))
+    plans.push(Plan { rider: meeting.partner, route: rest })
+  }
+
+  plans
+}
+
+// Puts the stop wherever it adds the least riding.
+pub fn with_stop(rider: Rider, stop: Stop) -> List<Stop> {
+  positions = List.filled_by(rider.route.size + 1, position => position)
+  position = positions.min_by(it => detour(rider, it, rider.place_of(stop))) else 0
+  inserted(rider.route, position, stop)
+}
+
+// The minutes of riding that a call at `place` adds, if it comes before the stop at `position`.
+pub fn detour(rider: Rider, position: Size, place: city.Place) -> Int {
+  (from, to) = leg(rider, position)
+  city.minutes_between(from, place)
+    + city.minutes_between(place, to)
+    - city.minutes_between(from, to)
+}
+
+// Where the ride to the stop at `position` starts and ends. Past the last stop, it's the ride home.
+pub fn leg(rider: Rider, position: Size) -> (city.Place, city.Place) {
+  from = if position == 0 { rider.place } else { rider.place_of(rider.route[position - 1]) }
+  (from, rider.route.get(position).map(stop => rider.place_of(stop)) else city.hub)
+}
+
+pub fn inserted(route: [Stop], position: Size, stop: Stop) -> List<Stop> {
+  var stops: List<Stop> = route
+  stops.insert(position, stop)
+  stops
+}
+
+pub fn moved(route: [Stop], from: Size, to: Size) -> List<Stop> {
+  claim is_permutation(result, route)
+
+  var stops: List<Stop> = route
+  stop = stops.remove(from)
+  stops.insert(to, stop)
+  stops
+}
