@@ -12,7 +12,7 @@ pub data Parcel {
   customer: Text,
   item: Text,
   place: Place,
-  price: Int,
+  price: Size,
   due: Int,
   // This is what the customer has said, until a rider knocks and finds out.
   payment: Payment,

@@ -1,0 +1,123 @@
+// The look-ahead: how each stop will go if customers do as they've said.
+import ./cash { Cash }
+import ./city { Place }
+import ./limit { is_within_limit, planned_cash }
+import ./plan { Plan }
+import ./pouch { Trouble, can_exchange, kept_after_deposit, quote }
+import ./rider { Rider }
+import ./route { Stop, meeting_in }
+
+// `change` is what the rider gives at a door, and is empty anywhere else.
+pub type Outlook = fine(change: Cash) | trouble(Trouble) | exchange_fails
+
+const no_change_needed = Outlook.fine(Cash {})
+
+// `minute` is when the stop begins, and `notes` is what's in the pouch after it.
+pub data Step {
+  stop: Stop,
+  place: Place,
+  minute: Int,
+  notes: Cash,
+  outlook: Outlook,
+  is_late: Bool,
+}
+
+pub fn Step.is_trouble(self) -> Bool { @outlook is not :fine(_) }
+
+pub fn Step.is_over_limit(self) -> Bool { @outlook is :trouble(:over_limit(_)) }
+
+pub data Forecast { steps: List<Step>, home_at: Int }
+
+pub fn Forecast.trouble_count(self) -> Int { @steps.count(step => step.is_trouble()) }
+
+pub fn Forecast.late_count(self) -> Int { @steps.count(step => step.is_late) }
+
+pub fn Forecast.first_trouble(self) -> Step? { @steps.first_where(step => step.is_trouble()) }
+
+// When the partner reaches a meeting, and whether they can do their side of it.
+data Arrival { minute: Int = 0, can_exchange: Bool = true }
+
+// The forecast for one rider, as of `now`. Any `plans` stand in for the routes that riders have.
+pub fn forecast_for(riders: [Rider], index: Size, now: Int, plans: [Plan] = []) -> Forecast {
+  route = route_for(riders, index, plans)
+  partner = match meeting_in(route) {
+    some(meeting) =>
+      arrival(riders[meeting.partner], route_for(riders, meeting.partner, plans), now)
+    none => Arrival {}
+  }
+
+  walk(riders[index], route, now, partner)
+}
+
+fn route_for(riders: [Rider], index: Size, plans: [Plan]) -> List<Stop> {
+  for plan in plans {
+    if plan.rider == index { return plan.route }
+  }
+
+  riders[index].route
+}
+
+fn arrival(rider: Rider, route: [Stop], now: Int) -> Arrival {
+  steps = walk(rider, route, now, Arrival {}).steps
+  step = steps.first_where(it => it.stop is :meeting(_)) else panic("a meeting is on both routes")
+  Arrival { minute: step.minute, can_exchange: not step.is_trouble() }
+}
+
+// A real rider would stay at a door that can't be served. Here they pass on without the money, so
+// that trouble further along shows too.
+fn walk(rider: Rider, route: [Stop], now: Int, partner: Arrival) -> Forecast {
+  claim result.steps.size == route.size
+
+  // A route that's within the limit is never stopped by it, whichever notes change hands.
+  claim if is_within_limit(rider.load, route) {
+    every step in result.steps { not step.is_over_limit() }
+  }
+
+  var steps = List<Step>(), notes = rider.load.pouch.notes
+  var here = rider.place, minute = max(rider.busy_until, now + 1)
+  for position, stop in route {
+    invariant steps.size == position and notes.total() <= planned_cash(rider.load, route, position)
+    invariant if is_within_limit(rider.load, route) {
+      every step in steps { not step.is_over_limit() }
+    }
+
+    place = rider.place_of(stop)
+    minute += city.minutes_between(here, place)
+    if stop is :meeting(_) { minute = max(minute, partner.minute) }
+    outlook = make_stop(rider, stop, edit notes, partner)
+    prove notes.total() <= planned_cash(rider.load, route, position + 1)
+    is_late = stop is :door(index) and minute > rider.load.parcels[index].due
+    steps.push(Step { stop, place, minute, notes, outlook, is_late })
+    minute += stop.minutes()
+    here = place
+  }
+
+  Forecast { steps, home_at: minute + city.minutes_between(here, city.hub) }
+}
+
+fn make_stop(rider: Rider, stop: Stop, edit notes: Cash, partner: Arrival) -> Outlook {
+  limit = rider.load.pouch.limit
+  match stop {
+    :door(index) => {
+      parcel = rider.load.parcels[index]
+      :cash(tender) = parcel.payment else return no_change_needed
+      match quote(notes, limit, parcel.price, tender) {
+        :trouble(trouble) => return :trouble(trouble)
+        :change(change) => {
+          notes = notes.minus(change).plus(tender)
+          return :fine(change)
+        }
+      }
+    }
+    :bank(_) => notes = notes.smallest_within(kept_after_deposit)
+    :meeting(meeting) => {
+      if not (partner.can_exchange and can_exchange(notes, limit, meeting.gives, meeting.gets)) {
+        return :exchange_fails
+      }
+
+      notes = notes.minus(meeting.gives).plus(meeting.gets)
+    }
+  }
+
+  no_change_needed
+}

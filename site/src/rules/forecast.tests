@@ -1,0 +1,54 @@
+import ./day { opening_time }
+import ./limit { first_breach }
+import ./morning { DayNumber, Level, new_day }
+import ./route { Meeting }
+import ./samples { cash_parcel, finish, honest_day, phone_parcel, rider_with }
+
+test "the look-ahead sees one door use up the next one's change" {
+  parcels = [cash_parcel(:surulere, 1500), phone_parcel(:mushin, 9000), cash_parcel(:isolo, 2500)]
+  seen = forecast_for([rider_with(Cash { n500: 1 }, parcels)], 0, opening_time)
+  expect seen.steps.map(it => it.outlook)
+    == [:fine(Cash { n500: 1 }), :fine(Cash {}), :trouble(:no_change(500))]
+  expect seen.steps.map(it => it.minute - opening_time) == [15, 33, 55]
+}
+
+test "a door with no change still counts toward the limit of a planned route" {
+  rider = rider_with(Cash {}, [cash_parcel(:surulere, 6500), cash_parcel(:mushin, 4000)])
+  expect forecast_for([rider], 0, opening_time).steps.all(step => not step.is_over_limit())
+  expect first_breach(rider.load, rider.route) == 1
+  expect first_breach(rider.load, [:door(0), :bank(:yaba), :door(1)]) is none
+}
+
+test "both riders are warned of a meeting that one of them can't afford" {
+  meeting = Meeting { place: :mushin, partner: 1, gives: Cash {}, gets: Cash { n500: 1 } }
+  var asker = rider_with(Cash {}, [])
+  var helper = rider_with(Cash { n500: 1 }, [cash_parcel(:surulere, 1500)])
+  asker.route.push(:meeting(meeting))
+  helper.route.push(:meeting(meeting.mirrored(0)))
+  for index in 0..2 {
+    step = forecast_for([asker, helper], index, opening_time).first_trouble()
+    expect step?.outlook == :exchange_fails and step?.minute == opening_time + 33
+  }
+}
+
+test "with honest customers, the day goes as forecast up to the first trouble" (
+  number: DayNumber,
+  level: Level,
+) {
+  var day = honest_day(new_day(number, level).riders)
+  forecasts = List.filled_by(4, index => forecast_for(day.riders, index, day.minute))
+  finish(edit day)
+  for index, seen in forecasts {
+    reports = day.reports.filter(it => it.rider == index)
+    served = seen.steps.find_where(step => step.is_trouble()) else seen.steps.size
+    for i in 0..served { expect reports[i].minute == seen.steps[i].minute }
+    if served > 0 {
+      expect day.riders[index].load.pouch.notes == seen.steps[served - 1].notes
+    }
+
+    match seen.first_trouble()?.outlook {
+      some(:trouble(trouble)) => expect reports[served].news == :stopped(served, trouble)
+      else => expect reports[served].minute == seen.home_at
+    }
+  }
+}
