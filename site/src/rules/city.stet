@@ -86,9 +86,14 @@ pub fn path(from: Place, to: Place) -> List<Place> {
   places
 }
 
+// The minutes that going by way of `via` adds to a ride.
+pub fn detour(from: Place, via: Place, to: Place) -> Int {
+  minutes_between(from, via) + minutes_between(via, to) - minutes_between(from, to)
+}
+
 // The bank that's least out of the way between two places.
 pub fn bank_between(from: Place, to: Place) -> Place {
-  banks.min_by(bank => minutes_between(from, bank) + minutes_between(bank, to)) else hub
+  banks.min_by(bank => detour(from, bank, to)) else hub
 }
 
 fn road_minutes(a: Place, b: Place) -> Int {

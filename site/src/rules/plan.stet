@@ -1,6 +1,6 @@
 // New routes for riders, and which of those can be followed.
 import json { Json }
-import ./city
+import ./city { Place, detour }
 import ./rider { Rider }
 import ./route { Stop }
 
@@ -54,25 +54,21 @@ pub fn without_stop(riders: [Rider], index: Size, position: Size) -> List<Plan> 
   plans
 }
 
-// Puts the stop wherever it adds the least riding.
+// The rider's route, with the stop wherever it adds the least riding.
 pub fn with_stop(rider: Rider, stop: Stop) -> List<Stop> {
   positions = List.filled_by(rider.route.size + 1, position => position)
-  position = positions.min_by(it => detour(rider, it, rider.place_of(stop))) else 0
-  inserted(rider.route, position, stop)
-}
+  nearest = positions.min_by(position => {
+    (from, to) = leg(rider, rider.route, position)
+    detour(from, rider.place_of(stop), to)
+  })
 
-// The minutes of riding that a call at `place` adds, if it comes before the stop at `position`.
-pub fn detour(rider: Rider, position: Size, place: city.Place) -> Int {
-  (from, to) = leg(rider, position)
-  city.minutes_between(from, place)
-    + city.minutes_between(place, to)
-    - city.minutes_between(from, to)
+  inserted(rider.route, nearest else 0, stop)
 }
 
 // Where the ride to the stop at `position` starts and ends. Past the last stop, it's the ride home.
-pub fn leg(rider: Rider, position: Size) -> (city.Place, city.Place) {
-  from = if position == 0 { rider.place } else { rider.place_of(rider.route[position - 1]) }
-  (from, rider.route.get(position).map(stop => rider.place_of(stop)) else city.hub)
+pub fn leg(rider: Rider, route: [Stop], position: Size) -> (Place, Place) {
+  from = if position == 0 { rider.place } else { rider.place_of(route[position - 1]) }
+  (from, route.get(position).map(stop => rider.place_of(stop)) else city.hub)
 }
 
 pub fn inserted(route: [Stop], position: Size, stop: Stop) -> List<Stop> {

@@ -1,0 +1,132 @@
+// Suggests ways round the trouble on a route. Other code proposes them, and `advise` decides.
+import ./deposits { with_deposits }
+import ./forecast { Forecast, forecast_for }
+import ./limit { first_breach, is_within_limit }
+import ./plan { Plan, moved, without_stop }
+import ./rider { Rider }
+import ./route { Stop }
+
+// When suggestions are ranked, a late parcel counts as this many minutes of riding.
+const minutes_for_late_parcel = 30
+
+pub type Remedy =
+  | deposit
+  | reorder(from: Size, to: Size)
+  | call_off_meeting
+  | take_back(parcel: Size)
+
+// The figures compare the plans with the routes that riders have now, and cover all the riders,
+// apart from `troubles_left`, which is only for the one who needs help.
+pub data Suggestion {
+  remedy: Remedy,
+  plans: List<Plan>,
+  troubles_left: Int,
+  extra_minutes: Int,
+  extra_late: Int,
+}
+
+fn Suggestion.rank(self) -> (Int, Int) {
+  (@troubles_left, @extra_minutes + minutes_for_late_parcel * @extra_late)
+}
+
+// The best suggestion of each kind for one rider, with the best of all first.
+pub fn advise(riders: [Rider], index: Size, now: Int) -> List<Suggestion> {
+  // A suggested route never plans to exceed the carrying limit, for any rider that it changes.
+  claim every suggestion in result {
+    every plan in suggestion.plans { is_within_limit(riders[plan.rider].load, plan.route) }
+  }
+
+  var found = Desk(riders, index, now).suggestions()
+  found.sort_by(suggestion => suggestion.rank())
+  found.filter(suggestion => are_within_limits(riders, suggestion.plans))
+}
+
+fn are_within_limits(riders: [Rider], plans: [Plan]) -> Bool {
+  claim if result {
+    every plan in plans { is_within_limit(riders[plan.rider].load, plan.route) }
+  }
+
+  plans.all(plan => first_breach(riders[plan.rider].load, plan.route) is none)
+}
+
+// The rider who needs help, and how things stand for everyone.
+type Desk { riders: [Rider], index: Size, now: Int, outlooks: List<Forecast> }
+
+fn Desk.new(riders: [Rider], index: Size, now: Int) -> Desk {
+  outlooks = List.filled_by(riders.size, each => forecast_for(riders, each, now))
+  Desk { riders, index, now, outlooks }
+}
+
+fn Desk.suggestions(self) -> List<Suggestion> {
+  rider = @riders[@index]
+  steps = @outlooks[@index].steps
+  var found = List<Suggestion>()
+  var to_beat = @outlooks[@index].trouble_count()
+  if to_beat == 0 { return found }
+
+  if steps.any(step => step.is_over_limit())
+      and @weigh(:deposit, @alone(rider.route)) is some(deposit) {
+    found.push(deposit)
+
+    // Other remedies come with the same deposits, so they have to do better than those alone.
+    to_beat = min(to_beat, deposit.troubles_left)
+  }
+
+  for options in [@reorderings()] {
+    best = options.min_by(option => option.rank()) else continue
+    if best.troubles_left < to_beat { found.push(best) }
+  }
+
+  if steps.find_where(step => step.outlook == :exchange_fails) is some(position) {
+    if @weigh(:call_off_meeting, without_stop(@riders, @index, position)) is some(call_off) {
+      found.push(call_off)
+    }
+  }
+
+  if found.is_empty() and rider.is_stopped() and rider.route[0] is :door(parcel) {
+    if @weigh(:take_back(parcel), @alone(rider.route[1..])) is some(take_back) {
+      found.push(take_back)
+    }
+  }
+
+  found
+}
+
+fn Desk.alone(self, route: [Stop]) -> List<Plan> { [Plan { rider: @index, route }] }
+
+// Every way of moving one stop.
+fn Desk.reorderings(self) -> List<Suggestion> {
+  route = @riders[@index].route
+  var options = List<Suggestion>()
+  for from in 0..route.size {
+    for to in 0..route.size {
+      if to == from { continue }
+      options.push(@weigh(:reorder(from, to), @alone(moved(route, from, to))) else continue)
+    }
+  }
+
+  options
+}
+
+// Adds the deposits that the plans need, and works out what they'd gain and cost. It's none if
+// they'd break the limit even so, or make trouble for another rider.
+fn Desk.weigh(self, remedy: Remedy, proposed: [Plan]) -> Suggestion? {
+  plans = proposed.map(it => Plan { ..it, route: with_deposits(@riders[it.rider], it.route) })
+  if not are_within_limits(@riders, plans) { return none }
+
+  var suggestion = Suggestion { remedy, plans, troubles_left: 0, extra_minutes: 0, extra_late: 0 }
+  for each, before in @outlooks {
+    if not plans.any(plan => plan.rider == each) and @riders[each].meeting() is none { continue }
+    after = forecast_for(@riders, each, @now, plans: plans)
+    if each == @index {
+      suggestion.troubles_left = after.trouble_count()
+    } else if after.trouble_count() > before.trouble_count() {
+      return none
+    }
+
+    suggestion.extra_minutes += after.home_at - before.home_at
+    suggestion.extra_late += after.late_count() - before.late_count()
+  }
+
+  suggestion
+}
