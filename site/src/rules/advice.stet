@@ -2,6 +2,7 @@
 import ./deposits { with_deposits }
 import ./forecast { Forecast, forecast_for }
 import ./limit { first_breach, is_within_limit }
+import ./meetings
 import ./plan { Plan, moved, without_stop }
 import ./rider { Rider }
 import ./route { Stop }
@@ -12,6 +13,7 @@ const minutes_for_late_parcel = 30
 pub type Remedy =
   | deposit
   | reorder(from: Size, to: Size)
+  | meeting
   | call_off_meeting
   | take_back(parcel: Size)
 
@@ -72,7 +74,7 @@ fn Desk.suggestions(self) -> List<Suggestion> {
     to_beat = min(to_beat, deposit.troubles_left)
   }
 
-  for options in [@reorderings()] {
+  for options in [@reorderings(), @meetings()] {
     best = options.min_by(option => option.rank()) else continue
     if best.troubles_left < to_beat { found.push(best) }
   }
@@ -102,6 +104,17 @@ fn Desk.reorderings(self) -> List<Suggestion> {
     for to in 0..route.size {
       if to == from { continue }
       options.push(@weigh(:reorder(from, to), @alone(moved(route, from, to))) else continue)
+    }
+  }
+
+  options
+}
+
+fn Desk.meetings(self) -> List<Suggestion> {
+  var options = List<Suggestion>()
+  for helper in 0..@riders.size {
+    for plans in meetings.for_change(@riders, @index, helper, @now) {
+      options.push(@weigh(:meeting, plans) else continue)
     }
   }
 

@@ -1,7 +1,8 @@
 import ./cash { Cash }
-import ./day { opening_time }
+import ./day { Day, opening_time }
+import ./morning { DayNumber, Level, new_day }
 import ./parcel { Parcel }
-import ./samples { cash_parcel, honest_day, rider_with, run_until }
+import ./samples { cash_parcel, finish, honest_day, rider_with, run_until }
 
 test "a clear route needs no advice" {
   expect advise([rider_with(Cash {}, [cash_parcel(:ikeja, 3000)])], 0, opening_time).is_empty()
@@ -36,4 +37,73 @@ test "a parcel that's worth more than the limit is never on a suggested route" {
   run_until(edit day, opening_time + 15)
   expect advise(day.riders, 0, day.minute).map(it => (it.remedy, it.plans[0].route))
     == [(:take_back(0), [:door(1)])]
+}
+
+fn meeting_advice(helper: Rider) -> List<(Cash, Cash)> {
+  asker = rider_with(Cash { n1000: 1, n100: 1 }, [cash_parcel(:mushin, 2700)])
+  advise([asker, helper], 0, opening_time)
+    .filter_map(it => route.meeting_in(it.plans[0].route))
+    .map(it => (it.gives, it.gets))
+}
+
+test "a rider with notes to spare breaks a thousand, or else hands over just what's missing" {
+  rich = rider_with(Cash { n500: 1, n200: 2, n100: 1 }, [])
+  expect meeting_advice(rich) == [(Cash { n1000: 1 }, Cash { n500: 1, n200: 2, n100: 1 })]
+  expect meeting_advice(rider_with(Cash { n200: 2 }, [])) == [(Cash {}, Cash { n200: 1 })]
+}
+
+test "a rider is never asked for change that they need themselves" {
+  expect meeting_advice(rider_with(Cash { n200: 1 }, [cash_parcel(:surulere, 1800)])).is_empty()
+}
+
+// Takes the first suggestion for each rider, whenever there's news.
+fn follow_advice(edit day: Day, check: fn(Day, Size, Suggestion)) {
+  var reports_heard = -1
+  while not day.is_over() {
+    if day.reports.size > reports_heard and day.takes_new_routes() {
+      reports_heard = day.reports.size
+      for index in 0..day.riders.size {
+        found = advise(day.riders, index, day.minute)
+        for suggestion in found { check(day, index, suggestion) }
+        if found.first() is some(best) { expect day.give(:replan(best.plans)) }
+      }
+    }
+
+    day.tick()
+  }
+}
+
+test "with honest customers, any suggestion can be followed, and does what it says" (
+  number: DayNumber,
+  level: Level,
+) {
+  set_time_limit(120s)
+  var day = honest_day(new_day(number, level).riders)
+  follow_advice(edit day, (before, index, suggestion) => {
+    var trial = copy before
+    expect trial.give(:replan(suggestion.plans))
+    finish(edit trial)
+    for report in trial.reports[before.reports.size..] {
+      :stopped(_, trouble) = report.news else continue
+      if suggestion.plans.any(plan => plan.rider == report.rider) {
+        expect trouble is :no_change(_)
+      }
+
+      if report.rider == index { expect suggestion.troubles_left > 0 }
+    }
+  })
+}
+
+test "whatever customers do, following the advice gets everyone home with the books straight" (
+  number: DayNumber,
+  level: Level,
+) {
+  set_time_limit(120s)
+  var day = new_day(number, level)
+  opening = day.riders.sum(rider => rider.load.pouch.notes.total())
+  follow_advice(edit day, (_, _, _) => {})
+  banked = day.reports.sum(it => if it.news is :deposited(_, amount) { amount } else { 0 })
+  expect day.riders.sum(rider => rider.load.pouch.notes.total())
+    == opening + day.riders.sum(rider => rider.load.value_with(:paid_cash)) - banked
+  expect day.minute < 17 * 60
 }
