@@ -1,4 +1,5 @@
 // Suggests ways round the trouble on a route. Other code proposes them, and `advise` decides.
+import ./day { cutoff_time }
 import ./deposits { with_deposits }
 import ./forecast { Forecast, forecast_for }
 import ./limit { first_breach, is_within_limit }
@@ -22,9 +23,11 @@ pub type Remedy =
 pub data Suggestion {
   remedy: Remedy,
   plans: List<Plan>,
-  troubles_left: Int,
-  extra_minutes: Int,
-  extra_late: Int,
+  troubles_left: Int = 0,
+  extra_minutes: Int = 0,
+  extra_late: Int = 0,
+  // When the last of the riders that it affects would be back at the hub.
+  home_at: Int = 0,
 }
 
 fn Suggestion.rank(self) -> (Int, Int) {
@@ -75,7 +78,8 @@ fn Desk.suggestions(self) -> List<Suggestion> {
   }
 
   for options in [@reorderings(), @meetings()] {
-    best = options.min_by(option => option.rank()) else continue
+    in_time = options.filter(option => option.home_at < cutoff_time)
+    best = in_time.min_by(option => option.rank()) else continue
     if best.troubles_left < to_beat { found.push(best) }
   }
 
@@ -127,7 +131,7 @@ fn Desk.weigh(self, remedy: Remedy, proposed: [Plan]) -> Suggestion? {
   plans = proposed.map(it => Plan { ..it, route: with_deposits(@riders[it.rider], it.route) })
   if not are_within_limits(@riders, plans) { return none }
 
-  var suggestion = Suggestion { remedy, plans, troubles_left: 0, extra_minutes: 0, extra_late: 0 }
+  var suggestion = Suggestion { remedy, plans }
   for each, before in @outlooks {
     if not plans.any(plan => plan.rider == each) and @riders[each].meeting() is none { continue }
     after = forecast_for(@riders, each, @now, plans: plans)
@@ -139,6 +143,7 @@ fn Desk.weigh(self, remedy: Remedy, proposed: [Plan]) -> Suggestion? {
 
     suggestion.extra_minutes += after.home_at - before.home_at
     suggestion.extra_late += after.late_count() - before.late_count()
+    suggestion.home_at = max(suggestion.home_at, after.home_at)
   }
 
   suggestion

@@ -105,5 +105,15 @@ test "whatever customers do, following the advice gets everyone home with the bo
   banked = day.reports.sum(it => if it.news is :deposited(_, amount) { amount } else { 0 })
   expect day.riders.sum(rider => rider.load.pouch.notes.total())
     == opening + day.riders.sum(rider => rider.load.value_with(:paid_cash)) - banked
-  expect day.minute < 17 * 60
+  expect day.minute < cutoff_time
+}
+
+test "no meeting is suggested that would keep a rider out past the cutoff" {
+  riders = [rider_with(Cash {}, [cash_parcel(:mushin, 2500)]), rider_with(Cash { n500: 1 }, [])]
+  expect advise(riders, 0, 16 * 60).map(it => it.remedy) == [:meeting]
+  expect advise(riders, 0, 16 * 60 + 40).is_empty()
+
+  var day = new_day(3980, :month_end)
+  follow_advice(edit day, (_, _, _) => {})
+  expect day.minute < cutoff_time
 }

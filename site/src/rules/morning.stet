@@ -125,17 +125,16 @@ fn parcels_for(
   parcels
 }
 
-// Most people pay in thousands. A few have a smaller note, or the exact money.
+// Most people pay in thousands. Some have a ₦500 note, and some count out the exact money with the
+// last of it in small notes, which restocks the pouch.
 fn cash_for(edit rng: Rng, price: Int) -> Payment {
-  smallest_note = match rng.below(10) {
-    0..=5 => 1000
-    6..=7 => 500
-    else => 50
-  }
-
-  plenty = Cash { n1000: 99, n500: 1, n200: 2, n100: 1, n50: 1 }
-  amount = price.ceil_div(smallest_note) * smallest_note
-  :cash(plenty.change_for(amount) else panic("these notes can make any multiple of 50"))
+  halves = price.ceil_div(500)
+  wallet = Cash { n1000: price / 1000 - 1, n500: 2, n200: 3, n100: 3, n50: 3 }
+  :cash(match rng.below(10) {
+    0..=5 => Cash { n1000: price.ceil_div(1000) }
+    6 => Cash { n1000: halves / 2, n500: halves % 2 }
+    else => wallet.change_for(price) else panic("the small notes make any multiple of 50 to 2,000")
+  })
 }
 
 fn customer_for(edit rng: Rng, parcel: Parcel, level: Level) -> Customer {
