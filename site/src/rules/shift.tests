@@ -1,0 +1,76 @@
+import ./advice { advise }
+import ./cash { Cash }
+import ./city { Place }
+import ./meetings
+import ./plan { Plan, moved, with_stop, without_stop }
+import ./route { Meeting }
+
+type Who = Int where 0 <= it <= 3
+type Few = Int where 0 <= it <= 9
+
+type Move =
+  | wait(u8)
+  | reorder(Who, Few, Few)
+  | remove(Who, Few)
+  | deposit(Who, Place)
+  | meet(Who, Who, Place, Few, Few)
+  | follow_advice(Who)
+  | transfer(Who)
+  | undo
+
+fn order_for(day: Day, move: Move) -> Order? {
+  riders = day.riders
+  match move {
+    :reorder(rider, from, to) if max(from, to) < riders[rider].route.size =>
+      :replan([Plan { rider, route: moved(riders[rider].route, from, to) }])
+    :remove(rider, at) if at < riders[rider].route.size => :replan(without_stop(riders, rider, at))
+    :deposit(rider, place) =>
+      :replan([Plan { rider, route: with_stop(riders[rider], :bank(place)) }])
+    :meet(rider, partner, place, n1000, n100) => {
+      meeting = Meeting { place, partner, gives: Cash { n1000 }, gets: Cash { n100 } }
+      :replan(meetings.at_place(riders, rider, meeting, day.minute))
+    }
+    :follow_advice(rider) => :replan((try advise(riders, rider, day.minute).first()).plans)
+    :transfer(rider) => :ask_for_transfer(rider)
+    else => none
+  }
+}
+
+test "whatever the dispatcher does, the day can be saved and resumed, and it ends balanced" (
+  number: DayNumber,
+  level: Level,
+  moves: List<Move>,
+) {
+  var shift = Shift(Logbook { number, level })
+  for move in moves {
+    if move is :wait(minutes) { shift.run_until(shift.day.minute + minutes % 40) }
+    if move == :undo { shift.undo() }
+    if order_for(shift.day, move) is some(order) { _ = shift.give(order) }
+  }
+
+  expect Shift(json.decode<Logbook>(json.encode(shift.logbook))) == shift
+  opening = shift.day.riders.sum(rider => rider.load.pouch.opening.total())
+  shift.run_until(19 * 60)
+  expect shift.day.is_over()
+  banked = shift.day.reports.sum(it => if it.news is :deposited(_, amount) { amount } else { 0 })
+  expect shift.day.riders.sum(rider => rider.load.pouch.notes.total())
+    == opening + shift.day.riders.sum(rider => rider.load.value_with(:paid_cash)) - banked
+}
+
+test "an order can be undone until the clock moves" {
+  fresh = Shift(Logbook { number: 1, level: :market })
+  var shift = copy fresh
+  expect not shift.can_undo()
+  expect shift.give(:replan([Plan { rider: 0, route: [] }]))
+  shift.undo()
+  expect shift == fresh
+  expect shift.give(:replan([Plan { rider: 0, route: [] }]))
+  shift.tick()
+  expect not shift.can_undo()
+}
+
+test "a logbook with nonsense in it still opens" {
+  orders: List<Given> = [Given { minute: -5, order: :sign_off(9) }]
+  shift = Shift(Logbook { number: 1, level: :quiet, minute: Int.max_value(), orders })
+  expect shift.day.is_over() and shift.logbook.orders.is_empty()
+}
