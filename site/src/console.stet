@@ -1,0 +1,70 @@
+// The console's state: the day being worked, its clock, and the rider in focus.
+import storage
+import ./rules/forecast { forecast_for }
+import ./rules/shift { Logbook, Shift }
+
+// This day opens with a reorder, a meeting and a deposit all on offer.
+const first_day = Logbook { number: 3, level: :market }
+
+pub table Speed | title: Str | minutes_a_second: F64 {
+  steady        | "1×"       | 2.0
+  brisk         | "3×"       | 6.0
+  rush          | "8×"       | 16.0
+}
+
+live saved = storage.slot("logbook", first_day)
+var shift = Shift(@saved.value)
+
+pub live day = @shift.day
+pub live logbook = @shift.logbook
+
+pub live forecasts =
+  List.filled_by(@day.riders.size, index => forecast_for(@day.riders, index, @day.minute))
+
+pub var is_running = false
+pub var speed = Speed.steady
+pub var selected: Size = 0
+
+// How much of the current minute has passed, so that riders glide between ticks.
+pub var fraction = 0.0
+
+pub fn select(rider: Size) { @selected = rider }
+
+pub fn set_speed(chosen: Speed) { @speed = chosen }
+
+pub fn toggle_clock() { @is_running = not @is_running and not @day.is_over() }
+
+task run_clock {
+  run while @is_running
+
+  var last_frame = await Window.next_frame()
+  loop {
+    now = await Window.next_frame()
+
+    // A hidden tab gets no frames, so a long gap counts as a short one.
+    @fraction += min(now - last_frame, 250.0) / 1000.0 * @speed.minutes_a_second
+    last_frame = now
+    while @fraction >= 1.0 {
+      @fraction -= 1.0
+      tick()
+    }
+  }
+}
+
+// The clock stops as soon as a rider does, so that the dispatcher has time to think.
+fn tick() {
+  heard = @day.reports.size
+  @shift.tick()
+  @saved.set(@logbook)
+  if @day.reports[heard..].first_where(report => report.news is :stopped(_, _)) is some(report) {
+    select(report.rider)
+    halt()
+  }
+
+  if @day.is_over() { halt() }
+}
+
+fn halt() {
+  @is_running = false
+  @fraction = 0.0
+}

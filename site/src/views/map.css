@@ -1,0 +1,49 @@
+.map {
+  --land: light-dark(#efe6cf, #2b2720);
+  position: relative;
+  overflow: hidden;
+  min-height: 0;
+  aspect-ratio: 1000 / 735;
+  width: 100%;
+  background: light-dark(#bfe0e3, #12292e);
+}
+
+@media (min-width: 1180px) and (min-height: 600px) {
+  .map { aspect-ratio: auto }
+}
+
+.city { display: block; width: 100%; height: 100%; overflow: visible; user-select: none }
+
+.trail {
+  fill: none;
+  stroke: var(--rider);
+  stroke-width: 3;
+  stroke-linejoin: round;
+  stroke-linecap: round;
+  opacity: 0.45;
+}
+
+.trail.selected { stroke-width: 5.5; opacity: 1 }
+
+.doors, .marker { cursor: pointer }
+
+.pin { color: var(--rider) }
+.pin circle, .pin rect { fill: var(--panel); stroke: var(--rider); stroke-width: 2.5 }
+.pin text { fill: currentColor; font-size: 14px; font-weight: 700; text-anchor: middle }
+.selected .pin { color: var(--panel) }
+.selected .pin circle, .selected .pin rect { fill: var(--rider) }
+.doors .pin .alarm { fill: #e5372833; stroke: #e53728; stroke-width: 3; stroke-dasharray: 5 3.1 }
+
+.past circle { fill: var(--rider); opacity: 0.5 }
+.past path { fill: none; stroke: var(--panel); stroke-width: 2.2; stroke-linecap: round }
+.past.undelivered circle { fill: var(--muted-foreground); opacity: 0.8 }
+
+.marker { color: var(--panel) }
+.marker path { fill: var(--rider); stroke: var(--panel); stroke-width: 2.5; stroke-linejoin: round }
+.marker.stopped path { fill: var(--bad) }
+
+@media (prefers-reduced-motion: no-preference) {
+  .marker.stopped path { animation: blink 0.6s infinite alternate }
+}
+
+@keyframes blink { to { fill: var(--rider) } }

@@ -1,0 +1,142 @@
+// The live map, with each rider, their doors and the way that they'll go.
+import icons { Icon }
+import extra/zoomable { Zoomable }
+import ../console
+import ../rules/city { Place }
+import ../rules/forecast { Step }
+import ../rules/parcel { Parcel }
+import ../rules/rider { Rider }
+import ../rules/route { Stop }
+import ./scenery { Landmarks, Scenery, line_through }
+
+pub view CityMap() {
+  live riders = console.day.riders
+
+  <div class="map panel">
+    <Zoomable label="Map of Lagos" most={3.0} fills>
+      <svg
+        class="city"
+        viewBox="0 -15 1000 735"
+        role="img"
+        aria-label="The riders and their routes"
+      >
+        <Scenery/>
+        for index, rider in @riders key index { <Trail index={index} rider={rider}/> }
+        <Landmarks/>
+        for index, rider in @riders key index { <Doors index={index} rider={rider}/> }
+        for index, rider in @riders key index { <Marker index={index} rider={rider}/> }
+      </svg>
+    </Zoomable>
+  </div>
+}
+
+// Where a rider is at this moment, which may be between two junctions.
+fn position(rider: Rider) -> (F64, F64) {
+  to = rider.place
+  :riding(from, since) = rider.activity else return (F64(to.x), F64(to.y))
+  share = (F64(console.day.minute - since) + console.fraction) / F64(rider.busy_until - since)
+  (F64(from.x) + F64(to.x - from.x) * share, F64(from.y) + F64(to.y - from.y) * share)
+}
+
+// Every junction from the rider's next one to their last stop, or to the hub if there are none.
+fn junctions(rider: Rider, route: [Stop]) -> List<Place> {
+  var places: List<Place> = [rider.place]
+  for stop in route {
+    places.append(city.path(places[places.size - 1], rider.place_of(stop)))
+  }
+
+  if route.is_empty() { places.append(city.path(rider.place, city.hub)) }
+  places
+}
+
+view Trail(index: Size, rider: Rider) {
+  live ahead = line_through(junctions(rider, rider.route))
+  live here = position(rider)
+
+  <polyline
+    class="trail rider-{index}"
+    class.selected={index == console.selected}
+    points="{@here.0.to_fixed(1)},{@here.1.to_fixed(1)} {@ahead}"
+  />
+}
+
+view Doors(index: Size, rider: Rider) {
+  <g
+    class="doors rider-{index}"
+    class.selected={index == console.selected}
+    on.click={console.select(index)}
+  >
+    for number, parcel in rider.load.parcels key number {
+      if not rider.route.has(:door(number)) { <PastDoor parcel={parcel}/> }
+    }
+    for position, step in console.forecasts[index].steps key position {
+      <Pin step={step} number={position + 1}/>
+    }
+  </g>
+}
+
+view PastDoor(parcel: Parcel) {
+  <g
+    class="past"
+    class.undelivered={not parcel.is_delivered()}
+    transform="translate({parcel.place.x} {parcel.place.y})"
+  >
+    <circle r="9"/>
+    <path
+      d={if parcel.is_delivered() { "M -4 0 l 3 3 l 5 -6" } else { "M -3 -3 l 6 6 m 0 -6 l -6 6" }}
+    />
+  </g>
+}
+
+// A door's pin is on its junction. A bank's or a meeting's is beside it, as a door may be there
+// too.
+view Pin(step: Step, number: Int) {
+  <g
+    class="pin"
+    class.trouble={step.is_trouble()}
+    transform="translate({step.place.x} {step.place.y})"
+  >
+    match step.stop {
+      :door(_) => {
+        if step.is_trouble() { <circle class="alarm" r="18"/> }
+        <circle r="12"/>
+        <text y="5">"{number}"</text>
+      }
+      :bank(_) => {
+        <rect x="18" y="-33" width="20" height="20" rx="5"/>
+        <text x="28" y="-18">"{number}"</text>
+      }
+      :meeting(_) => {
+        <rect x="-52" y="-12" width="38" height="24" rx="12"/>
+        <Icon name={icons.handshake} x="-47" y="-8" width="16" height="16"/>
+        <text x="-24" y="5">"{number}"</text>
+      }
+    }
+  </g>
+}
+
+// Each rider's marker leans its own way, so that none hides another at the same junction.
+view Marker(index: Size, rider: Rider) {
+  live here = position(rider)
+  live lean = [-24, 24, -72, 72][index % 4]
+
+  <g
+    class="marker rider-{index}"
+    class.stopped={rider.is_stopped()}
+    transform="translate({@here.0.to_fixed(1)} {@here.1.to_fixed(1)})"
+    on.click={console.select(index)}
+  >
+    <g transform="rotate({@lean}) translate(0 -40)">
+      <path d="M 0 34 L -13 12 A 17.5 17.5 0 1 1 13 12 Z"/>
+      <g transform="rotate({-@lean})">
+        <Icon
+          name={if rider.is_stopped() { icons.octagon_alert } else { icons.motorbike }}
+          x="-11"
+          y="-11"
+          width="22"
+          height="22"
+        />
+      </g>
+    </g>
+  </g>
+}

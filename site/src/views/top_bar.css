@@ -1,0 +1,40 @@
+/* The two lines along the bottom are a danfo's stripes. */
+.top-bar {
+  display: flex;
+  flex-wrap: wrap;
+  align-items: center;
+  gap: 8px 28px;
+  padding: 8px 16px 17px;
+  color: var(--ink);
+  background:
+    linear-gradient(var(--ink) 3px, transparent 3px 6px, var(--ink) 6px) bottom / 100% 9px no-repeat,
+    var(--danfo);
+  --ring: var(--ink);
+}
+
+hgroup { display: block }
+h1 { margin: 0; font-size: 1.45rem; font-weight: 900; font-style: italic; line-height: 1.1 }
+hgroup p { margin: 0; color: inherit; font-size: 0.8rem }
+
+.clock { display: flex; align-items: center; gap: 10px }
+time { font-size: 1.7rem; font-weight: 800; line-height: 1 }
+
+button { color: var(--ink); background: transparent; border: 1px solid #1d1a1455; box-shadow: none }
+button:hover { background: #1d1a1418 }
+button.play, button[aria-pressed="true"] { color: var(--danfo); background: var(--ink) }
+.play { min-width: 10.5rem; font-weight: 700 }
+
+.speeds { display: flex; gap: 3px }
+.speeds button { padding-inline: 9px }
+
+.totals { display: flex; gap: 24px; margin: 0 0 0 auto }
+.totals div { display: block }
+dt { color: inherit; font-size: 0.75rem }
+dd { margin: 0; font-size: 1.05rem; font-weight: 800; line-height: 1.2 }
+
+@media (max-width: 700px) {
+  .top-bar { padding-inline: 12px }
+  .clock { order: 1; width: 100% }
+  .play { flex: 1; min-width: 0 }
+  .totals { order: 2; width: 100%; justify-content: space-between }
+}

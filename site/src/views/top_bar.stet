@@ -1,0 +1,60 @@
+// The bar along the top, with the clock and the day's running totals.
+import icons { Icon }
+import ../console { Speed }
+import ../rules/day { opening_time }
+import ../wording { clock, naira }
+
+pub view TopBar() {
+  <header class="top-bar">
+    <hgroup>
+      <h1>"Change Dey"</h1>
+      <p>"Day {console.logbook.number} · {console.logbook.level.title}"</p>
+    </hgroup>
+    <ClockControls/>
+    <Totals/>
+  </header>
+}
+
+view ClockControls() {
+  <div class="clock">
+    <time>{clock(console.day.minute)}</time>
+    if not console.day.is_over() {
+      <button class="play" on.click={console.toggle_clock()}>
+        if console.is_running {
+          <Icon name={icons.pause}/>
+          "Pause"
+        } else {
+          <Icon name={icons.play}/>
+          if console.day.minute == opening_time { "Send riders out" } else { "Resume" }
+        }
+      </button>
+      <div class="speeds" role="group" aria-label="Speed">
+        for speed in Speed.all {
+          <button aria-pressed={speed == console.speed} on.click={console.set_speed(speed)}>
+            {speed.title}
+          </button>
+        }
+      </div>
+    }
+  </div>
+}
+
+view Totals() {
+  live riders = console.day.riders
+  live parcels = @riders.flat_map(rider => rider.load.parcels)
+
+  <dl class="totals">
+    <div>
+      <dt>"Delivered"</dt>
+      <dd>"{@parcels.count(parcel => parcel.is_delivered())} of {@parcels.size}"</dd>
+    </div>
+    <div>
+      <dt>"In pouches"</dt>
+      <dd>{naira(@riders.sum(rider => rider.load.pouch.notes.total()))}</dd>
+    </div>
+    <div>
+      <dt>"Banked"</dt>
+      <dd>{naira(@riders.sum(rider => rider.load.pouch.deposited))}</dd>
+    </div>
+  </dl>
+}
