@@ -36,3 +36,10 @@ body { background: var(--desk); font-variant-numeric: tabular-nums }
   text-transform: uppercase;
   color: var(--muted-foreground);
 }
+
+/* These are roughly the colors of the real notes. */
+.note-n1000 { --note: #8a6446 }
+.note-n500 { --note: #6759a8 }
+.note-n200 { --note: #2a7f8a }
+.note-n100 { --note: #bd4468 }
+.note-n50 { --note: #3f74b8 }

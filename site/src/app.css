@@ -7,7 +7,7 @@
 @media (min-width: 1180px) and (min-height: 600px) {
   .app:has(.console) { height: 100dvh }
 
-  .console { flex: 1; min-height: 0; grid-template-rows: minmax(0, 1fr) }
+  .console { flex: 1; min-height: 0; grid-template: minmax(0, 1fr) / minmax(0, 1fr) 350px }
 
   .middle { grid-template-rows: minmax(0, 1fr) auto }
 }

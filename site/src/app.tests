@@ -1,8 +1,10 @@
-import test_tabs { css, open_tab, wait }
+import test_tabs { css, wait }
+import ./steps { open_console, pick_rider, run_until_halt, stops }
 
-test "the clock runs only between Send and Pause" with test_tabs {
-  tab = open_tab("/")
-  tab.set_frame_rate(4)
+with test_tabs
+
+test "the clock runs only between Send and Pause" {
+  tab = open_console()
   wait(5s)
   expect tab.texts(css("time")) == ["09:00"]
   tab.click("Send riders out")
@@ -12,4 +14,60 @@ test "the clock runs only between Send and Pause" with test_tabs {
   expect tab.texts(css("time")) == ["09:10"]
   tab.reload()
   expect tab.texts(css("time")) == ["09:10"] and tab.is_visible("Resume")
+}
+
+test "the cards show each opening pouch, note by note" {
+  tab = open_console()
+  expect tab.texts(css(".carrying")) == ["₦2,500", "₦2,550", "₦4,000", "₦3,050"]
+  expect tab.texts(css(".rider-0 .count")) == ["1 of", "1 of", "2 of", "4 of", "4 of"]
+  expect tab.texts(css(".totals dd")) == ["0 of 28", "₦12,100", "₦0"]
+}
+
+// Tunde's first three doors would bring ₦2,500 up to ₦17,000, and the fourth is for ₦8,250.
+test "a route says what each customer will pay, and where that goes wrong" {
+  tab = open_console()
+  expect tab.texts(css(".stop .how"))[..2] == ["₦7,200, pays ₦7,500 cash", "₦2,050 in exact cash"]
+  expect tab.texts(css(".stop.trouble b"))[0] == "Yetunde, Ogba"
+  expect tab.texts(css(".stop strong"))[0] == "₦250 over the limit"
+}
+
+// Amaka takes ₦6,500, ₦5,500 and ₦7,000 in cash, and then Chief Coker's ₦4,950 is too much.
+test "when a rider is stopped, the clock stops and the console turns to them" {
+  tab = open_console()
+  run_until_halt(tab)
+  expect tab.texts(css("time")) == ["10:55"]
+  expect tab.texts(css(".rider-panel h2")) == ["Amaka"]
+  expect tab.texts(css(".rider-1 .doing")) == ["Stopped in Oworo"]
+  expect tab.texts(css(".rider-1 .count")) == ["20 of", "2 of", "1 of", "2 of", "3 of"]
+  expect tab.texts(css(".stop strong"))[0] == "₦1,500 over the limit"
+  expect tab.texts(css(".carrying")) == ["₦20,000", "₦21,550", "₦24,300", "₦6,350"]
+  expect tab.texts(css(".totals dd")) == ["18 of 28", "₦72,200", "₦0"]
+}
+
+test "stops can be moved, removed and put back, and each change undone" {
+  tab = open_console()
+  before = stops(tab)
+  tab.press_in("Move Ronke, Oshodi", "space")
+  tab.press("down")
+  tab.press("space")
+  expect stops(tab) == [before[1], before[0]] + before[2..]
+
+  tab.click("Remove Halima, Ajao Estate")
+  expect stops(tab).size == 6 and tab.is_visible("Going back to the hub")
+  tab.click("Put back Halima")
+  expect stops(tab).size == 7 and not tab.is_visible("Going back to the hub")
+
+  for _ in 0..3 { tab.click("Undo") }
+  expect stops(tab) == before and tab.is_disabled("Undo")
+}
+
+test "a deposit goes in where the bank is on the way, even twice" {
+  tab = open_console()
+  for _ in 0..2 {
+    tab.click("Add a deposit")
+    tab.click("Bank in Ikeja")
+  }
+
+  expect stops(tab).count(stop => stop == "Deposit in Ikeja") == 2
+  expect tab.texts(css(".home"))[0].starts_with("Back at the hub by 12:31.")
 }

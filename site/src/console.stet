@@ -1,6 +1,10 @@
 // The console's state: the day being worked, its clock, and the rider in focus.
 import storage
+import widgets/toasts
+import ./rules/day { Order }
 import ./rules/forecast { forecast_for }
+import ./rules/plan { Plan }
+import ./rules/route { Stop }
 import ./rules/shift { Logbook, Shift }
 
 // This day opens with a reorder, a meeting and a deposit all on offer.
@@ -18,6 +22,8 @@ var shift = Shift(@saved.value)
 pub live day = @shift.day
 pub live logbook = @shift.logbook
 
+pub live can_undo = @shift.can_undo()
+
 pub live forecasts =
   List.filled_by(@day.riders.size, index => forecast_for(@day.riders, index, @day.minute))
 
@@ -33,6 +39,20 @@ pub fn select(rider: Size) { @selected = rider }
 pub fn set_speed(chosen: Speed) { @speed = chosen }
 
 pub fn toggle_clock() { @is_running = not @is_running and not @day.is_over() }
+
+pub fn give(order: Order) {
+  if not @shift.give(order) { toasts.show("It's too late for that order.", kind: :warning) }
+  @saved.set(@logbook)
+}
+
+pub fn replan(plans: [Plan]) { give(:replan(plans)) }
+
+pub fn set_route(rider: Size, route: [Stop]) { replan([Plan { rider, route }]) }
+
+pub fn undo() {
+  @shift.undo()
+  @saved.set(@logbook)
+}
 
 task run_clock {
   run while @is_running

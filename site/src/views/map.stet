@@ -9,6 +9,7 @@ import ../rules/rider { Rider }
 import ../rules/route { Stop }
 import ./scenery { Landmarks, Scenery, line_through }
 
+// Clicking a rider here is a shortcut for the pointer. Their card does the same for the keyboard.
 pub view CityMap() {
   live riders = console.day.riders
 
@@ -64,6 +65,7 @@ view Doors(index: Size, rider: Rider) {
   <g
     class="doors rider-{index}"
     class.selected={index == console.selected}
+    role="presentation"
     on.click={console.select(index)}
   >
     for number, parcel in rider.load.parcels key number {
@@ -124,6 +126,7 @@ view Marker(index: Size, rider: Rider) {
     class="marker rider-{index}"
     class.stopped={rider.is_stopped()}
     transform="translate({@here.0.to_fixed(1)} {@here.1.to_fixed(1)})"
+    role="presentation"
     on.click={console.select(index)}
   >
     <g transform="rotate({@lean}) translate(0 -40)">

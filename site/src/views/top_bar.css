@@ -32,8 +32,11 @@ button.play, button[aria-pressed="true"] { color: var(--danfo); background: var(
 dt { color: inherit; font-size: 0.75rem }
 dd { margin: 0; font-size: 1.05rem; font-weight: 800; line-height: 1.2 }
 
+.tools { display: flex; gap: 4px }
+
 @media (max-width: 700px) {
   .top-bar { padding-inline: 12px }
+  .tools { margin-left: auto }
   .clock { order: 1; width: 100% }
   .play { flex: 1; min-width: 0 }
   .totals { order: 2; width: 100%; justify-content: space-between }

@@ -12,6 +12,12 @@ pub view TopBar() {
     </hgroup>
     <ClockControls/>
     <Totals/>
+    <div class="tools">
+      <button disabled={not console.can_undo} on.click={console.undo()}>
+        <Icon name={icons.undo_2}/>
+        "Undo"
+      </button>
+    </div>
   </header>
 }
 
