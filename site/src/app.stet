@@ -1,5 +1,6 @@
 import widgets/toasts
 import widgets/tooltips
+import ./views/look_ahead { LookAhead }
 import ./views/map { CityMap }
 import ./views/rider_cards { RiderCards }
 import ./views/rider_panel { RiderPanel }
@@ -9,6 +10,7 @@ view Page() {
   <div class="app">
     <TopBar/>
     <main class="console">
+      <div class="side"><LookAhead/></div>
       <section class="middle"><CityMap/><RiderCards/></section>
       <RiderPanel/>
     </main>

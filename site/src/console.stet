@@ -1,6 +1,7 @@
 // The console's state: the day being worked, its clock, and the rider in focus.
 import storage
 import widgets/toasts
+import ./rules/advice { advise }
 import ./rules/day { Order }
 import ./rules/forecast { forecast_for }
 import ./rules/plan { Plan }
@@ -8,7 +9,7 @@ import ./rules/route { Stop }
 import ./rules/shift { Logbook, Shift }
 
 // This day opens with a reorder, a meeting and a deposit all on offer.
-const first_day = Logbook { number: 3, level: :market }
+const first_day = Logbook { number: 269, level: :market }
 
 pub table Speed | title: Str | minutes_a_second: F64 {
   steady        | "1×"       | 2.0
@@ -34,13 +35,35 @@ pub var selected: Size = 0
 // How much of the current minute has passed, so that riders glide between ticks.
 pub var fraction = 0.0
 
-pub fn select(rider: Size) { @selected = rider }
+pub live suggestions = if @day.takes_new_routes() {
+  advise(@day.riders, @selected, @day.minute)
+} else {
+  []
+}
+
+// The position of the suggestion that's being pointed at, which the map then shows.
+var previewing: Size? = none
+pub live preview = @previewing.map(position => @suggestions.get(position)?.plans else []) else []
+
+// The forecasts as they'd be if the suggestion in preview were taken.
+pub live shown_forecasts = List.filled_by(
+  @day.riders.size,
+  index => forecast_for(@day.riders, index, @day.minute, plans: @preview),
+)
+
+pub fn select(rider: Size) {
+  @selected = rider
+  @previewing = none
+}
+
+pub fn show_preview(position: Size?) { @previewing = position }
 
 pub fn set_speed(chosen: Speed) { @speed = chosen }
 
 pub fn toggle_clock() { @is_running = not @is_running and not @day.is_over() }
 
 pub fn give(order: Order) {
+  @previewing = none
   if not @shift.give(order) { toasts.show("It's too late for that order.", kind: :warning) }
   @saved.set(@logbook)
 }

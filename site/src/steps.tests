@@ -1,8 +1,11 @@
-// Steps that the page tests share. The page opens on day 3, a market day.
-import test_tabs { BrowserTab, css, open_tab, wait }
+// Steps that the page tests share.
+import test_tabs { BrowserTab, css, open_blank_tab, wait }
 
-pub fn open_console() -> BrowserTab {
-  tab = open_tab("/")
+// Opens the console on the morning of a market day.
+pub fn open_console(day: Int = 3) -> BrowserTab {
+  tab = open_blank_tab()
+  tab.store(:local, "logbook", `{"level": "market", "number": ` + "{day}\}")
+  tab.visit("/")
   tab.resize(1440, 900)
   tab.set_frame_rate(4)
   tab
@@ -17,4 +20,12 @@ pub fn run_until_halt(tab: BrowserTab) {
   tab.click("8×")
   tab.click(css(".play"))
   while tab.is_visible("Pause") { wait(2s) }
+}
+
+// Runs the clock for this many minutes, in which no rider may be stopped.
+pub fn run_for(tab: BrowserTab, minutes: Int) {
+  tab.click("1×")
+  tab.click(css(".play"))
+  wait(500ms * minutes + 250ms)
+  tab.click("Pause")
 }

@@ -30,8 +30,9 @@ pub data Suggestion {
   home_at: Int = 0,
 }
 
-fn Suggestion.rank(self) -> (Int, Int) {
-  (@troubles_left, @extra_minutes + minutes_for_late_parcel * @extra_late)
+// Giving up a sale is quick, but it comes last.
+fn Suggestion.rank(self) -> (Bool, Int, Int) {
+  (@remedy is :take_back(_), @troubles_left, @extra_minutes + minutes_for_late_parcel * @extra_late)
 }
 
 // The best suggestion of each kind for one rider, with the best of all first.
@@ -89,7 +90,7 @@ fn Desk.suggestions(self) -> List<Suggestion> {
     }
   }
 
-  if found.is_empty() and rider.is_stopped() and rider.route[0] is :door(parcel) {
+  if rider.is_stopped() and rider.route[0] is :door(parcel) {
     if @weigh(:take_back(parcel), @alone(rider.route[1..])) is some(take_back) {
       found.push(take_back)
     }

@@ -25,6 +25,16 @@
 
 .trail.selected { stroke-width: 5.5; opacity: 1 }
 
+.trail.replaced { opacity: 0.15 }
+
+.proposal {
+  fill: none;
+  stroke: var(--rider);
+  stroke-width: 5.5;
+  stroke-linejoin: round;
+  stroke-dasharray: 11 6;
+}
+
 .doors, .marker { cursor: pointer }
 
 .pin { color: var(--rider) }
@@ -43,7 +53,9 @@
 .marker.stopped path { fill: var(--bad) }
 
 @media (prefers-reduced-motion: no-preference) {
+  .proposal { animation: march 0.7s linear infinite }
   .marker.stopped path { animation: blink 0.6s infinite alternate }
 }
 
 @keyframes blink { to { fill: var(--rider) } }
+@keyframes march { to { stroke-dashoffset: -17 } }

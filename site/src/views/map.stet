@@ -23,6 +23,12 @@ pub view CityMap() {
       >
         <Scenery/>
         for index, rider in @riders key index { <Trail index={index} rider={rider}/> }
+        for plan in console.preview key plan.rider {
+          <polyline
+            class="proposal rider-{plan.rider}"
+            points={line_through(junctions(@riders[plan.rider], plan.route))}
+          />
+        }
         <Landmarks/>
         for index, rider in @riders key index { <Doors index={index} rider={rider}/> }
         for index, rider in @riders key index { <Marker index={index} rider={rider}/> }
@@ -57,11 +63,14 @@ view Trail(index: Size, rider: Rider) {
   <polyline
     class="trail rider-{index}"
     class.selected={index == console.selected}
+    class.replaced={console.preview.any(plan => plan.rider == index)}
     points="{@here.0.to_fixed(1)},{@here.1.to_fixed(1)} {@ahead}"
   />
 }
 
 view Doors(index: Size, rider: Rider) {
+  live steps = console.shown_forecasts[index].steps
+
   <g
     class="doors rider-{index}"
     class.selected={index == console.selected}
@@ -69,9 +78,9 @@ view Doors(index: Size, rider: Rider) {
     on.click={console.select(index)}
   >
     for number, parcel in rider.load.parcels key number {
-      if not rider.route.has(:door(number)) { <PastDoor parcel={parcel}/> }
+      if not @steps.any(step => step.stop == :door(number)) { <PastDoor parcel={parcel}/> }
     }
-    for position, step in console.forecasts[index].steps key position {
+    for position, step in @steps key position {
       <Pin step={step} number={position + 1}/>
     }
   </g>

@@ -3,6 +3,7 @@ import icons { Icon }
 import extra/sortable { Sortable }
 import widgets/menus
 import ../console
+import ./clicks { is_first_click }
 import ../rules/city
 import ../rules/day { cutoff_time }
 import ../rules/forecast { Step }
@@ -90,7 +91,11 @@ view StopRow(index: Size, rider: Rider, position: Size, step: Step) {
       class="ghost icon small"
       aria-label="Remove {@title}"
       data-tip="Take off the route"
-      on.click={console.replan(without_stop(console.day.riders, index, position))}
+      on.click={
+        if is_first_click(event) {
+          console.replan(without_stop(console.day.riders, index, position))
+        }
+      }
     >
       <Icon name={icons.x}/>
     </button>

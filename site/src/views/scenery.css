@@ -8,7 +8,7 @@ polyline { fill: none; stroke-linejoin: round; stroke-linecap: round }
 text { text-anchor: middle }
 
 .name {
-  font-size: 14.5px;
+  font-size: 15.5px;
   fill: light-dark(#5a5140, #c5bba6);
   stroke: var(--land);
   stroke-width: 4;

@@ -1,0 +1,113 @@
+// The next trouble on each route, and what could be done about the selected rider's.
+import icons { Drawing, Icon }
+import ../advice_wording {
+  minutes_text, suggestion_text, suggestion_title, warning_text, warning_title,
+}
+import ../console
+import ./clicks { is_first_click }
+import ../rules/advice { Remedy, Suggestion }
+import ../rules/day { minutes_for_transfer }
+import ../rules/forecast { Step }
+import ../rules/rider { Rider }
+import ../wording { clock }
+
+pub view LookAhead() {
+  <section class="look-ahead panel" aria-label="Look-ahead" tabindex="-1">
+    <h2 class="eyebrow">"Look-ahead"</h2>
+    for index, rider in console.day.riders key index {
+      if console.forecasts[index].first_trouble() is some(step) {
+        <Warning index={index} rider={rider} step={step}/>
+      } else {
+        <p class="clear rider-{index}">
+          <Icon name={icons.circle_check}/>
+          <b>{rider.name}</b>
+          if rider.route.is_empty() { " has no more stops" } else { " has a clear route" }
+        </p>
+      }
+    }
+  </section>
+}
+
+view Warning(index: Size, rider: Rider, step: Step) {
+  live is_open = index == console.selected
+
+  <div class="alarm rider-{index}" class.stopped={rider.is_stopped()}>
+    <button class="plain summary" aria-expanded={@is_open} on.click={console.select(index)}>
+      <Icon name={if rider.is_stopped() { icons.octagon_alert } else { icons.triangle_alert }}/>
+      <span class="lines">
+        <span class="whose">
+          <b>{rider.name}</b>
+          if rider.is_stopped() { " is stopped" } else { " at {clock(step.minute)}" }
+          if not @is_open { <span class="open">"See fixes"</span> }
+        </span>
+        <strong>{warning_title(step)}</strong>
+      </span>
+    </button>
+    if @is_open { <Fixes index={index} rider={rider} step={step}/> }
+  </div>
+}
+
+view Fixes(index: Size, rider: Rider, step: Step) {
+  <div class="fixes">
+    <p class="why">{warning_text(rider, step)}</p>
+    if rider.transfer_to_ask_for() is not none {
+      <button
+        class="plain fix transfer"
+        on.click={if is_first_click(event) { console.give(:ask_for_transfer(index)) }}
+      >
+        <Icon name={icons.smartphone}/>
+        <b>"Ask for a transfer"</b>
+        <span class="detail">"Takes {minutes_for_transfer} minutes, and not everyone can."</span>
+      </button>
+    }
+    for position, suggestion in console.suggestions key position {
+      <Fix index={index} position={position} suggestion={suggestion}/>
+    }
+    if console.suggestions.is_empty() {
+      <p class="why no-fix">
+        "Nothing would help just now. A fix may turn up as the pouches change, "
+        "or the customer may agree to a transfer at the door."
+      </p>
+    }
+  </div>
+}
+
+fn icon_for(remedy: Remedy) -> Drawing {
+  match remedy {
+    :deposit => icons.landmark
+    :reorder(_, _) => icons.arrow_up_down
+    :meeting => icons.handshake
+    :call_off_meeting => icons.ban
+    :take_back(_) => icons.undo_2
+  }
+}
+
+view Fix(index: Size, position: Size, suggestion: Suggestion) {
+  live detail = suggestion_text(console.day.riders, suggestion)
+
+  <button
+    class="plain fix"
+    on.click={if is_first_click(event) { console.replan(suggestion.plans) }}
+    on.pointerenter={console.show_preview(position)}
+    on.pointerleave={console.show_preview(none)}
+    on.focus={console.show_preview(position)}
+    on.blur={console.show_preview(none)}
+  >
+    <Icon name={icon_for(suggestion.remedy)}/>
+    <b>{suggestion_title(console.day.riders, index, suggestion)}</b>
+    if not @detail.is_empty() { <span class="detail">{@detail}</span> }
+    <span class="effects">
+      if suggestion.troubles_left == 0 {
+        <span class="badge success">"Clears the route"</span>
+      } else {
+        <span class="badge warning">
+          "{suggestion.troubles_left.with_noun("problem", "problems")} left"
+        </span>
+      }
+      <span class="badge">{minutes_text(suggestion.extra_minutes)}</span>
+      if suggestion.extra_late > 0 {
+        <span class="badge danger">"{suggestion.extra_late} more late"</span>
+      }
+    </span>
+  </button>
+}

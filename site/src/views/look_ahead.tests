@@ -1,0 +1,66 @@
+import test_tabs { css }
+import ../steps { open_console, pick_rider, run_for, run_until_halt, stops }
+
+with test_tabs
+
+test "the morning's warnings name the first trouble on each route" {
+  tab = open_console()
+  expect tab.texts(css(".summary strong"))
+    == ["Too much cash in Ogba", "Too much cash in Ogudu", "Too much cash in Surulere"]
+  expect tab.texts(css(".why"))
+    == ["Yetunde's ₦8,250 would take the pouch to ₦25,250, and the limit is ₦25,000."]
+  expect tab.texts(css(".clear")) == ["Efe has a clear route"]
+}
+
+test "a suggested deposit costs the time that it says, and clears the warning" {
+  tab = open_console()
+  pick_rider(tab, "Amaka")
+  expect tab.texts(css(".fix b")) == ["Deposit in Gbagada"]
+  expect tab.texts(css(".fix .badge")) == ["Clears the route", "+32 min"]
+  expect tab.has_text(css(".home"), "by 11:41")
+  tab.click(css(".fix"))
+  expect tab.has_text(css(".home"), "by 12:13")
+  expect tab.texts(css(".clear")) == ["Amaka has a clear route", "Efe has a clear route"]
+}
+
+// Tunde gives ₦300, ₦800 and ₦100 in change before Mama Tobi's door, and takes in one ₦500.
+test "a change shortage lists the notes that will be left, and a reorder mends it" {
+  tab = open_console(day: 269)
+  expect tab.texts(css(".why")) == [
+    "Mama Tobi needs ₦450 back from ₦4,000, and Tunde will have only 2 × ₦500 + ₦100 + 3 × ₦50.",
+  ]
+  tab.click(css(".fix", showing: "Move Chinedu before Ifeoma"))
+  expect stops(tab)[..2] == ["Chinedu, Ilupeju", "Ifeoma, Ajao Estate"]
+  expect tab.count(css(".stop.trouble")) == 0
+}
+
+test "a suggested meeting shows on the map first, and then moves the notes that it named" {
+  tab = open_console(day: 269)
+  meet = css(".fix", showing: "Musa breaks a ₦1,000 into ₦500 + 2 × ₦200 + ₦100.")
+  tab.hover(meet)
+  expect tab.count(css(".proposal")) == 2 and stops(tab).size == 7
+  tab.click(meet)
+  expect tab.count(css(".proposal")) == 0 and stops(tab)[0] == "Meet Musa in Yaba"
+  run_for(tab, 2)
+  expect tab.texts(css(".rider-0 .count")) == ["0 of", "3 of", "4 of", "5 of", "3 of"]
+  expect tab.texts(css(".rider-2 .count")) == ["2 of", "0 of", "0 of", "3 of", "2 of"]
+}
+
+test "a double click takes one suggestion, and not the next as well" {
+  tab = open_console()
+  tab.double_click(css(".fix", showing: "Deposit in Ikeja twice"))
+  tab.click("Undo")
+  expect tab.is_disabled("Undo")
+}
+
+test "a stopped rider can ask for a transfer, which frees them" {
+  tab = open_console()
+  run_until_halt(tab)
+  expect tab.texts(css(".fix b"))
+    == ["Ask for a transfer", "Deposit in Gbagada", "Take Chief Coker's parcel back"]
+  tab.click(css(".transfer"))
+  expect tab.texts(css(".rider-1 .doing")) == ["Waiting for a transfer"]
+  run_for(tab, 15)
+  expect tab.texts(css(".off-route li")).last() == "Chief Coker, ₦4,950 Paid by phone"
+  expect tab.texts(css(".rider-1 .carrying")) == ["₦21,550"]
+}
