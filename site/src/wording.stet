@@ -8,6 +8,10 @@ pub fn naira(amount: Int) -> Text {
   if amount < 0 { "−₦{amount.abs().with_commas()}" } else { "₦{amount.with_commas()}" }
 }
 
+pub fn signed_naira(amount: Int) -> Text {
+  if amount > 0 { "+{naira(amount)}" } else { naira(amount) }
+}
+
 pub fn clock(minute: Int) -> Text { "{(minute / 60).zero_pad(2)}:{(minute % 60).zero_pad(2)}" }
 
 pub fn notes_text(notes: Cash) -> Text {
@@ -15,7 +19,7 @@ pub fn notes_text(notes: Cash) -> Text {
   Note.all
     .filter(note => notes.count(note) > 0)
     .map(
-      note => "{if notes.count(note) > 1 { "{notes.count(note)} × " } else { "" }}{naira(note.value)}"
+      note => "{if notes.count(note) > 1 { "{notes.count(note)}×" } else { "" }}{naira(note.value)}"
     )
     .join(" + ")
 }
@@ -65,4 +69,4 @@ pub fn status_text(riders: [Rider], index: Size) -> Text {
 
 expect naira(12_500) == "₦12,500" and naira(-50) == "−₦50"
 expect clock(9 * 60 + 5) == "09:05"
-expect notes_text(Cash { n1000: 4, n50: 1 }) == "4 × ₦1,000 + ₦50"
+expect notes_text(Cash { n1000: 4, n50: 1 }) == "4×₦1,000 + ₦50"

@@ -53,10 +53,10 @@ const customer_names = """
   """
 
 const item_names = """
-  Ankara fabric, Phone charger, Sandals, Shea butter, School books, Earbuds, Palm oil, Hair bundles,
-  Torch, Adire scarf, Football shirt, Baby wipes, Chin chin, Power bank, Gele, Black soap, Perfume,
-  Kettle, Ofada rice, Suya spice, Umbrella, Wall clock, Coral beads, Novel, Mosquito net, Zobo mix,
-  Flask, Ludo board, Fila cap, Pepper grinder
+  Ankara fabric, phone charger, sandals, shea butter, school books, earbuds, palm oil, hair bundles,
+  torch, adire scarf, football shirt, baby wipes, chin chin, power bank, gele, black soap, perfume,
+  kettle, Ofada rice, suya spice, umbrella, wall clock, coral beads, novel, mosquito net, zobo mix,
+  flask, ludo board, fila cap, pepper grinder
   """
 
 pub fn new_day(number: DayNumber, level: Level) -> Day {

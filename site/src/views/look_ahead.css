@@ -1,11 +1,13 @@
 .look-ahead { display: grid; gap: 7px; align-content: start; padding: 12px; overflow-y: auto; outline: none }
 
+h2 { order: -2 }
+
 .clear { display: flex; align-items: center; gap: 4px; margin: 0; padding: 5px 9px; color: var(--muted-foreground) }
 .clear :global(svg) { margin-right: 5px; color: var(--good) }
 .clear b, .whose b { color: var(--rider) }
 
 .alarm { --tone: var(--caution); border-radius: 9px; background: var(--caution-wash) }
-.alarm.stopped { --tone: var(--bad); background: var(--bad-wash); box-shadow: inset 0 0 0 1.5px var(--bad) }
+.alarm.stopped { order: -1; --tone: var(--bad); background: var(--bad-wash); box-shadow: inset 0 0 0 1.5px var(--bad) }
 
 .summary { display: flex; align-items: center; gap: 9px; width: 100%; padding: 7px 9px; text-align: start }
 .summary > :global(svg) { flex: none; color: var(--tone) }

@@ -26,9 +26,8 @@ test "a suggested deposit costs the time that it says, and clears the warning" {
 // Tunde gives ₦300, ₦800 and ₦100 in change before Mama Tobi's door, and takes in one ₦500.
 test "a change shortage lists the notes that will be left, and a reorder mends it" {
   tab = open_console(day: 269)
-  expect tab.texts(css(".why")) == [
-    "Mama Tobi needs ₦450 back from ₦4,000, and Tunde will have only 2 × ₦500 + ₦100 + 3 × ₦50.",
-  ]
+  expect tab.texts(css(".why"))
+    == ["Mama Tobi needs ₦450 back from ₦4,000, and Tunde will have only 2×₦500 + ₦100 + 3×₦50."]
   tab.click(css(".fix", showing: "Move Chinedu before Ifeoma"))
   expect stops(tab)[..2] == ["Chinedu, Ilupeju", "Ifeoma, Ajao Estate"]
   expect tab.count(css(".stop.trouble")) == 0
@@ -36,7 +35,7 @@ test "a change shortage lists the notes that will be left, and a reorder mends i
 
 test "a suggested meeting shows on the map first, and then moves the notes that it named" {
   tab = open_console(day: 269)
-  meet = css(".fix", showing: "Musa breaks a ₦1,000 into ₦500 + 2 × ₦200 + ₦100.")
+  meet = css(".fix", showing: "Musa breaks a ₦1,000 into ₦500 + 2×₦200 + ₦100.")
   tab.hover(meet)
   expect tab.count(css(".proposal")) == 2 and stops(tab).size == 7
   tab.click(meet)

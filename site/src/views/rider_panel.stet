@@ -1,17 +1,41 @@
 // Everything about the rider in focus.
+import widgets/tabs
 import ../console
 import ../wording { naira }
+import ./pouch_book { PouchBook }
+import ./pouch_chart { PouchChart }
 import ./route_list { RouteList }
 
+table Sheet | title: Str {
+  route     | "Route"
+  book      | "Pouch book"
+}
+
 pub view RiderPanel() {
+  var sheet = Sheet.route
   live index = console.selected
   live rider = console.day.riders[@index]
 
   <section class="rider-panel panel rider-{@index}" aria-label="{@rider.name}'s route and pouch">
     <header>
       <h2>{@rider.name}</h2>
-      <p>"Carrying {naira(@rider.load.pouch.notes.total())} of {naira(@rider.load.pouch.limit)}"</p>
+      <p>"Carrying {naira(@rider.load.pouch.notes.total())}"</p>
     </header>
-    <RouteList key={@index} index={@index} rider={@rider}/>
+    <PouchChart pouch={@rider.load.pouch} steps={console.shown_forecasts[@index].steps}/>
+    <tabs.Tabs
+      id="sheets"
+      aria-label="Details"
+      items={Sheet.all}
+      selected={@sheet}
+      on.select={@sheet = value}
+    >
+      view label(sheet) { {sheet.title} }
+    </tabs.Tabs>
+    <tabs.Panel id="sheets" class="sheet">
+      match @sheet {
+        :route => <RouteList key={@index} index={@index} rider={@rider}/>
+        :book => <PouchBook key={@index} index={@index}/>
+      }
+    </tabs.Panel>
   </section>
 }

@@ -25,3 +25,7 @@ text { text-anchor: middle }
 
 .bank { color: var(--panel) }
 .bank rect { fill: light-dark(#4b4436, #b9af9a) }
+
+.legend text { text-anchor: start; font-size: 15.5px; fill: light-dark(#2c5d66, #8fc0c8) }
+.legend .door { fill: var(--panel); stroke: light-dark(#4b4436, #b9af9a); stroke-width: 2.5 }
+.legend .trouble { fill: none; stroke: #e53728; stroke-width: 3; stroke-dasharray: 5 3.1 }

@@ -30,7 +30,8 @@ pub view Scenery() {
   for shape in [mainland, lagos_island, lekki_peninsula, tarkwa_bay] {
     <path class="land" d={shape}/>
   }
-  <text class="water" x="810" y="300">"Lagos Lagoon"</text>
+  <text class="water" x="830" y="215">"Lagos Lagoon"</text>
+  <Legend/>
   <text class="bridge" transform="translate(632 392) rotate(84)">"Third Mainland Bridge"</text>
   for i, street in city.streets key i { <polyline class="verge" points={line_through(street)}/> }
   for i, street in city.streets key i { <polyline class="road" points={line_through(street)}/> }
@@ -48,11 +49,27 @@ pub view Landmarks() {
       }
       <text class="name" y="29">{place.title}</text>
       if city.banks.has(place) {
-        <g class="bank" transform="translate({if place == city.hub { 34 } else { 28 }} 0)">
-          <rect x="-11" y="-11" width="22" height="22" rx="5"/>
-          <Icon name={icons.landmark} x="-8" y="-8" width="16" height="16"/>
-        </g>
+        <g transform="translate({if place == city.hub { 34 } else { 28 }} 0)"><Bank/></g>
       }
     </g>
   }
+}
+
+view Bank() {
+  <g class="bank">
+    <rect x="-11" y="-11" width="22" height="22" rx="5"/>
+    <Icon name={icons.landmark} x="-8" y="-8" width="16" height="16"/>
+  </g>
+}
+
+view Legend() {
+  <g class="legend" transform="translate(790 300)">
+    <circle class="door" r="10"/>
+    <text x="22" y="5">"Door, in route order"</text>
+    <circle class="door" cy="34" r="8"/>
+    <circle class="trouble" cy="34" r="13"/>
+    <text x="22" y="39">"Trouble ahead"</text>
+    <g transform="translate(0 68)"><Bank/></g>
+    <text x="22" y="73">"Bank"</text>
+  </g>
 }

@@ -1,0 +1,46 @@
+// What a pouch will hold after each stop: its value against the limit, and its small notes.
+import ../rules/cash { Cash, Note }
+import ../rules/forecast { Outlook, Step }
+import ../rules/pouch { Pouch }
+import ../wording { naira }
+
+// The chart has room above the limit, for a payment that would go over it.
+const limit_height = 75
+
+pub view PouchChart(pouch: Pouch, steps: [Step]) {
+  <figure class="chart" role="img" aria-label="The pouch after each stop">
+    <div class="limit" style.top="{(100 - limit_height) * 68 / 100}px">
+      <span>"Limit {naira(pouch.limit)}"</span>
+    </div>
+    <div class="column key">
+      <span class="plot"></span>
+      <span class="step">"Stop"</span>
+      for note in Note.all[1..] { <span class="note-{note.name}">{naira(note.value)}</span> }
+    </div>
+    <Column label="Now" notes={pouch.notes} limit={pouch.limit} outlook={:fine(Cash {})}/>
+    for position, step in steps key position {
+      <Column label="{position + 1}" notes={step.notes} limit={pouch.limit} outlook={step.outlook}/>
+    }
+  </figure>
+}
+
+view Column(label: Str, notes: Cash, limit: Int, outlook: Outlook) {
+  <div
+    class="column"
+    class.trouble={outlook is not :fine(_)}
+    data-tip="{naira(notes.total())} in the pouch"
+  >
+    <span class="plot">
+      if outlook is :trouble(:over_limit(would_hold)) {
+        <span class="excess" style.height="{min(100, limit_height * would_hold / limit)}%"></span>
+      }
+      <span class="bar" style.height="{limit_height * notes.total() / limit}%"></span>
+    </span>
+    <span class="step">{label}</span>
+    for note in Note.all[1..] {
+      <span class="left note-{note.name}" class.none={notes.count(note) == 0}>
+        "{notes.count(note)}"
+      </span>
+    }
+  </div>
+}

@@ -1,0 +1,33 @@
+import test_tabs { css }
+import ../steps { open_console, pick_rider, run_until_halt }
+
+with test_tabs
+
+// Amaka starts with ₦2,550, and her cash doors are ₦6,500, ₦5,500, ₦6,550 and then ₦7,000.
+test "the chart follows the pouch from stop to stop" {
+  tab = open_console()
+  pick_rider(tab, "Amaka")
+  column = ".chart .column:nth-last-child"
+  expect tab.attribute(css("{column}(7)"), "data-tip") == "₦9,050 in the pouch"
+  expect tab.attribute(css("{column}(4)"), "data-tip") == "₦21,100 in the pouch"
+  expect tab.texts(css(".chart .left.note-n500"))[..5] == ["1", "0", "0", "0", "2"]
+  expect tab.texts(css(".chart .left.note-n200"))[..5] == ["3", "3", "3", "1", "3"]
+  expect tab.texts(css(".chart .trouble .step")) == ["5", "6", "7"]
+
+  line = tab.bounding_box(css(".chart .limit")).y
+  expect tab.bounding_box(css("{column}(4) .bar")).y > line
+  expect tab.bounding_box(css("{column}(3) .excess")).y < line
+}
+
+test "the pouch book and the radio tell what happened at each door" {
+  tab = open_console()
+  run_until_halt(tab)
+  tab.click("Pouch book")
+  expect tab.texts(css(".book .amount")) == ["+₦2,550", "+₦6,500", "+₦5,500", "+₦7,000"]
+  expect tab.texts(css(".book .balance")) == ["₦2,550", "₦9,050", "₦14,550", "₦21,550"]
+  expect tab.texts(css(".book small"))[2] == "In: 6×₦1,000. Out: 2×₦200 + ₦100."
+
+  said = tab.texts(css(".radio .rider-1 .said"))
+  expect said.size == 6 and said[0] == "Amaka Wahala! Chief Coker's cash would take me to ₦26,500."
+  expect said[2].starts_with("Amaka Mr Balogun paid ₦6,550") and said[2].ends_with("not in cash.")
+}
