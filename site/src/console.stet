@@ -60,6 +60,8 @@ pub fn show_preview(position: Size?) { @previewing = position }
 
 pub fn set_speed(chosen: Speed) { @speed = chosen }
 
+pub fn pause() { @is_running = false }
+
 pub fn toggle_clock() { @is_running = not @is_running and not @day.is_over() }
 
 pub fn give(order: Order) {

@@ -12,6 +12,8 @@
   .map { aspect-ratio: auto }
 }
 
+.map :global(.zoomable-buttons) { top: 8px; bottom: auto }
+
 .city { display: block; width: 100%; height: 100%; overflow: visible; user-select: none }
 
 .trail {

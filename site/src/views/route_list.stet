@@ -4,6 +4,7 @@ import extra/sortable { Sortable }
 import widgets/menus
 import ../console
 import ./clicks { is_first_click }
+import ./meeting_form { MeetingForm, free_partners }
 import ../rules/city
 import ../rules/day { cutoff_time }
 import ../rules/forecast { Step }
@@ -23,7 +24,13 @@ fn rows_of(steps: [Step]) -> List<Row> {
 }
 
 pub view RouteList(index: Size, rider: Rider) {
+  var is_arranging = false
   live forecast = console.forecasts[index]
+
+  fn arrange_meeting() {
+    console.pause()
+    @is_arranging = true
+  }
 
   <Sortable
     class="stops"
@@ -54,7 +61,12 @@ pub view RouteList(index: Size, rider: Rider) {
         </menus.MenuItem>
       }
     </menus.Menu>
+    <button class="small" disabled={free_partners(index).is_empty()} on.click={arrange_meeting()}>
+      <Icon name={icons.handshake}/>
+      "Arrange a meeting"
+    </button>
   </div>
+  if @is_arranging { <MeetingForm index={index} on.close={@is_arranging = false}/> }
   <ul class="off-route">
     for number, parcel in rider.load.parcels key number {
       if not rider.route.has(:door(number)) {

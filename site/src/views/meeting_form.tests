@@ -1,0 +1,53 @@
+import test_tabs { css, wait }
+import ../steps { open_console, pick_rider, run_for, stops }
+
+with test_tabs
+
+test "a meeting arranged by hand moves just the notes that were picked" {
+  tab = open_console()
+  tab.click("Arrange a meeting")
+  expect tab.is_disabled("Arrange it")
+  tab.type("With", "Efe")
+  tab.type("Where", "Yaba")
+  tab.click("One more ₦1,000 from Tunde")
+  expect tab.is_disabled("One more ₦1,000 from Tunde")
+  for _ in 0..2 { tab.click("One more ₦200 from Efe") }
+  expect tab.texts(css(".verdict")) == ["They'd meet at 09:01."]
+  tab.click("Arrange it")
+  expect tab.texts(css(".stop .how"))[0] == "Swaps ₦1,000 for 2×₦200"
+  expect tab.is_disabled("Arrange a meeting")
+  run_for(tab, 1)
+  expect tab.texts(css(".carrying")) == ["₦1,900", "₦2,550", "₦4,000", "₦3,650"]
+}
+
+test "notes picked from one partner are checked against the next" {
+  tab = open_console()
+  tab.click("Arrange a meeting")
+  tab.type("Where", "Yaba")
+  tab.type("With", "Musa")
+  for _ in 0..3 { tab.click("One more ₦500 from Musa") }
+  tab.type("With", "Amaka")
+  expect tab.texts(css(".verdict")) == ["They won't have all of those notes by then."]
+  expect tab.is_disabled("Arrange it")
+}
+
+test "the clock waits for the form, and one that's abandoned changes nothing" {
+  tab = open_console()
+  tab.click("Send riders out")
+  tab.click("Arrange a meeting")
+  tab.click("One more ₦100 from Tunde")
+  wait(5s)
+  tab.press("escape")
+  expect tab.texts(css("time")) == ["09:00"] and stops(tab).size == 7
+  tab.click("Arrange a meeting")
+  expect tab.is_visible("Tunde hands over ₦0")
+}
+
+test "removing a meeting from one route takes it off the other" {
+  tab = open_console(day: 269)
+  tab.click(css(".fix", showing: "Meet Musa"))
+  pick_rider(tab, "Musa")
+  tab.click("Remove Meet Tunde in Yaba")
+  pick_rider(tab, "Tunde")
+  expect stops(tab).size == 7 and tab.is_visible("No change in Ikeja")
+}
