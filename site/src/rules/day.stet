@@ -39,6 +39,16 @@ pub fn Day.is_closed(self) -> Bool { @riders.all(rider => rider.is_signed_off) }
 
 pub fn Day.takes_new_routes(self) -> Bool { @minute < cutoff_time and not @is_over() }
 
+// The number of doors at which a rider has been stopped, however many times they tried each.
+pub fn Day.stoppage_count(self) -> Int {
+  var doors = Set<(Size, Size)>()
+  for report in @reports {
+    if report.news is :stopped(parcel, _) { doors.add((report.rider, parcel)) }
+  }
+
+  doors.size
+}
+
 // Over all the riders, exchanges cancel out, so every naira is in a pouch or at a bank.
 pub proof fn fleet_balances(day: Day) {
   claim day.riders.sum(rider => rider.load.pouch.notes.total())
