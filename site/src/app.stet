@@ -1,5 +1,7 @@
 import widgets/toasts
 import widgets/tooltips
+import ./console
+import ./views/closing { Closing }
 import ./views/look_ahead { LookAhead }
 import ./views/map { CityMap }
 import ./views/radio_log { RadioLog }
@@ -10,12 +12,16 @@ import ./views/top_bar { TopBar }
 view Page() {
   <div class="app">
     <TopBar/>
-    <main class="console">
-      <div class="side"><LookAhead/><RadioLog/></div>
-      <section class="middle"><CityMap/><RiderCards/></section>
-      <RiderPanel/>
-    </main>
+    if console.day.is_over() { <Closing/> } else { <Desk/> }
     <toasts.ToastList/>
     <tooltips.Tooltips/>
   </div>
+}
+
+view Desk() {
+  <main class="console">
+    <div class="side"><LookAhead/><RadioLog/></div>
+    <section class="middle"><CityMap/><RiderCards/></section>
+    <RiderPanel/>
+  </main>
 }

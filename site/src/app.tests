@@ -53,9 +53,9 @@ test "stops can be moved, removed and put back, and each change undone" {
   expect stops(tab) == [before[1], before[0]] + before[2..]
 
   tab.click("Remove Halima, Ajao Estate")
-  expect stops(tab).size == 6 and tab.is_visible("Going back to the hub")
+  expect stops(tab).size == 6 and tab.is_visible("Undelivered")
   tab.click("Put back Halima")
-  expect stops(tab).size == 7 and not tab.is_visible("Going back to the hub")
+  expect stops(tab).size == 7 and not tab.is_visible("Undelivered")
 
   for _ in 0..3 { tab.click("Undo") }
   expect stops(tab) == before and tab.is_disabled("Undo")

@@ -1,5 +1,6 @@
 // How the console writes money, times and trouble.
 import ./rules/cash { Cash, Note }
+import ./rules/parcel { Fate }
 import ./rules/pouch { Trouble }
 import ./rules/rider { Rider }
 import ./rules/route { Meeting, Stop }
@@ -29,6 +30,14 @@ pub fn trouble_text(trouble: Trouble, limit: Int) -> Text {
     :no_change(needed) => "Can't make {naira(needed)} change"
     :over_limit(would_hold) => "{naira(would_hold - limit)} over the limit"
   }
+}
+
+// This is for a parcel that isn't on a route.
+pub table fate_text(fate: Fate) -> Str {
+  :aboard     => "Undelivered"
+  :paid_cash  => "Paid cash"
+  :paid_phone => "Paid by phone"
+  :refused    => "Refused"
 }
 
 pub fn stop_title(riders: [Rider], index: Size, stop: Stop) -> Text {

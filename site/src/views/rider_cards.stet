@@ -35,7 +35,7 @@ view RiderCard(index: Size, rider: Rider) {
   </button>
 }
 
-view NoteStacks(notes: Cash) {
+pub view NoteStacks(notes: Cash) {
   <span class="stacks">
     for note in Note.all {
       count = notes.count(note)

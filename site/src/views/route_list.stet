@@ -8,10 +8,10 @@ import ./meeting_form { MeetingForm, free_partners }
 import ../rules/city
 import ../rules/day { cutoff_time }
 import ../rules/forecast { Step }
-import ../rules/parcel { Fate, Parcel }
+import ../rules/parcel { Parcel }
 import ../rules/plan { moved, with_stop, without_stop }
 import ../rules/rider { Rider }
-import ../wording { clock, exchange_text, naira, notes_text, stop_title, trouble_text }
+import ../wording { clock, exchange_text, fate_text, naira, notes_text, stop_title, trouble_text }
 
 // A route can call at one bank twice, so `repeat` tells those calls apart.
 data Row { position: Size, repeat: Int, step: Step }
@@ -66,7 +66,9 @@ pub view RouteList(index: Size, rider: Rider) {
       "Arrange a meeting"
     </button>
   </div>
-  if @is_arranging { <MeetingForm index={index} on.close={@is_arranging = false}/> }
+  if @is_arranging {
+    <MeetingForm index={index} on.close={@is_arranging = false}/>
+  }
   <ul class="off-route">
     for number, parcel in rider.load.parcels key number {
       if not rider.route.has(:door(number)) {
@@ -125,13 +127,6 @@ fn plan_text(rider: Rider, step: Step) -> Text {
     :bank(_) => "Keeps {naira(step.notes.total())}"
     :meeting(meeting) => exchange_text(meeting)
   }
-}
-
-table fate_text(fate: Fate) -> Str {
-  :aboard     => "Going back to the hub"
-  :paid_cash  => "Paid cash"
-  :paid_phone => "Paid by phone"
-  :refused    => "Refused"
 }
 
 view OffRoute(parcel: Parcel, on.restore) {

@@ -1,0 +1,42 @@
+import test_tabs { BrowserTab, css }
+import ../steps { open_console, pick_rider, run_until_halt }
+
+with test_tabs
+
+// Whenever the clock stops, this takes the first suggestion for each rider.
+fn play_to_the_end(tab: BrowserTab) {
+  while tab.count(css(".play")) > 0 {
+    for name in ["Tunde", "Amaka", "Musa", "Efe"] {
+      pick_rider(tab, name)
+      best = css(".fix:nth-child(1 of .fix:not(.transfer))")
+      if tab.count(best) > 0 { tab.click(best) }
+    }
+
+    run_until_halt(tab)
+  }
+}
+
+// The sums were worked out by hand, from what each of day 3's customers really does.
+test "a whole day, played by the suggestions, closes with the books balanced" {
+  set_time_limit(120s)
+  tab = open_console()
+  play_to_the_end(tab)
+  expect tab.texts(css(".rider-0 .money dd")) == ["₦2,500", "+₦35,650", "−₦14,500", "₦0", "₦23,650"]
+  expect tab.texts(css(".rider-2 .parcels dd")) == ["4", "1", "2", "0", "7"]
+  expect tab.texts(css(".rider-3 .parcels dt"))[1] == "Paid by phone (₦19,650)"
+  expect tab.texts(css(".totals dd")) == ["26 of 28", "₦72,050", "₦40,500"]
+  expect tab.texts(css(".manifest tbody tr:has(td) td"))[..8]
+    == ["Ronke", "perfume", "Oshodi", "Tunde", "Paid cash", "11:00", "09:39", "₦7,200"]
+
+  for name in ["Tunde", "Amaka", "Musa"] { tab.click("Count {name}'s pouch") }
+  tab.reload()
+  expect tab.count(css(".stamp")) == 3 and not tab.is_visible("Download the books")
+  tab.click("Count Efe's pouch")
+  expect tab.texts(css(".stamp"))[1] == "Counted ₦18,550 · Balanced"
+  expect tab.texts(css(".rider-1 .count")) == ["18 of", "1 of", "0 of", "0 of", "1 of"]
+  expect tab.texts(css(".takings")) == ["₦141,350 taken, and every naira accounted for."]
+  expect tab.texts(css(".goals .met small"))
+    == ["26 of 26 delivered", "26 of 26 on time", "0 stoppages"]
+  tab.click("Download the books")
+  expect tab.downloads().size == 1
+}
