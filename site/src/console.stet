@@ -4,6 +4,7 @@ import widgets/toasts
 import ./rules/advice { advise }
 import ./rules/day { Order }
 import ./rules/forecast { forecast_for }
+import ./rules/morning { DayNumber, Level }
 import ./rules/plan { Plan }
 import ./rules/route { Stop }
 import ./rules/shift { Logbook, Shift }
@@ -63,6 +64,13 @@ pub fn set_speed(chosen: Speed) { @speed = chosen }
 pub fn pause() { @is_running = false }
 
 pub fn toggle_clock() { @is_running = not @is_running and not @day.is_over() }
+
+pub fn start_day(number: DayNumber, level: Level) {
+  halt()
+  @shift = Shift(Logbook { number, level })
+  @saved.set(@logbook)
+  select(@forecasts.find_where(it => it.trouble_count() > 0) else 0)
+}
 
 pub fn give(order: Order) {
   @previewing = none

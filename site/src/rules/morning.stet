@@ -11,6 +11,8 @@ import ./route { Stop, minutes_at_door }
 
 pub type DayNumber = Int where 1 <= it <= 9999, "Choose a day from 1 to 9999."
 
+pub fn day_after(number: DayNumber) -> DayNumber { number % 9999 + 1 }
+
 // `slack` is how many minutes a route can lose before its parcels are late.
 pub table Level | title: Str      | limit: Int | cash_share: F64 | surprise_share: F64 | slack: Int {
   quiet         | "Quiet Tuesday" | 30_000     | 0.65            | 0.1                 | 60

@@ -1,6 +1,7 @@
 // The end of the day, when each pouch is counted and the books are closed.
 import browser
 import icons { Icon }
+import ../commands
 import ../console
 import ../rules/books { Goal, Score, as_csv, score }
 import ../wording { clock, naira }
@@ -57,6 +58,7 @@ view Result(score: Score) {
       }
     </ul>
     <div class="next">
+      <button class="primary" on.click={commands.open(:new_day)}>"Start a new day"</button>
       <button on.click={download_books()}><Icon name={icons.download}/>"Download the books"</button>
     </div>
   </section>

@@ -19,8 +19,8 @@ hgroup p { margin: 0; color: inherit; font-size: 0.8rem }
 .clock { display: flex; align-items: center; gap: 10px }
 time { font-size: 1.7rem; font-weight: 800; line-height: 1 }
 
-button { color: var(--ink); background: transparent; border: 1px solid #1d1a1455; box-shadow: none }
-button:hover { background: #1d1a1418 }
+button, .more { color: var(--ink); background: transparent; border: 1px solid #1d1a1455; box-shadow: none }
+button:hover, .more:hover { background: #1d1a1418 }
 button.play, button[aria-pressed="true"] { color: var(--danfo); background: var(--ink) }
 .play { min-width: 10.5rem; font-weight: 700 }
 

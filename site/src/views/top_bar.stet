@@ -1,5 +1,7 @@
 // The bar along the top, with the clock and the day's running totals.
 import icons { Icon }
+import widgets/menus
+import ../commands
 import ../console { Speed }
 import ../rules/day { opening_time }
 import ../wording { clock, naira }
@@ -12,12 +14,7 @@ pub view TopBar() {
     </hgroup>
     <ClockControls/>
     <Totals/>
-    <div class="tools">
-      <button disabled={not console.can_undo} on.click={console.undo()}>
-        <Icon name={icons.undo_2}/>
-        "Undo"
-      </button>
-    </div>
+    <Tools/>
   </header>
 }
 
@@ -63,4 +60,27 @@ view Totals() {
       <dd>{naira(@riders.sum(rider => rider.load.pouch.deposited))}</dd>
     </div>
   </dl>
+}
+
+view Tools() {
+  <div class="tools">
+    <button aria-label="Undo" disabled={not console.can_undo} on.click={console.undo()}>
+      <Icon name={icons.undo_2}/>
+      <span class="wide-only">"Undo"</span>
+    </button>
+    <button aria-label="How it works" on.click={commands.open(:help)}>
+      <Icon name={icons.circle_help}/>
+      <span class="wide-only">"How it works"</span>
+    </button>
+    <menus.Menu class="more" aria-label="More">
+      view label() { <Icon name={icons.menu}/> }
+      <menus.MenuItem on.click={commands.open(:new_day)}>"Start a new day…"</menus.MenuItem>
+      <menus.MenuItem
+        disabled={not console.day.takes_new_routes()}
+        on.click={commands.call_everyone_in()}
+      >
+        "Call everyone in…"
+      </menus.MenuItem>
+    </menus.Menu>
+  </div>
 }

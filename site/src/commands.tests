@@ -1,0 +1,61 @@
+import test_tabs { css, wait }
+import ./steps { open_console, run_for, run_until_halt, stops }
+
+with test_tabs
+
+test "a new day replaces the old one, after a warning" {
+  tab = open_console()
+  run_for(tab, 3)
+  tab.click("More")
+  tab.click("Start a new day…")
+  expect tab.is_visible("The day that's under way will be lost.")
+  expect tab.value(css("input[inputmode]")) == "4"
+  for wrong in ["", "0", "10000", "soon"] {
+    tab.type(css("input[inputmode]"), wrong)
+    expect tab.is_disabled("Start")
+  }
+
+  tab.type(css("input[inputmode]"), "12")
+  tab.click(css("label", showing: "Month end"))
+  tab.click("Start")
+  tab.reload()
+  expect tab.is_visible("Day 12 · Month end") and tab.is_visible("Limit ₦20,000")
+  expect tab.texts(css("time")) == ["09:00"]
+}
+
+test "calling everyone in ends the day, with a handover on both riders' receipts" {
+  tab = open_console()
+  tab.click("Arrange a meeting")
+  tab.type("Where", "Yaba")
+  tab.click("One more ₦500 from Amaka")
+  tab.click("Arrange it")
+  run_for(tab, 6)
+
+  tab.click("More")
+  tab.click("Call everyone in…")
+  tab.press("escape")
+  expect stops(tab).size == 7
+  tab.click("More")
+  tab.click("Call everyone in…")
+  tab.click("Call them in")
+  wait(20s)
+  expect tab.texts(css(".rider-0 .money dd")) == ["₦2,500", "₦0", "₦0", "+₦500", "₦3,000"]
+  expect tab.texts(css(".rider-1 .money dd")) == ["₦2,550", "₦0", "₦0", "−₦500", "₦2,050"]
+  expect tab.texts(css(".rider-0 .parcels dd")) == ["0", "0", "0", "7", "7"]
+  for name in ["Tunde", "Amaka", "Musa", "Efe"] { tab.click("Count {name}'s pouch") }
+  expect tab.texts(css(".goals li:not(.met) small")) == ["0 of 28 delivered", "0 of 28 on time"]
+}
+
+test "the keys do what the help says, and the clock waits while it's open" {
+  tab = open_console()
+  for key in ["n", "s", "p"] { tab.press(key) }
+  wait(1.25s)
+  expect tab.texts(css(".rider-panel h2")) == ["Amaka"]
+  tab.press("?")
+  wait(5s)
+  tab.click("Got it")
+  expect tab.texts(css("time")) == ["09:07"]
+  tab.click("Remove Temi, Gbagada")
+  tab.press("ctrl+z")
+  expect stops(tab).size == 7
+}
