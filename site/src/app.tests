@@ -37,6 +37,7 @@ test "when a rider is stopped, the clock stops and the console turns to them" {
   run_until_halt(tab)
   expect tab.texts(css("time")) == ["10:55"]
   expect tab.texts(css(".rider-panel h2")) == ["Amaka"]
+  expect tab.is_visible("Paused: Amaka is stopped at a door.")
   expect tab.texts(css(".rider-1 .doing")) == ["Stopped in Oworo"]
   expect tab.texts(css(".rider-1 .count")) == ["20 of", "2 of", "1 of", "2 of", "3 of"]
   expect tab.texts(css(".stop strong"))[0] == "₦1,500 over the limit"

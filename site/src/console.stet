@@ -2,6 +2,7 @@
 import storage
 import widgets/toasts
 import ./rules/advice { advise }
+import ./rules/alert { Alert, alert_between }
 import ./rules/day { Order }
 import ./rules/forecast { forecast_for }
 import ./rules/morning { DayNumber, Level }
@@ -30,6 +31,10 @@ pub live forecasts =
   List.filled_by(@day.riders.size, index => forecast_for(@day.riders, index, @day.minute))
 
 pub var is_running = false
+
+// Why the clock stopped by itself. It's forgotten when the dispatcher next does something.
+pub var alert: Alert? = none
+
 pub var speed = Speed.steady
 pub var selected: Size = 0
 
@@ -63,7 +68,10 @@ pub fn set_speed(chosen: Speed) { @speed = chosen }
 
 pub fn pause() { @is_running = false }
 
-pub fn toggle_clock() { @is_running = not @is_running and not @day.is_over() }
+pub fn toggle_clock() {
+  @is_running = not @is_running and not @day.is_over()
+  @alert = none
+}
 
 pub fn start_day(number: DayNumber, level: Level) {
   halt()
@@ -73,6 +81,7 @@ pub fn start_day(number: DayNumber, level: Level) {
 }
 
 pub fn give(order: Order) {
+  @alert = none
   @previewing = none
   if not @shift.give(order) { toasts.show("It's too late for that order.", kind: :warning) }
   @saved.set(@logbook)
@@ -104,20 +113,22 @@ task run_clock {
   }
 }
 
-// The clock stops as soon as a rider does, so that the dispatcher has time to think.
 fn tick() {
-  heard = @day.reports.size
+  before = copy @day
   @shift.tick()
   @saved.set(@logbook)
-  if @day.reports[heard..].first_where(report => report.news is :stopped(_, _)) is some(report) {
-    select(report.rider)
-    halt()
-  }
-
   if @day.is_over() { halt() }
+
+  // The clock stops for anything that needs the dispatcher, so that there's time to think.
+  if alert_between(before, @day) is some(alert) {
+    halt()
+    select(alert.rider)
+    @alert = alert
+  }
 }
 
 fn halt() {
   @is_running = false
+  @alert = none
   @fraction = 0.0
 }

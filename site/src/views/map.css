@@ -14,6 +14,24 @@
 
 .map :global(.zoomable-buttons) { top: 8px; bottom: auto }
 
+.banner { position: absolute; inset: 8px 125px auto 8px; pointer-events: none }
+
+.banner p {
+  display: inline-flex;
+  align-items: center;
+  gap: 6px;
+  margin: 0;
+  padding: 6px 12px;
+  border-radius: 8px;
+  font-weight: 700;
+  line-height: 1.25;
+  color: var(--ink);
+  background: var(--danfo);
+  box-shadow: 0 2px 8px #0003;
+}
+
+.banner .stopped { color: var(--panel); background: var(--bad) }
+
 .city { display: block; width: 100%; height: 100%; overflow: visible; user-select: none }
 
 .trail {

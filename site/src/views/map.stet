@@ -34,6 +34,19 @@ pub view CityMap() {
         for index, rider in @riders key index { <Marker index={index} rider={rider}/> }
       </svg>
     </Zoomable>
+    <div class="banner" role="status">
+      if console.alert is some(alert) {
+        name = @riders[alert.rider].name
+        <p class.stopped={alert.is_stopped}>
+          <Icon name={icons.pause}/>
+          if alert.is_stopped {
+            "Paused: {name} is stopped at a door."
+          } else {
+            "Paused: there's new trouble ahead for {name}."
+          }
+        </p>
+      }
+    </div>
   </div>
 }
 

@@ -1,0 +1,26 @@
+// Picks out the news that the dispatcher has to hear at once.
+import ./day { Day }
+import ./forecast { forecast_for }
+
+// The rider is either stopped at a door, or has trouble ahead that nobody foresaw.
+pub data Alert { rider: Size, is_stopped: Bool }
+
+// What has gone wrong between one minute and the next, if anything. A stoppage comes first.
+pub fn alert_between(before: Day, after: Day) -> Alert? {
+  news = after.reports[before.reports.size..]
+  if news.first_where(report => report.news is :stopped(_, _)) is some(report) {
+    return Alert { rider: report.rider, is_stopped: true }
+  }
+
+  for rider in 0..after.riders.size {
+    if trouble_count(after, rider) > trouble_count(before, rider) {
+      return Alert { rider, is_stopped: false }
+    }
+  }
+
+  none
+}
+
+fn trouble_count(day: Day, rider: Size) -> Int {
+  forecast_for(day.riders, rider, day.minute).trouble_count()
+}
