@@ -1,5 +1,5 @@
-import test_tabs { css, wait }
-import ./steps { open_console, pick_rider, run_until_halt, stops }
+import test_tabs { css, open_tab, wait }
+import ./steps { open_console, run_for, run_until_halt, stops }
 
 with test_tabs
 
@@ -71,4 +71,37 @@ test "a deposit goes in where the bank is on the way, even twice" {
 
   expect stops(tab).count(stop => stop == "Deposit in Ikeja") == 2
   expect tab.texts(css(".home"))[0].starts_with("Back at the hub by 12:31.")
+}
+
+test "a second tab follows the first, and can't undo its work" {
+  first = open_console()
+  second = open_tab("/")
+  first.click("Remove Ronke, Oshodi")
+  run_for(first, 4)
+  expect second.texts(css("time")) == ["09:04"]
+  second.click("Remove Zainab, Ilupeju")
+  first.reload()
+  expect stops(first).size == 5
+}
+
+test "a save that can't be read gives a fresh day" {
+  tab = open_console()
+  tab.store(:local, "logbook", "not a logbook")
+  tab.reload()
+  expect tab.is_visible("Day 269 · Market day")
+}
+
+test "the console fits a phone and a small laptop" {
+  tab = open_console()
+  for (width, height) in [(360, 740), (820, 1100), (1180, 640)] {
+    tab.resize(width, height)
+    expect not tab.overflows_horizontally(css("html"))
+    play = tab.bounding_box(css(".play"))
+    expect play.x + play.width <= F64(width) and play.y + play.height <= F64(height)
+  }
+}
+
+test "random clicking and typing never breaks the page" {
+  set_time_limit(120s)
+  open_console().run_random_steps(80)
 }

@@ -3,7 +3,7 @@ import storage
 import widgets/toasts
 import ./rules/advice { advise }
 import ./rules/alert { Alert, alert_between }
-import ./rules/day { Order }
+import ./rules/day { Order, opening_time }
 import ./rules/forecast { forecast_for }
 import ./rules/morning { DayNumber, Level }
 import ./rules/plan { Plan }
@@ -19,12 +19,13 @@ pub table Speed | title: Str | minutes_a_second: F64 {
   rush          | "8×"       | 16.0
 }
 
-live saved = storage.slot("logbook", first_day)
+live saved = storage.slot("logbook", first_day, on.outside_change: follow_other_tab())
 var shift = Shift(@saved.value)
 
 pub live day = @shift.day
 pub live logbook = @shift.logbook
 
+pub live is_untouched = @day.minute == opening_time and @logbook.orders.is_empty()
 pub live can_undo = @shift.can_undo()
 
 pub live forecasts =
@@ -71,6 +72,12 @@ pub fn pause() { @is_running = false }
 pub fn toggle_clock() {
   @is_running = not @is_running and not @day.is_over()
   @alert = none
+}
+
+// There's one day for all of a browser's tabs, so that a forgotten tab can't overwrite it.
+fn follow_other_tab() {
+  halt()
+  @shift = Shift(@saved.value)
 }
 
 pub fn start_day(number: DayNumber, level: Level) {

@@ -5,24 +5,27 @@
   min-height: 0;
   aspect-ratio: 1000 / 735;
   width: 100%;
+  max-height: 70dvh;
   background: light-dark(#bfe0e3, #12292e);
 }
 
 @media (min-width: 1180px) and (min-height: 600px) {
-  .map { aspect-ratio: auto }
+  .map { aspect-ratio: auto; max-height: none }
 }
 
 .map :global(.zoomable-buttons) { top: 8px; bottom: auto }
 
-.banner { position: absolute; inset: 8px 125px auto 8px; pointer-events: none }
+/* It's over the lagoon, where it hides no road. */
+.banner { position: absolute; inset: 22% 10px auto auto; width: 29%; max-width: 15rem; pointer-events: none }
 
 .banner p {
-  display: inline-flex;
+  display: flex;
   align-items: center;
   gap: 6px;
   margin: 0;
   padding: 6px 12px;
   border-radius: 8px;
+  font-size: 0.92rem;
   font-weight: 700;
   line-height: 1.25;
   color: var(--ink);
@@ -30,6 +33,7 @@
   box-shadow: 0 2px 8px #0003;
 }
 
+.banner p > :global(svg) { flex: none }
 .banner .stopped { color: var(--panel); background: var(--bad) }
 
 .city { display: block; width: 100%; height: 100%; overflow: visible; user-select: none }
@@ -79,3 +83,8 @@
 
 @keyframes blink { to { fill: var(--rider) } }
 @keyframes march { to { stroke-dashoffset: -17 } }
+
+/* A phone's map is too small to share, so its banner floats above the clock. */
+@media (max-width: 700px) {
+  .banner { position: fixed; z-index: 5; inset: auto 8px 68px; width: auto; max-width: none }
+}

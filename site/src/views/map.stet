@@ -34,19 +34,26 @@ pub view CityMap() {
         for index, rider in @riders key index { <Marker index={index} rider={rider}/> }
       </svg>
     </Zoomable>
-    <div class="banner" role="status">
-      if console.alert is some(alert) {
-        name = @riders[alert.rider].name
-        <p class.stopped={alert.is_stopped}>
-          <Icon name={icons.pause}/>
-          if alert.is_stopped {
-            "Paused: {name} is stopped at a door."
-          } else {
-            "Paused: there's new trouble ahead for {name}."
-          }
-        </p>
-      }
-    </div>
+    <Banner/>
+  </div>
+}
+
+// Says what to do first, and why the clock has stopped by itself.
+view Banner() {
+  <div class="banner" role="status">
+    if console.alert is some(alert) {
+      name = console.day.riders[alert.rider].name
+      <p class.stopped={alert.is_stopped}>
+        <Icon name={icons.pause}/>
+        if alert.is_stopped {
+          "Paused: {name} is stopped at a door."
+        } else {
+          "Paused: there's new trouble ahead for {name}."
+        }
+      </p>
+    } else if console.is_untouched {
+      <p>"You're the dispatcher. Fix the look-ahead's warnings, then send the riders out."</p>
+    }
   </div>
 }
 

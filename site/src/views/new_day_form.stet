@@ -1,7 +1,6 @@
 // A form for choosing the next day to work.
 import widgets/dialog
 import ../console
-import ../rules/day { opening_time }
 import ../rules/morning { DayNumber, Level, day_after }
 import ../wording { naira }
 
@@ -15,8 +14,7 @@ pub view NewDayForm(on.close) {
   var number: DayNumber? = day_after(console.logbook.number)
   var level = console.logbook.level
 
-  live is_midday = not console.day.is_closed()
-    and (console.day.minute > opening_time or not console.logbook.orders.is_empty())
+  live is_midday = not console.day.is_closed() and not console.is_untouched
 
   fn start() {
     console.start_day(@number else return, @level)

@@ -12,7 +12,7 @@ pub view RadioLog() {
     <h2 class="eyebrow">"Radio"</h2>
     if @day.reports.is_empty() {
       <p class="quiet">
-        "Nothing yet. Clear the warnings above, and send the riders out. "
+        "Nothing yet. "
         "The look-ahead goes by what customers have said, and some will change their minds."
       </p>
     }

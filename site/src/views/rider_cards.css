@@ -46,3 +46,9 @@
 
 .none .count { color: var(--bad) }
 .none .face { color: var(--muted-foreground); background: none; outline: 1px dashed; outline-offset: -1px }
+
+@container (max-width: 640px) {
+  .rider-card { padding-inline: 6px }
+  .stacks { gap: 2px }
+  .face { font-size: 9px }
+}

@@ -34,10 +34,16 @@ dd { margin: 0; font-size: 1.05rem; font-weight: 800; line-height: 1.2 }
 
 .tools { display: flex; gap: 4px }
 
+@media (max-width: 1100px) {
+  .top-bar { column-gap: 16px }
+  .totals { gap: 16px }
+  .tool-name { display: none }
+}
+
 @media (max-width: 700px) {
   .top-bar { padding-inline: 12px }
   .tools { margin-left: auto }
-  .clock { order: 1; width: 100% }
+  .clock { position: fixed; z-index: 5; inset: auto 0 0; padding: 9px 12px; background: var(--danfo); border-top: 3px solid var(--ink) }
   .play { flex: 1; min-width: 0 }
   .totals { order: 2; width: 100%; justify-content: space-between }
 }

@@ -66,11 +66,11 @@ view Tools() {
   <div class="tools">
     <button aria-label="Undo" disabled={not console.can_undo} on.click={console.undo()}>
       <Icon name={icons.undo_2}/>
-      <span class="wide-only">"Undo"</span>
+      <span class="tool-name">"Undo"</span>
     </button>
     <button aria-label="How it works" on.click={commands.open(:help)}>
       <Icon name={icons.circle_help}/>
-      <span class="wide-only">"How it works"</span>
+      <span class="tool-name">"How it works"</span>
     </button>
     <menus.Menu class="more" aria-label="More">
       view label() { <Icon name={icons.menu}/> }
