@@ -1,7 +1,7 @@
 // What a rider answers for at the end of the day: a pouch and some parcels.
 import ./cash { Cash }
 import ./parcel { Fate, Parcel, Payment }
-import ./pouch { Pouch, Trouble, can_exchange }
+import ./pouch { Pouch, Trouble, can_exchange, quote }
 
 pub type Load { pub readonly pouch: Pouch, pub readonly parcels: List<Parcel> }
   // The cash collected is exactly the price of the parcels that were handed over for cash.
@@ -25,6 +25,14 @@ pub fn Load.new(float: Cash, limit: Int, parcels: [Parcel]) -> Load {
 pub fn Load.deliver(edit self, minute: Int, index: Size, payment: Payment) -> Trouble? {
   require @is_aboard(index)
   claim @parcels[index].is_delivered() == (result is none)
+
+  // A cash sale goes through just when the change is there and the pouch has room.
+  claim (result is none) == match payment {
+    :phone => true
+    :cash(tender) =>
+      quote(old @pouch.notes, @pouch.limit, @parcels[index].price, tender) is :change(_)
+  }
+
   claim if result is not none or payment == :phone { identical(@pouch, old @pouch) }
   claim @pouch.exchanged == old @pouch.exchanged
 

@@ -63,6 +63,10 @@ pub type Pouch {
   claim @exchanged
     == @entries.sum(entry => if entry.reason is :exchange(_) { entry.net() } else { 0 })
   claim @notes.total() <= @limit
+  // The books can't be made to balance by rewriting the past.
+  claim every method {
+    @opening == old @opening and @limit == old @limit and (old @entries).is_prefix_of(@entries)
+  }
 
 pub fn Pouch.new(opening: Cash, limit: Int) -> Pouch {
   require opening.total() <= limit
