@@ -126,6 +126,9 @@ fn tick() {
   @saved.set(@logbook)
   if @day.is_over() { halt() }
 
+  // A suggestion that lapses under the pointer never hears the pointer leave.
+  if @preview.is_empty() { @previewing = none }
+
   // The clock stops for anything that needs the dispatcher, so that there's time to think.
   if alert_between(before, @day) is some(alert) {
     halt()
