@@ -105,3 +105,18 @@ test "random clicking and typing never breaks the page" {
   set_time_limit(120s)
   open_console().run_random_steps(80)
 }
+
+// Ronke is due by 11:00, which can't be met if she comes last.
+test "a stop that's dragged too far down the route is marked late" {
+  tab = open_console()
+  expect tab.count(css(".when.late")) == 0
+  tab.drag("Move Ronke, Oshodi", "Move Zainab, Ilupeju")
+  expect stops(tab).last() == "Ronke, Oshodi"
+  expect tab.texts(css(".when.late small")) == ["due 11:00"]
+}
+
+test "a double click removes one stop" {
+  tab = open_console()
+  tab.double_click("Remove Ronke, Oshodi")
+  expect stops(tab).size == 6
+}
