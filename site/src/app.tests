@@ -20,6 +20,7 @@ test "the cards show each opening pouch, note by note" {
   tab = open_console()
   expect tab.texts(css(".carrying")) == ["₦2,500", "₦2,550", "₦4,000", "₦3,050"]
   expect tab.texts(css(".rider-0 .count")) == ["1 of", "1 of", "2 of", "4 of", "4 of"]
+  expect tab.attribute(css(".rider-2 .meter span"), "style") == "width: 16%;"
   expect tab.texts(css(".totals dd")) == ["0 of 28", "₦12,100", "₦0"]
 }
 

@@ -2,6 +2,7 @@ import ./cash { Cash }
 import ./day { Day, opening_time }
 import ./morning { DayNumber, Level, new_day }
 import ./parcel { Parcel }
+import ./route { Meeting, meeting_in }
 import ./samples { cash_parcel, finish, honest_day, rider_with, run_until }
 
 test "a clear route needs no advice" {
@@ -42,7 +43,7 @@ test "a parcel that's worth more than the limit is never on a suggested route" {
 fn meeting_advice(helper: Rider) -> List<(Cash, Cash)> {
   asker = rider_with(Cash { n1000: 1, n100: 1 }, [cash_parcel(:mushin, 2700)])
   advise([asker, helper], 0, opening_time)
-    .filter_map(it => route.meeting_in(it.plans[0].route))
+    .filter_map(it => meeting_in(it.plans[0].route))
     .map(it => (it.gives, it.gets))
 }
 
@@ -54,6 +55,30 @@ test "a rider with notes to spare breaks a thousand, or else hands over just wha
 
 test "a rider is never asked for change that they need themselves" {
   expect meeting_advice(rider_with(Cash { n200: 1 }, [cash_parcel(:surulere, 1800)])).is_empty()
+}
+
+fn with_meeting(take asker: Rider, take helper: Rider, gives: Cash) -> List<Rider> {
+  meeting = Meeting { place: :yaba, partner: 1, gives, gets: Cash {} }
+  asker.route.insert(0, :meeting(meeting))
+  helper.route.insert(0, :meeting(meeting.mirrored(0)))
+  [asker, helper]
+}
+
+test "a meeting that can't work is called off, for both riders" {
+  riders = with_meeting(rider_with(Cash {}, []), rider_with(Cash {}, []), Cash { n500: 1 })
+  [only] = advise(riders, 0, opening_time) else panic("one suggestion")
+  expect only.remedy == :call_off_meeting
+  expect only.plans == [Plan { rider: 0, route: [] }, Plan { rider: 1, route: [] }]
+}
+
+// Serving both doors before the meeting would spend the ₦200 notes that are promised to the
+// partner.
+test "no reordering is suggested that would let another rider down" {
+  promised = Cash { n200: 2 }
+  asker = rider_with(promised, [cash_parcel(:mushin, 1800), cash_parcel(:isolo, 1800)])
+  riders = with_meeting(asker, rider_with(Cash {}, []), promised)
+  expect forecast_for(riders, 0, opening_time).trouble_count() == 2
+  expect advise(riders, 0, opening_time).is_empty()
 }
 
 // Takes the first suggestion for each rider, whenever there's news.

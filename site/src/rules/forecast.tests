@@ -52,3 +52,9 @@ test "with honest customers, the day goes as forecast up to the first trouble" (
     }
   }
 }
+
+// Surulere is 14 minutes from the hub, and the parcel is due at noon.
+test "a parcel is forecast to be late only after its promised minute" {
+  riders = [rider_with(Cash {}, [phone_parcel(:surulere, 900)])]
+  expect [705, 706].map(now => forecast_for(riders, 0, now).late_count()) == [0, 1]
+}

@@ -37,6 +37,7 @@ test "a whole day, played by the suggestions, closes with the books balanced" {
   expect tab.texts(css(".takings")) == ["₦141,350 taken, and every naira accounted for."]
   expect tab.texts(css(".goals .met small"))
     == ["26 of 26 delivered", "26 of 26 on time", "0 stoppages"]
+  expect tab.texts(css(".result h2")) == ["Oga dispatcher!"]
   tab.click("Download the books")
   expect tab.downloads().size == 1
 }

@@ -18,6 +18,10 @@ test "a meeting arranged by hand moves just the notes that were picked" {
   expect tab.is_disabled("Arrange a meeting")
   run_for(tab, 1)
   expect tab.texts(css(".carrying")) == ["₦1,900", "₦2,550", "₦4,000", "₦3,650"]
+  expect tab.texts(css(".radio .said")) == ["Tunde Met Efe. I gave ₦1,000 and got 2×₦200."]
+  tab.click("Pouch book")
+  expect tab.texts(css(".book b"))[1] == "09:01 Meeting with Efe"
+  expect tab.texts(css(".book .amount"))[1] == "−₦600"
 }
 
 test "notes picked from one partner are checked against the next" {
