@@ -65,7 +65,7 @@ view Fixes(index: Size, rider: Rider, step: Step) {
     }
     if console.suggestions.is_empty() {
       <p class="why no-fix">
-        "Nothing would help just now. A fix may turn up as the pouches change, "
+        "No fix has been found. One may turn up as the pouches change, "
         "or the customer may agree to a transfer at the door."
       </p>
     }
