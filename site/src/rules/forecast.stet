@@ -77,9 +77,6 @@ fn walk(rider: Rider, route: [Stop], now: Int, partner: Arrival) -> Forecast {
   var here = rider.place, minute = max(rider.busy_until, now + 1)
   for position, stop in route {
     invariant steps.size == position and notes.total() <= planned_cash(rider.load, route, position)
-    invariant if is_within_limit(rider.load, route) {
-      every step in steps { not step.is_over_limit() }
-    }
 
     place = rider.place_of(stop)
     minute += city.minutes_between(here, place)

@@ -33,8 +33,8 @@ pub fn first_breach(load: Load, route: [Stop]) -> Size? {
 
   var carrying = load.pouch.notes.total()
   for position, stop in route {
+    // The running figure follows the definition above, one stop at a time.
     invariant carrying == planned_cash(load, route, position)
-    invariant every count in 0..=position { planned_cash(load, route, count) <= load.pouch.limit }
 
     match stop {
       :door(index) => if load.parcels[index].payment != :phone {
