@@ -15,14 +15,14 @@ h2 { margin: 0; font-size: 1.7rem; font-weight: 800; outline: none }
 h3 { margin: 0; font-size: 1.2rem }
 
 .result { display: flex; flex-wrap: wrap; align-items: center; gap: 16px 32px; padding: 18px 20px }
-.verdict { flex: 1 1 260px }
+.verdict { flex: 9 1 260px }
 .takings { margin: 0; color: var(--muted-foreground) }
 
 .goals { display: flex; flex-wrap: wrap; gap: 12px; margin: 0; padding: 0; list-style: none }
-.goals li { flex: 1; display: grid; justify-items: center; gap: 2px; width: 9.5rem; margin: 0; text-align: center; line-height: 1.25 }
+.goals li { flex: 1; display: grid; align-content: start; justify-items: center; gap: 2px; width: 9.5rem; margin: 0; text-align: center; line-height: 1.25 }
 .goals :global(svg) { width: 40px; height: 40px; stroke-width: 1.3; color: var(--muted-foreground) }
 .goals .met :global(svg) { fill: var(--danfo); color: light-dark(var(--ink), var(--danfo)) }
 .goals b { font-size: 0.9rem }
 small { color: var(--muted-foreground) }
 
-.next { display: grid; gap: 6px }
+.next { flex: 1 1 11rem; display: grid; gap: 6px }

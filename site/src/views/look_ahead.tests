@@ -38,6 +38,7 @@ test "a suggested meeting shows on the map first, and then moves the notes that 
   meet = css(".fix", showing: "Musa breaks a ₦1,000 into ₦500 + 2×₦200 + ₦100.")
   tab.hover(meet)
   expect tab.count(css(".proposal")) == 2 and stops(tab).size == 7
+  expect tab.is_visible("The pouch with this fix") and tab.count(css(".chart .trouble")) == 0
   tab.click(meet)
   expect tab.count(css(".proposal")) == 0 and stops(tab)[0] == "Meet Musa in Yaba"
   run_for(tab, 2)

@@ -101,7 +101,7 @@ view Doors(index: Size, rider: Rider) {
       if not @steps.any(step => step.stop == :door(number)) { <PastDoor parcel={parcel}/> }
     }
     for position, step in @steps key position {
-      <Pin step={step} number={position + 1}/>
+      <Pin index={index} step={step} number={position + 1}/>
     }
   </g>
 }
@@ -121,7 +121,7 @@ view PastDoor(parcel: Parcel) {
 
 // A door's pin is on its junction. A bank's or a meeting's is beside it, as a door may be there
 // too.
-view Pin(step: Step, number: Int) {
+view Pin(index: Size, step: Step, number: Int) {
   <g
     class="pin"
     class.trouble={step.is_trouble()}
@@ -137,11 +137,14 @@ view Pin(step: Step, number: Int) {
         <rect x="18" y="-33" width="20" height="20" rx="5"/>
         <text x="28" y="-18">"{number}"</text>
       }
-      :meeting(_) => {
+      // The two riders' pins go one above the other.
+      :meeting(
+        meeting
+      ) => <g transform="translate(0 {if meeting.partner < index { -26 } else { 0 }})">
         <rect x="-52" y="-12" width="38" height="24" rx="12"/>
         <Icon name={icons.handshake} x="-47" y="-8" width="16" height="16"/>
         <text x="-24" y="5">"{number}"</text>
-      }
+      </g>
     }
   </g>
 }

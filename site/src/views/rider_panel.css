@@ -16,3 +16,4 @@ h2 { margin: 0; font-size: 1.25rem; color: var(--rider) }
 header p { margin: 0; color: var(--muted-foreground) }
 
 .sheet { display: grid; grid-template-columns: minmax(0, 1fr); gap: 8px; margin: 0; padding: 0 }
+header .previewing { font-weight: 700; color: var(--rider) }

@@ -19,7 +19,11 @@ pub view RiderPanel() {
   <section class="rider-panel panel rider-{@index}" aria-label="{@rider.name}'s route and pouch">
     <header>
       <h2>{@rider.name}</h2>
-      <p>"Carrying {naira(@rider.load.pouch.notes.total())}"</p>
+      if console.preview.is_empty() {
+        <p>"Carrying {naira(@rider.load.pouch.notes.total())}"</p>
+      } else {
+        <p class="previewing">"The pouch with this fix"</p>
+      }
     </header>
     <PouchChart pouch={@rider.load.pouch} steps={console.shown_forecasts[@index].steps}/>
     <tabs.Tabs

@@ -44,6 +44,7 @@ dd { margin: 0; font-size: 1.05rem; font-weight: 800; line-height: 1.2 }
   .top-bar { padding-inline: 12px }
   .tools { margin-left: auto }
   .clock { position: fixed; z-index: 5; inset: auto 0 0; padding: 9px 12px; background: var(--danfo); border-top: 3px solid var(--ink) }
+  .clock:not(:has(.play)) { display: none }
   .play { flex: 1; min-width: 0 }
   .totals { order: 2; width: 100%; justify-content: space-between }
 }
