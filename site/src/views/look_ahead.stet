@@ -4,7 +4,6 @@ import ../advice_wording {
   minutes_text, suggestion_text, suggestion_title, warning_text, warning_title,
 }
 import ../console
-import ./clicks { is_first_click }
 import ../rules/advice { Remedy, Suggestion }
 import ../rules/day { minutes_for_transfer }
 import ../rules/forecast { Step }
@@ -51,10 +50,7 @@ view Fixes(index: Size, rider: Rider, step: Step) {
   <div class="fixes">
     <p class="why">{warning_text(rider, step)}</p>
     if rider.transfer_to_ask_for() is not none {
-      <button
-        class="plain fix transfer"
-        on.click={if is_first_click(event) { console.give(:ask_for_transfer(index)) }}
-      >
+      <button class="plain fix transfer" on.click={console.give(:ask_for_transfer(index))}>
         <Icon name={icons.smartphone}/>
         <b>"Ask for a transfer"</b>
         <span class="detail">"Takes {minutes_for_transfer} minutes, and not everyone can."</span>
@@ -85,9 +81,14 @@ fn icon_for(remedy: Remedy) -> Drawing {
 view Fix(index: Size, position: Size, suggestion: Suggestion) {
   live detail = suggestion_text(console.day.riders, suggestion)
 
+  // By the second half of a double click, this button may be showing the next suggestion.
+  fn apply(event: PointerEvent) {
+    if event.click_count <= 1 { console.replan(suggestion.plans) }
+  }
+
   <button
     class="plain fix"
-    on.click={if is_first_click(event) { console.replan(suggestion.plans) }}
+    on.click={apply(event)}
     on.pointerenter={console.show_preview(position)}
     on.pointerleave={console.show_preview(none)}
     on.focus={console.show_preview(position)}

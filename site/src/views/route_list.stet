@@ -3,7 +3,6 @@ import icons { Icon }
 import extra/sortable { Sortable }
 import widgets/menus
 import ../console
-import ./clicks { is_first_click }
 import ./meeting_form { MeetingForm, free_partners }
 import ../rules/city
 import ../rules/day { cutoff_time }
@@ -105,11 +104,7 @@ view StopRow(index: Size, rider: Rider, position: Size, step: Step) {
       class="ghost icon small"
       aria-label="Remove {@title}"
       data-tip="Take off the route"
-      on.click={
-        if is_first_click(event) {
-          console.replan(without_stop(console.day.riders, index, position))
-        }
-      }
+      on.click={console.replan(without_stop(console.day.riders, index, position))}
     >
       <Icon name={icons.x}/>
     </button>
