@@ -1,4 +1,5 @@
 import ./cash { Cash }
+import ./parcel { Payment }
 import ./plan { without_stop }
 import ./samples { cash_parcel, finish, honest_day, phone_parcel, rider_with, run_until }
 
@@ -108,6 +109,44 @@ test "routes that make no sense are refused" {
   expect not day.give(replan([:bank(:agege)]))
   expect not day.give(replan([:meeting(alone)]))
   expect not day.give(:replan([Plan { rider: 1, route: [] }]))
+}
+
+test "a parcel that's been paid for or refused can't go back on a route" {
+  parcels = [cash_parcel(:surulere, 2000), phone_parcel(:mushin, 900), phone_parcel(:ikeja, 900)]
+  payment = each<Payment?>(parcels[0].payment, Payment.phone, none)
+  var day = Day([rider_with(Cash {}, parcels)], [parcels.map(_ => Customer { payment })])
+  run_until(edit day, opening_time + 20)
+  expect day.riders[0].load.parcels[0].fate != :aboard
+  expect not day.give(replan([:door(1), :door(0)]))
+  expect day.give(replan([:door(2), :door(1)]))
+  expect day.riders[0].route == [:door(2), :door(1)]
+}
+
+fn meeting_order(first: Meeting, second: Meeting) -> Order {
+  :replan([
+    Plan { rider: 0, route: [:meeting(first)] },
+    Plan { rider: 1, route: [:meeting(second)] },
+  ])
+}
+
+test "a meeting is refused unless both sides agree on who, where and which notes" {
+  var day = honest_day(List.filled(3, rider_with(Cash {}, [phone_parcel(:ikeja, 900)])))
+  mine = Meeting { place: :mushin, partner: 1, gives: Cash { n1000: 1 }, gets: Cash { n500: 2 } }
+  theirs = Meeting { place: :mushin, partner: 0, gives: Cash { n500: 2 }, gets: Cash { n1000: 1 } }
+  for wrong in [
+    Meeting { ..theirs, partner: 2 },
+    Meeting { ..theirs, partner: 3 },
+    Meeting { ..theirs, place: :isolo },
+    // These are worth the same as the agreed notes.
+    Meeting { ..theirs, gives: Cash { n200: 5 } },
+    Meeting { ..theirs, gets: Cash { n500: 2 } },
+    Meeting { ..mine, partner: 0 },
+  ] {
+    expect not day.give(meeting_order(mine, wrong))
+  }
+
+  expect day.give(meeting_order(mine, theirs))
+  expect not day.give(replan([:meeting(mine), :meeting(mine)]))
 }
 
 test "a meeting can only be called off for both riders" {

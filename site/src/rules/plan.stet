@@ -3,6 +3,7 @@ import json { Json }
 import ./city { Place, detour }
 import ./rider { Rider }
 import ./route { Stop }
+import ./soundness { are_sound }
 
 // A parcel that's left off its rider's route goes back to the hub.
 pub data Plan { rider: Size, route: List<Stop> }
@@ -15,14 +16,35 @@ pub fn replanned(riders: [Rider], plans: [Plan]) -> List<Rider>? {
       and every i in 0..riders.size { identical(after[i].load, riders[i].load) }
   }
 
+  // Plans are taken just when they leave every route sound, and they're taken as they're given.
+  claim match with_plans(riders, plans) {
+    some(after) if are_sound(after) => identical(result, some(after))
+    else => result is none
+  }
+
+  after = try with_plans(riders, plans)
+  for index in 0..after.size {
+    if not can_follow_route(after, index) { return none }
+  }
+
+  after
+}
+
+// The riders with their new routes, sound or not. It's none if a plan is for no rider.
+pub fn with_plans(riders: [Rider], plans: [Plan]) -> List<Rider>? {
+  claim (result is none) == any plan in plans { plan.rider >= riders.size }
+  claim if result is some(after) {
+    after.size == riders.size and every i in 0..riders.size {
+      identical(after[i], Rider { ..riders[i], route: after[i].route })
+        and after[i].route
+          == (plans.last_where(plan => plan.rider == i)?.route else riders[i].route)
+    }
+  }
+
   var after: List<Rider> = riders
   for plan in plans {
     if plan.rider >= after.size { return none }
     after[plan.rider].route = plan.route
-  }
-
-  for index in 0..after.size {
-    if not can_follow_route(after, index) { return none }
   }
 
   after
