@@ -1,10 +1,11 @@
 // One working day, which runs a minute at a time.
 import json { Json }
 import ./parcel { Customer }
-import ./plan { Plan, replanned }
+import ./plan { Plan, can_follow_routes, replanned, with_plans }
 import ./radio { News, Report }
 import ./rider { Rider }
 import ./route { Meeting, Stop }
+import ./soundness { are_sound, cross_off }
 
 pub const opening_time = 9 * 60
 
@@ -26,9 +27,14 @@ pub type Day {
 }
   // Whatever one rider hands over at a meeting, another receives.
   claim @riders.sum(rider => rider.load.pouch.exchanged) == 0
+  // No route leads to a settled parcel, and no rider goes to a meeting that the other doesn't have.
+  claim are_sound(@riders)
+  // Everyone has been called in by the cutoff, and can't be sent out again.
+  claim @minute < cutoff_time or every rider in @riders { rider.route.is_empty() }
 
 pub fn Day.new(riders: [Rider], customers: [List<Customer>]) -> Day {
   require riders.all(rider => rider.load.pouch.exchanged == 0)
+  require can_follow_routes(riders)
 
   Day { riders, customers }
 }
@@ -64,6 +70,15 @@ pub fn Day.give(edit self, order: Order) -> Bool {
   // No order moves money by itself. That takes a door, a bank or a meeting.
   claim every i in 0..@riders.size { identical(@riders[i].load.pouch, old @riders[i].load.pouch) }
 
+  // New routes are taken whenever they're sound and the day is still open.
+  claim if order is :replan(plans) {
+    match with_plans(old @riders, plans) {
+      some(after) if are_sound(after) and old @takes_new_routes() =>
+        result and identical(@riders, after)
+      else => not result
+    }
+  }
+
   match order {
     :replan(plans) => {
       if not @takes_new_routes() { return false }
@@ -87,8 +102,8 @@ pub fn Day.give(edit self, order: Order) -> Bool {
 
 pub fn Day.tick(edit self) {
   if @is_over() { return }
+  if @minute + 1 == cutoff_time { @call_in() }
   @minute += 1
-  if @minute == cutoff_time { @call_in() }
   for index in 0..@riders.size {
     if @riders[index].busy_until <= @minute { @act(index) }
   }
@@ -114,10 +129,14 @@ fn Day.act(edit self, index: Size) {
 }
 
 fn Day.knock(edit self, index: Size, parcel: Size) {
+  proved require @riders[index].has_reached(:door(parcel))
+
   edit rider = @riders[index]
+  spec before = rider
   payment = @customers[index][parcel].payment else {
     rider.load.mark_refused(@minute, parcel)
     rider.finish_stop(@minute)
+    proof cross_off(before, rider, :door(parcel))
     @report(index, :refused(parcel))
     return
   }
@@ -129,15 +148,18 @@ fn Day.knock(edit self, index: Size, parcel: Size) {
     if is_news { @report(index, :stopped(parcel, trouble)) }
   } else {
     rider.finish_stop(@minute)
+    proof cross_off(before, rider, :door(parcel))
     @report(index, :delivered(parcel, was_surprise))
   }
 }
 
 fn Day.finish_transfer(edit self, index: Size, parcel: Size) {
   edit rider = @riders[index]
+  spec before = rider
   if @customers[index][parcel].can_transfer {
     _ = rider.load.deliver(@minute, parcel, :phone)
     rider.route.retain(stop => stop != :door(parcel))
+    proof cross_off(before, rider, :door(parcel))
     @report(index, :delivered(parcel, true))
   } else {
     @report(index, :transfer_failed(parcel))
@@ -145,6 +167,8 @@ fn Day.finish_transfer(edit self, index: Size, parcel: Size) {
 }
 
 fn Day.deposit(edit self, index: Size) {
+  proved require @riders[index].has_reached(:bank(@riders[index].place))
+
   edit rider = @riders[index]
   before = rider.load.pouch.deposited
   rider.load.deposit(@minute)
@@ -154,14 +178,21 @@ fn Day.deposit(edit self, index: Size) {
 
 // The first to arrive waits. If the agreed notes have gone by then, neither hands anything over.
 fn Day.meet(edit self, index: Size, meeting: Meeting) {
+  proved require @riders[index].has_reached(:meeting(meeting))
+
   partner = meeting.partner
   if not @riders[partner].is_ready_to_meet(@minute) {
     @riders[index].activity = :awaiting_partner
     return
   }
 
+  spec before = @riders
+  prove before[partner].route[0] == :meeting(meeting.mirrored(index))
   @riders[index].finish_stop(@minute)
   @riders[partner].finish_stop(@minute)
+  proof cross_off(before[index], @riders[index], :meeting(meeting))
+  proof cross_off(before[partner], @riders[partner], :meeting(meeting.mirrored(index)))
+  prove are_sound(@riders)
   if @riders[index].load.can_exchange(meeting.gives, meeting.gets)
       and @riders[partner].load.can_exchange(meeting.gets, meeting.gives) {
     @riders[index].load.exchange(@minute, partner, meeting.gives, meeting.gets)

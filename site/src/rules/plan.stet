@@ -23,11 +23,7 @@ pub fn replanned(riders: [Rider], plans: [Plan]) -> List<Rider>? {
   }
 
   after = try with_plans(riders, plans)
-  for index in 0..after.size {
-    if not can_follow_route(after, index) { return none }
-  }
-
-  after
+  if can_follow_routes(after) { after } else { none }
 }
 
 // The riders with their new routes, sound or not. It's none if a plan is for no rider.
@@ -48,6 +44,16 @@ pub fn with_plans(riders: [Rider], plans: [Plan]) -> List<Rider>? {
   }
 
   after
+}
+
+pub fn can_follow_routes(riders: [Rider]) -> Bool {
+  claim result == are_sound(riders)
+
+  for index in 0..riders.size {
+    if not can_follow_route(riders, index) { return false }
+  }
+
+  true
 }
 
 // A rider has at most one meeting ahead, so two riders can never be waiting in different places for

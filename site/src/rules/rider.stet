@@ -34,6 +34,16 @@ pub fn Rider.place_of(self, stop: Stop) -> Place {
 // A rider with no stops left goes back to the hub.
 pub fn Rider.destination(self) -> Place { @route.first().map(stop => @place_of(stop)) else hub }
 
+// Whether this is their next stop, and they're at its place.
+pub spec fn Rider.has_reached(self, stop: Stop) -> Bool {
+  @route.first() == stop
+    and @place == match stop {
+      :door(index) => @load.parcels[index].place
+      :bank(place) => place
+      :meeting(meeting) => meeting.place
+    }
+}
+
 pub fn Rider.meeting(self) -> Meeting? { meeting_in(@route) }
 
 pub fn Rider.is_home(self) -> Bool { @activity == :at_hub and @route.is_empty() }

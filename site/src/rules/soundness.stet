@@ -38,3 +38,21 @@ pub spec fn is_expected(riders: [Rider], index: Size) -> Bool {
     }
   }
 }
+
+// A rider's stops stay sound when one is crossed off, if no other door's parcel has been settled.
+pub proof fn cross_off(before: Rider, after: Rider, stop: Stop) {
+  require has_sound_stops(before)
+  require after.route == before.route.filter(it => it != stop)
+    or (before.route.first() == stop and after.route == before.route.without(0))
+  require after.load.parcels.size == before.load.parcels.size
+  require every i in 0..before.load.parcels.size {
+    stop == :door(i) or after.load.parcels[i].fate == before.load.parcels[i].fate
+  }
+
+  claim has_sound_stops(after)
+  claim every it in after.route { before.route.has(it) }
+  claim every it in before.route { it == stop or after.route.has(it) }
+  claim if stop is :meeting(_) and before.route.has(stop) {
+    every it in after.route { it is not :meeting(_) }
+  }
+}
