@@ -1,7 +1,10 @@
 // One working day, which runs a minute at a time.
 import json { Json }
+import ./cash { Note }
+import ./load { Load }
 import ./parcel { Customer }
 import ./plan { Plan, can_follow_routes, replanned, with_plans }
+import ./pouch { Entry, gains_add_up }
 import ./radio { News, Report }
 import ./rider { Rider }
 import ./route { Meeting, Stop }
@@ -25,15 +28,18 @@ pub type Day {
   // There's one for each parcel of each rider. They're private, so the look-ahead can't peek.
   customers: List<List<Customer>>,
 }
-  // Whatever one rider hands over at a meeting, another receives.
+  // Whatever one rider hands over at a meeting, another receives, in naira and note by note.
   claim @riders.sum(rider => rider.load.pouch.exchanged) == 0
+  claim every note: Note {
+    @riders.sum(rider => rider.load.pouch.gain_from_riders(note)) == 0
+  }
   // No route leads to a settled parcel, and no rider goes to a meeting that the other doesn't have.
   claim are_sound(@riders)
   // Everyone has been called in by the cutoff, and can't be sent out again.
   claim @minute < cutoff_time or every rider in @riders { rider.route.is_empty() }
 
 pub fn Day.new(riders: [Rider], customers: [List<Customer>]) -> Day {
-  require riders.all(rider => rider.load.pouch.exchanged == 0)
+  require riders.all(rider => rider.load.pouch.entries.is_empty())
   require can_follow_routes(riders)
 
   Day { riders, customers }
@@ -61,6 +67,28 @@ pub proof fn fleet_balances(day: Day) {
     == day.riders.sum(rider => rider.load.pouch.opening.total())
       + day.riders.sum(rider => rider.load.pouch.collected)
       - day.riders.sum(rider => rider.load.pouch.deposited)
+}
+
+// No note comes from nowhere or vanishes. Between them, the riders hold those that they opened with
+// and those that customers handed over, less those that went as change or to a bank.
+pub proof fn fleet_keeps_its_notes(day: Day, note: Note) {
+  claim day.riders.sum(rider => rider.load.pouch.notes.count(note))
+    == day.riders.sum(rider => rider.load.pouch.opening.count(note))
+      + day.riders.sum(rider => rider.load.pouch.gain_from_outside(note))
+
+  each_pouch_adds_up(day.riders, note)
+}
+
+proof fn each_pouch_adds_up(riders: [Rider], note: Note) {
+  claim riders.sum(rider => rider.load.pouch.notes.count(note))
+    == riders.sum(rider => rider.load.pouch.opening.count(note))
+      + riders.sum(rider => rider.load.pouch.gain_from_riders(note))
+      + riders.sum(rider => rider.load.pouch.gain_from_outside(note))
+
+  if riders.last() is some(last) {
+    gains_add_up(last.load.pouch, note)
+    each_pouch_adds_up(riders[..riders.size - 1], note)
+  }
 }
 
 // Returns false if the order can't be followed.
@@ -180,6 +208,24 @@ fn Day.deposit(edit self, index: Size) {
 fn Day.meet(edit self, index: Size, meeting: Meeting) {
   proved require @riders[index].has_reached(:meeting(meeting))
 
+  // The agreed notes change hands just when both riders are there, and both can do their side.
+  spec own = old @riders[index].load
+  spec other = old @riders[meeting.partner].load
+  spec theirs = meeting.mirrored(index)
+  claim if old @riders[meeting.partner].is_ready_to_meet(@minute)
+      and can_keep(own, meeting)
+      and can_keep(other, theirs) {
+    old @riders[meeting.partner].has_reached(:meeting(theirs))
+      and has_kept(own, @riders[index].load, meeting, @minute)
+      and has_kept(other, @riders[meeting.partner].load, theirs, @minute)
+  } else {
+    identical(@riders[index].load, own) and identical(@riders[meeting.partner].load, other)
+  }
+
+  claim every i in 0..@riders.size {
+    i == index or i == meeting.partner or identical(@riders[i], old @riders[i])
+  }
+
   partner = meeting.partner
   if not @riders[partner].is_ready_to_meet(@minute) {
     @riders[index].activity = :awaiting_partner
@@ -201,6 +247,24 @@ fn Day.meet(edit self, index: Size, meeting: Meeting) {
   } else {
     @report(index, :exchange_failed(meeting))
   }
+}
+
+// Whether the rider has the notes that they agreed to give, and room for those that they'd get.
+spec fn can_keep(load: Load, meeting: Meeting) -> Bool {
+  load.pouch.notes.holds(meeting.gives)
+    and load.pouch.notes.total() - meeting.gives.total() + meeting.gets.total() <= load.pouch.limit
+}
+
+// Whether the rider's book has gained just the line for their side of the meeting.
+spec fn has_kept(before: Load, after: Load, meeting: Meeting, minute: Int) -> Bool {
+  line = Entry {
+    minute,
+    reason: :exchange(meeting.partner),
+    took: meeting.gets,
+    gave: meeting.gives,
+  }
+
+  after.pouch.entries == before.pouch.entries + [line] and after.parcels == before.parcels
 }
 
 fn Day.park(edit self, index: Size) {

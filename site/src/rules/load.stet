@@ -1,5 +1,5 @@
 // What a rider answers for at the end of the day: a pouch and some parcels.
-import ./cash { Cash }
+import ./cash { Cash, Note }
 import ./parcel { Fate, Parcel, Payment }
 import ./pouch { Pouch, Trouble, can_exchange, quote }
 
@@ -35,6 +35,9 @@ pub fn Load.deliver(edit self, minute: Int, index: Size, payment: Payment) -> Tr
 
   claim if result is not none or payment == :phone { identical(@pouch, old @pouch) }
   claim @pouch.exchanged == old @pouch.exchanged
+  claim every note: Note {
+    @pouch.gain_from_riders(note) == (old @pouch).gain_from_riders(note)
+  }
 
   edit parcel = @parcels[index]
   parcel.payment = payment

@@ -11,6 +11,9 @@ pub data Entry { minute: Int, reason: Reason, took: Cash = Cash {}, gave: Cash =
 
 pub fn Entry.net(self) -> Int { @took.total() - @gave.total() }
 
+// How many more of this note the pouch had afterward.
+pub spec fn Entry.gain(self, note: Note) -> Int { @took.count(note) - @gave.count(note) }
+
 // Why a rider can't take a payment.
 pub type Trouble = no_change(needed: Int) | over_limit(would_hold: Int)
 
@@ -68,6 +71,21 @@ pub type Pouch {
     @opening == old @opening and @limit == old @limit and (old @entries).is_prefix_of(@entries)
   }
 
+// How many of this note have come from other riders, less how many have gone to them.
+pub spec fn Pouch.gain_from_riders(self, note: Note) -> Int {
+  @entries.sum(entry => if entry.reason is :exchange(_) { entry.gain(note) } else { 0 })
+}
+
+// The same for customers and banks.
+pub spec fn Pouch.gain_from_outside(self, note: Note) -> Int {
+  @entries.sum(entry => if entry.reason is :exchange(_) { 0 } else { entry.gain(note) })
+}
+
+pub proof fn gains_add_up(pouch: Pouch, note: Note) {
+  claim pouch.notes.count(note)
+    == pouch.opening.count(note) + pouch.gain_from_riders(note) + pouch.gain_from_outside(note)
+}
+
 pub fn Pouch.new(opening: Cash, limit: Int) -> Pouch {
   require opening.total() <= limit
 
@@ -84,6 +102,7 @@ pub fn Pouch.sell(edit self, minute: Int, parcel: Size, price: Int, tender: Cash
 
   claim @collected == old @collected + (if result is none { price } else { 0 })
   claim @exchanged == old @exchanged and @limit == old @limit
+  claim every note: Note { @gain_from_riders(note) == (old self).gain_from_riders(note) }
 
   match quote(@notes, @limit, price, tender) {
     :change(change) => @record(Entry { minute, reason: :sale(parcel), took: tender, gave: change })
@@ -96,6 +115,7 @@ pub fn Pouch.sell(edit self, minute: Int, parcel: Size, price: Int, tender: Cash
 pub fn Pouch.deposit(edit self, minute: Int) {
   claim @notes == (old @notes).smallest_within(kept_after_deposit)
   claim @collected == old @collected and @exchanged == old @exchanged
+  claim every note: Note { @gain_from_riders(note) == (old self).gain_from_riders(note) }
 
   gave = @notes.minus(@notes.smallest_within(kept_after_deposit))
   if gave.total() > 0 { @record(Entry { minute, reason: :deposit, gave }) }
@@ -105,6 +125,12 @@ pub fn Pouch.exchange(edit self, minute: Int, rider: Size, gives: Cash, gets: Ca
   require can_exchange(@notes, @limit, gives, gets)
   claim @exchanged == old @exchanged + gets.total() - gives.total()
   claim @collected == old @collected
+  claim @entries
+    == old @entries + [Entry { minute, reason: :exchange(rider), took: gets, gave: gives }]
+  claim every note: Note {
+    @gain_from_riders(note)
+      == (old self).gain_from_riders(note) + gets.count(note) - gives.count(note)
+  }
 
   @record(Entry { minute, reason: :exchange(rider), took: gets, gave: gives })
 }
