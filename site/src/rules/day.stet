@@ -1,7 +1,7 @@
 // One working day, which runs a minute at a time.
 import json { Json }
 import ./cash { Note }
-import ./load { Load }
+import ./load { Load, keeps_past }
 import ./parcel { Customer }
 import ./plan { Plan, can_follow_routes, replanned, with_plans }
 import ./pouch { Entry, gains_add_up }
@@ -37,6 +37,13 @@ pub type Day {
   claim are_sound(@riders)
   // Everyone has been called in by the cutoff, and can't be sent out again.
   claim @minute < cutoff_time or every rider in @riders { rider.route.is_empty() }
+  // The books can't be made to balance by handing a rider a fresh pouch or other parcels.
+  claim every method { keeps_loads(old @riders, @riders) }
+
+spec fn keeps_loads(before: [Rider], after: [Rider]) -> Bool {
+  after.size == before.size
+    and every i in 0..before.size { keeps_past(before[i].load, after[i].load) }
+}
 
 pub fn Day.new(riders: [Rider], customers: [List<Customer>]) -> Day {
   require riders.all(rider => rider.load.pouch.entries.is_empty())
@@ -67,6 +74,18 @@ pub proof fn fleet_balances(day: Day) {
     == day.riders.sum(rider => rider.load.pouch.opening.total())
       + day.riders.sum(rider => rider.load.pouch.collected)
       - day.riders.sum(rider => rider.load.pouch.deposited)
+
+  each_pouch_balances(day.riders)
+}
+
+proof fn each_pouch_balances(riders: [Rider]) {
+  claim riders.sum(rider => rider.load.pouch.notes.total())
+    == riders.sum(rider => rider.load.pouch.opening.total())
+      + riders.sum(rider => rider.load.pouch.collected)
+      - riders.sum(rider => rider.load.pouch.deposited)
+      + riders.sum(rider => rider.load.pouch.exchanged)
+
+  if riders.size > 0 { each_pouch_balances(riders[..riders.size - 1]) }
 }
 
 // No note comes from nowhere or vanishes. Between them, the riders hold those that they opened with

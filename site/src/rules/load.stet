@@ -1,18 +1,42 @@
 // What a rider answers for at the end of the day: a pouch and some parcels.
 import ./cash { Cash, Note }
 import ./parcel { Fate, Parcel, Payment }
-import ./pouch { Pouch, Trouble, can_exchange, quote }
+import ./pouch { Pouch, Trouble, can_exchange, keeps_book, quote }
 
 pub type Load { pub readonly pouch: Pouch, pub readonly parcels: List<Parcel> }
   // The cash collected is exactly the price of the parcels that were handed over for cash.
   claim @pouch.collected == @parcels.sum(it => if it.fate == :paid_cash { it.price } else { 0 })
-  claim every method { keeps_parcels(old @parcels, @parcels) }
-
-// No parcel is lost, added or repriced, and one that's been settled stays exactly as it is.
-spec fn keeps_parcels(before: [Parcel], after: [Parcel]) -> Bool {
-  after.size == before.size and every i in 0..before.size {
-    after[i].price == before[i].price and (before[i].fate == :aboard or after[i] == before[i])
+  // Each of those parcels has one line in the book, with its price and the notes that paid for it.
+  claim every entry in @pouch.entries {
+    if entry.reason is :sale(index) {
+      index < @parcels.size
+        and @parcels[index].fate == :paid_cash
+        and @parcels[index].payment == :cash(entry.took)
+        and @parcels[index].price == entry.net()
+    }
   }
+  claim every index in 0..@parcels.size {
+    @pouch.entries.count(entry => entry.reason == :sale(index))
+      == Int(@parcels[index].fate == :paid_cash)
+  }
+  claim every method { keeps_past(old self, self) }
+
+// The book has only been added to, and no parcel has been lost, added or swapped for another.
+pub spec fn keeps_past(before: Load, after: Load) -> Bool {
+  keeps_book(before.pouch, after.pouch)
+    and after.parcels.size == before.parcels.size
+    and every i in 0..before.parcels.size { keeps_parcel(before.parcels[i], after.parcels[i]) }
+}
+
+// The order itself never changes, and a parcel that's been settled stays exactly as it is.
+spec fn keeps_parcel(before: Parcel, after: Parcel) -> Bool {
+  if before.fate != :aboard { return after == before }
+  after.customer == before.customer
+    and after.item == before.item
+    and after.place == before.place
+    and after.price == before.price
+    and after.due == before.due
+    and (after.was_asked_to_transfer or not before.was_asked_to_transfer)
 }
 
 pub fn Load.new(float: Cash, limit: Int, parcels: [Parcel]) -> Load {

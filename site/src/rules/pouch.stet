@@ -66,10 +66,17 @@ pub type Pouch {
   claim @exchanged
     == @entries.sum(entry => if entry.reason is :exchange(_) { entry.net() } else { 0 })
   claim @notes.total() <= @limit
+  // Banks give no change.
+  claim every entry in @entries { entry.reason != :deposit or entry.took == Cash {} }
   // The books can't be made to balance by rewriting the past.
-  claim every method {
-    @opening == old @opening and @limit == old @limit and (old @entries).is_prefix_of(@entries)
-  }
+  claim every method { keeps_book(old self, self) }
+
+// The float and the limit are the same, and the book has only been added to.
+pub spec fn keeps_book(before: Pouch, after: Pouch) -> Bool {
+  after.opening == before.opening
+    and after.limit == before.limit
+    and before.entries.is_prefix_of(after.entries)
+}
 
 // How many of this note have come from other riders, less how many have gone to them.
 pub spec fn Pouch.gain_from_riders(self, note: Note) -> Int {
@@ -96,7 +103,10 @@ pub fn Pouch.new(opening: Cash, limit: Int) -> Pouch {
 pub fn Pouch.sell(edit self, minute: Int, parcel: Size, price: Int, tender: Cash) -> Trouble? {
   spec quoted = quote(old @notes, old @limit, price, tender)
   claim match quoted {
-    :change(change) => result is none and @notes == (old @notes).minus(change).plus(tender)
+    :change(change) => result is none
+      and @notes == (old @notes).minus(change).plus(tender)
+      and @entries
+        == old @entries + [Entry { minute, reason: :sale(parcel), took: tender, gave: change }]
     :trouble(trouble) => result == trouble and identical(self, old self)
   }
 
@@ -138,6 +148,7 @@ pub fn Pouch.exchange(edit self, minute: Int, rider: Size, gives: Cash, gets: Ca
 // This is the only code that changes the notes, and it can only give out those that were there.
 fn Pouch.record(edit self, entry: Entry) {
   proved require can_exchange(@notes, @limit, entry.gave, entry.took)
+  proved require entry.reason != :deposit or entry.took == Cash {}
 
   @notes = @notes.minus(entry.gave).plus(entry.took)
   @entries.push(entry)
