@@ -1,10 +1,10 @@
 // One working day, which runs a minute at a time.
 import json { Json }
-import ./cash { Note }
+import ./cash { Cash, Note }
 import ./load { Load, keeps_past }
-import ./parcel { Customer }
+import ./parcel { Customer, Fate, Parcel }
 import ./plan { Plan, can_follow_routes, replanned, with_plans }
-import ./pouch { Entry, gains_add_up }
+import ./pouch { Entry, Pouch, gains_add_up, kept_after_deposit }
 import ./radio { News, Report }
 import ./rider { Rider }
 import ./route { Meeting, Stop }
@@ -37,8 +37,22 @@ pub type Day {
   claim are_sound(@riders)
   // Everyone has been called in by the cutoff, and can't be sent out again.
   claim @minute < cutoff_time or every rider in @riders { rider.route.is_empty() }
+  // Each parcel is settled the way that its own customer settled it.
+  claim @customers.size == @riders.size
+    and every i in 0..@riders.size { are_settled_by(@riders[i].load.parcels, @customers[i]) }
   // The books can't be made to balance by handing a rider a fresh pouch or other parcels.
   claim every method { keeps_loads(old @riders, @riders) }
+
+spec fn are_settled_by(parcels: [Parcel], customers: [Customer]) -> Bool {
+  customers.size == parcels.size and every i in 0..parcels.size {
+    match parcels[i].fate {
+      :aboard => true
+      :refused => customers[i].payment is none
+      :paid_cash => customers[i].payment == parcels[i].payment
+      :paid_phone => customers[i].payment is some(:phone) or customers[i].can_transfer
+    }
+  }
+}
 
 spec fn keeps_loads(before: [Rider], after: [Rider]) -> Bool {
   after.size == before.size
@@ -47,6 +61,8 @@ spec fn keeps_loads(before: [Rider], after: [Rider]) -> Bool {
 
 pub fn Day.new(riders: [Rider], customers: [List<Customer>]) -> Day {
   require riders.all(rider => rider.load.pouch.entries.is_empty())
+  require riders.all(rider => rider.load.parcels.all(parcel => parcel.fate == :aboard))
+  require customers.map(list => list.size) == riders.map(rider => rider.load.parcels.size)
   require can_follow_routes(riders)
 
   Day { riders, customers }
@@ -126,6 +142,19 @@ pub fn Day.give(edit self, order: Order) -> Bool {
     }
   }
 
+  // A customer is asked for a transfer only while the rider is stopped at their door, and only
+  // once.
+  claim if result and order is :ask_for_transfer(index) {
+    old @riders[index].activity is :stopped(parcel, _)
+      and old @riders[index].route.first() == Stop.door(parcel)
+      and not old @riders[index].load.parcels[parcel].was_asked_to_transfer
+      and @riders[index].load.parcels[parcel].was_asked_to_transfer
+  }
+
+  // A pouch is counted only once everyone is home, and from then on no order sends anyone out.
+  claim if result and order is :sign_off(_) { old @is_over() }
+  claim if old @is_over() { @is_over() }
+
   match order {
     :replan(plans) => {
       if not @takes_new_routes() { return false }
@@ -148,6 +177,8 @@ pub fn Day.give(edit self, order: Order) -> Bool {
 }
 
 pub fn Day.tick(edit self) {
+  claim if old @is_over() { identical(self, old self) } else { @minute == old @minute + 1 }
+
   if @is_over() { return }
   if @minute + 1 == cutoff_time { @call_in() }
   @minute += 1
@@ -178,6 +209,13 @@ fn Day.act(edit self, index: Size) {
 fn Day.knock(edit self, index: Size, parcel: Size) {
   proved require @riders[index].has_reached(:door(parcel))
 
+  spec load = old @riders[index].load
+  spec fate = fate_at_door(load.pouch, load.parcels[parcel].price, old @customers[index][parcel])
+  claim @riders[index].load.parcels[parcel].fate == fate
+  claim @riders[index].is_stopped() == (fate == :aboard)
+  claim fate == :paid_cash or identical(@riders[index].load.pouch, load.pouch)
+  claim every i in 0..@riders.size { i == index or identical(@riders[i], old @riders[i]) }
+
   edit rider = @riders[index]
   spec before = rider
   payment = @customers[index][parcel].payment else {
@@ -200,6 +238,14 @@ fn Day.knock(edit self, index: Size, parcel: Size) {
   }
 }
 
+// A customer with cash is served just when the pouch has their change, and room for the price.
+spec fn fate_at_door(pouch: Pouch, price: Int, customer: Customer) -> Fate {
+  payment = customer.payment else return :refused
+  :cash(tender) = payment else return :paid_phone
+  has_change = any change: Cash { pouch.notes.can_pay(tender.total() - price, change) }
+  if has_change and pouch.notes.total() + price <= pouch.limit { :paid_cash } else { :aboard }
+}
+
 fn Day.finish_transfer(edit self, index: Size, parcel: Size) {
   edit rider = @riders[index]
   spec before = rider
@@ -215,6 +261,8 @@ fn Day.finish_transfer(edit self, index: Size, parcel: Size) {
 
 fn Day.deposit(edit self, index: Size) {
   proved require @riders[index].has_reached(:bank(@riders[index].place))
+  claim @riders[index].load.pouch.notes
+    == (old @riders[index].load.pouch.notes).smallest_within(kept_after_deposit)
 
   edit rider = @riders[index]
   before = rider.load.pouch.deposited

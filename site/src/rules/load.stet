@@ -50,6 +50,20 @@ pub fn Load.deliver(edit self, minute: Int, index: Size, payment: Payment) -> Tr
   require @is_aboard(index)
   claim @parcels[index].is_delivered() == (result is none)
 
+  // It's recorded as it was paid, and no other parcel is touched.
+  claim identical(@parcels, (old @parcels).with_item_at(index, Parcel {
+    ..old @parcels[index],
+    payment,
+    fate: if result is not none {
+      :aboard
+    } else if payment == :phone {
+      :paid_phone
+    } else {
+      :paid_cash
+    },
+    settled_at: if result is none { minute } else { old @parcels[index].settled_at },
+  }))
+
   // A cash sale goes through just when the change is there and the pouch has room.
   claim (result is none) == match payment {
     :phone => true
