@@ -33,6 +33,18 @@ pub fn statement_for(rider: Str, load: Load) -> Statement {
       + result.parcels_refused
       + result.parcels_undelivered
 
+  // Each figure is the right one by itself, so that two mistakes can't cancel out.
+  claim result.rider == rider and result.opening == load.pouch.opening.total()
+  claim result.collected == load.pouch.collected
+    and result.deposited == load.pouch.deposited
+    and result.exchanged == load.pouch.exchanged
+  claim result.paid_by_phone
+    == load.parcels.sum(it => if it.fate == :paid_phone { it.price } else { 0 })
+  claim result.parcels_for_cash == load.parcels.count(it => it.fate == :paid_cash)
+    and result.parcels_by_phone == load.parcels.count(it => it.fate == :paid_phone)
+    and result.parcels_refused == load.parcels.count(it => it.fate == :refused)
+    and result.parcels_undelivered == load.parcels.count(it => it.fate == :aboard)
+
   pouch = load.pouch
 
   // This comes from the parcels and not from the pouch, so that each is a check on the other.

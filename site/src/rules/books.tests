@@ -1,7 +1,10 @@
 import ./cash { Cash }
 import ./day { opening_time }
+import ./morning { DayNumber, Level, new_day }
 import ./parcel { Customer }
-import ./samples { cash_parcel, finish, phone_parcel, rider_with, run_until }
+import ./rider { Rider }
+import ./route { Meeting }
+import ./samples { cash_parcel, finish, honest_day, phone_parcel, rider_with, run_until }
 
 test "a statement accounts for every naira and every parcel" {
   parcels = [
@@ -20,6 +23,29 @@ test "a statement accounts for every naira and every parcel" {
   finish(edit day)
   expect as_csv(day).lines()[1] == "Tunde,500,6500,4000,0,3000,3000,1200,4,1,1,1,1"
   expect score(day) == Score { accepted: 3, on_time: 2, undelivered: 1, stoppages: 1 }
+}
+
+test "the books have a line for each rider, under a header that names each figure" {
+  meeting = Meeting { place: :yaba, partner: 1, gives: Cash { n200: 1 }, gets: Cash { n500: 1 } }
+  var tunde = rider_with(Cash { n200: 2 }, [cash_parcel(:surulere, 2500)])
+  var amaka = Rider { ..rider_with(Cash { n500: 3 }, [phone_parcel(:mushin, 900)]), name: "Amaka" }
+  tunde.route.insert(0, :meeting(meeting))
+  amaka.route.insert(0, :meeting(meeting.mirrored(0)))
+  var day = honest_day([tunde, amaka])
+  finish(edit day)
+  expect as_csv(day).lines() == [
+    "rider,opening,collected,deposited,exchanged,expected,counted,paid_by_phone,parcels_loaded,"
+      + "parcels_for_cash,parcels_by_phone,parcels_refused,parcels_undelivered",
+    "Tunde,400,2500,0,300,3200,3200,0,1,1,0,0,0",
+    "Amaka,1500,0,0,-300,1200,1200,900,1,0,1,0,0",
+  ]
+}
+
+test "any day's books read back as its riders' statements" (number: DayNumber, level: Level) {
+  var day = new_day(number, level)
+  finish(edit day)
+  expect csv.decode<Statement>(as_csv(day), ',')
+    == day.riders.map(it => statement_for(it.name, it.load))
 }
 
 test "each goal is met up to its edge" {

@@ -39,5 +39,13 @@ test "a whole day, played by the suggestions, closes with the books balanced" {
     == ["26 of 26 delivered", "26 of 26 on time", "0 stoppages"]
   expect tab.texts(css(".result h2")) == ["Oga dispatcher!"]
   tab.click("Download the books")
-  expect tab.downloads().size == 1
+  [books] = tab.downloads() else panic("one download")
+  expect books.name == "books-day-3.csv"
+  expect books.text().lines()[0].starts_with("rider,opening,collected,deposited,exchanged,")
+  expect books.text().lines()[1..] == [
+    "Tunde,2500,35650,14500,0,23650,23650,5250,7,6,1,0,0",
+    "Amaka,2550,28000,12000,0,18550,18550,12150,7,5,2,0,0",
+    "Musa,4000,20300,14000,0,10300,10300,3850,7,4,1,2,0",
+    "Efe,3050,16500,0,0,19550,19550,19650,7,3,4,0,0",
+  ]
 }
