@@ -1,8 +1,9 @@
-import ./day { opening_time }
+import ./day { cutoff_time, opening_time }
 import ./limit { first_breach }
 import ./morning { DayNumber, Level, new_day }
+import ./moves { Move, order_for }
 import ./route { Meeting }
-import ./samples { cash_parcel, finish, honest_day, phone_parcel, rider_with }
+import ./samples { cash_parcel, finish, honest_day, phone_parcel, rider_with, run_until }
 
 test "the look-ahead sees one door use up the next one's change" {
   parcels = [cash_parcel(:surulere, 1500), phone_parcel(:mushin, 9000), cash_parcel(:isolo, 2500)]
@@ -49,6 +50,56 @@ test "with honest customers, the day goes as forecast up to the first trouble" (
     match seen.first_trouble()?.outlook {
       some(:trouble(trouble)) => expect reports[served].news == :stopped(served, trouble)
       else => expect reports[served].minute == seen.home_at
+    }
+  }
+}
+
+fn is_stuck_before_meeting(seen: Forecast) -> Bool {
+  seen.steps.first_where(step => step.is_trouble() or step.stop is :meeting(_))?.stop
+    is some(:door(_))
+}
+
+test "a rider waits for a partner who's stuck on the way, and the warning is the partner's" {
+  meeting = Meeting { place: :mushin, partner: 1, gives: Cash {}, gets: Cash {} }
+  var asker = rider_with(Cash {}, []), helper = rider_with(Cash {}, [cash_parcel(:surulere, 1500)])
+  asker.route.push(:meeting(meeting))
+  helper.route.push(:meeting(meeting.mirrored(0)))
+  var day = honest_day([asker, helper])
+  expect [0, 1].map(index => forecast_for(day.riders, index, day.minute).trouble_count()) == [0, 1]
+  run_until(edit day, cutoff_time - 1)
+  expect day.riders.map(it => it.activity) == [:awaiting_partner, :stopped(0, :no_change(500))]
+}
+
+test "the forecast also holds in mid-route, and through deposits and meetings" (
+  number: DayNumber,
+  level: Level,
+  moves: List<Move>,
+) {
+  set_time_limit(120s)
+  var day = honest_day(new_day(number, level).riders)
+  for move in moves {
+    if move is :wait(minutes) { run_until(edit day, day.minute + minutes % 40) }
+    if order_for(day, move) is some(order) { _ = day.give(order) }
+  }
+
+  forecasts = List.filled_by(4, index => forecast_for(day.riders, index, day.minute))
+  var made = List.filled(4, List<(Int, Cash)>())
+  while not day.is_over() and day.minute + 1 < cutoff_time {
+    before = day.riders.map(it => it.route.size)
+    day.tick()
+    for index, rider in day.riders {
+      if rider.route.size < before[index] { made[index].push((day.minute, rider.load.pouch.notes)) }
+    }
+  }
+
+  for index, seen in forecasts {
+    for position, step in seen.steps {
+      if step.is_trouble() or step.minute >= cutoff_time { break }
+      if step.stop is :meeting(meeting) and is_stuck_before_meeting(forecasts[meeting.partner]) {
+        break
+      }
+
+      expect made[index].get(position) == (step.minute, step.notes)
     }
   }
 }

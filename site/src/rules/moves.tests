@@ -1,0 +1,40 @@
+// What a dispatcher might do, for generated tests to share.
+import ./advice { advise }
+import ./cash { Cash }
+import ./city { Place }
+import ./day { Day, Order }
+import ./meetings
+import ./plan { Plan, moved, with_stop, without_stop }
+import ./route { Meeting }
+
+pub type Who = Int where 0 <= it <= 3
+pub type Few = Int where 0 <= it <= 9
+
+pub type Move =
+  | wait(u8)
+  | reorder(Who, Few, Few)
+  | remove(Who, Few)
+  | deposit(Who, Place)
+  | meet(Who, Who, Place, Few, Few)
+  | follow_advice(Who)
+  | transfer(Who)
+  | undo
+
+// It's none if the move isn't an order, or has nothing to act on.
+pub fn order_for(day: Day, move: Move) -> Order? {
+  riders = day.riders
+  match move {
+    :reorder(rider, from, to) if max(from, to) < riders[rider].route.size =>
+      :replan([Plan { rider, route: moved(riders[rider].route, from, to) }])
+    :remove(rider, at) if at < riders[rider].route.size => :replan(without_stop(riders, rider, at))
+    :deposit(rider, place) =>
+      :replan([Plan { rider, route: with_stop(riders[rider], :bank(place)) }])
+    :meet(rider, partner, place, n1000, n100) => {
+      meeting = Meeting { place, partner, gives: Cash { n1000 }, gets: Cash { n100 } }
+      :replan(meetings.at_place(riders, rider, meeting, day.minute))
+    }
+    :follow_advice(rider) => :replan((try advise(riders, rider, day.minute).first()).plans)
+    :transfer(rider) => :ask_for_transfer(rider)
+    else => none
+  }
+}
