@@ -47,6 +47,19 @@ pub fn advise(riders: [Rider], index: Size, now: Int) -> List<Suggestion> {
   found.filter(suggestion => are_within_limits(riders, suggestion.plans))
 }
 
+// Nobody who takes a suggestion is then shown a stop over the limit on a route that it changed.
+pub proof fn advice_clears_the_limit(riders: [Rider], index: Size, now: Int) {
+  claim if advise(riders, index, now) returns suggestions {
+    every suggestion in suggestions {
+      every plan in suggestion.plans {
+        if forecast_for(riders, plan.rider, now, plans: suggestion.plans) returns seen {
+          every step in seen.steps { not step.is_over_limit() }
+        }
+      }
+    }
+  }
+}
+
 fn are_within_limits(riders: [Rider], plans: [Plan]) -> Bool {
   claim if result {
     every plan in plans { is_within_limit(riders[plan.rider].load, plan.route) }

@@ -1,7 +1,8 @@
 // The look-ahead: how each stop will go if customers do as they've said.
-import ./cash { Cash }
+import ./cash { Cash, Note }
 import ./city { Place }
 import ./limit { is_within_limit, planned_cash }
+import ./load { Load }
 import ./plan { Plan }
 import ./pouch { Trouble, can_exchange, kept_after_deposit, quote }
 import ./rider { Rider }
@@ -39,6 +40,12 @@ data Arrival { minute: Int = 0, can_exchange: Bool = true }
 
 // The forecast for one rider, as of `now`. Any `plans` stand in for the routes that riders have.
 pub fn forecast_for(riders: [Rider], index: Size, now: Int, plans: [Plan] = []) -> Forecast {
+  spec planned = plans.first_where(plan => plan.rider == index)?.route else riders[index].route
+  claim is_forecast_of(riders[index].load, planned, result.steps)
+  claim if is_within_limit(riders[index].load, planned) {
+    every step in result.steps { not step.is_over_limit() }
+  }
+
   route = route_for(riders, index, plans)
   partner = match meeting_in(route) {
     some(meeting) =>
@@ -49,7 +56,55 @@ pub fn forecast_for(riders: [Rider], index: Size, now: Int, plans: [Plan] = []) 
   walk(riders[index], route, now, partner)
 }
 
+// There's a step for each stop, and each step starts with the notes that the last one left.
+pub spec fn is_forecast_of(load: Load, route: [Stop], steps: [Step]) -> Bool {
+  steps.size == route.size and every i in 0..steps.size {
+    steps[i].stop == route[i]
+      and is_right(load, if i == 0 { load.pouch.notes } else { steps[i - 1].notes }, steps[i])
+  }
+}
+
+// Whether the step says what would happen to a rider who came to it with these notes.
+spec fn is_right(load: Load, notes: Cash, step: Step) -> Bool {
+  match step.stop {
+    :door(index) => load.parcels.get(index) is some(parcel) and match parcel.payment {
+      :phone => step.outlook == :fine(Cash {}) and step.notes == notes
+      :cash(tender) => is_right_about_sale(notes, load.pouch.limit, parcel.price, tender, step)
+    }
+    :bank(_) => not step.is_trouble() and step.notes == notes.smallest_within(kept_after_deposit)
+    :meeting(meeting) => if step.is_trouble() {
+      step.notes == notes
+    } else {
+      notes.holds(meeting.gives) and is_swap(notes, meeting.gives, meeting.gets, step.notes)
+    }
+  }
+}
+
+spec fn is_right_about_sale(notes: Cash, limit: Int, price: Int, tender: Cash, step: Step) -> Bool {
+  due = tender.total() - price
+  match step.outlook {
+    :fine(change) => notes.can_pay(due, change)
+      and notes.total() + price <= limit
+      and is_swap(notes, change, tender, step.notes)
+    :trouble(:no_change(_)) => step.notes == notes
+      and every part: Cash { not notes.can_pay(due, part) }
+    :trouble(:over_limit(_)) => step.notes == notes and notes.total() + price > limit
+    :exchange_fails => false
+  }
+}
+
+spec fn is_swap(before: Cash, gave: Cash, took: Cash, after: Cash) -> Bool {
+  every note: Note {
+    after.count(note) == before.count(note) - gave.count(note) + took.count(note)
+  }
+}
+
 fn route_for(riders: [Rider], index: Size, plans: [Plan]) -> List<Stop> {
+  claim identical(
+    result,
+    plans.first_where(plan => plan.rider == index)?.route else riders[index].route,
+  )
+
   for plan in plans {
     if plan.rider == index { return plan.route }
   }
@@ -66,7 +121,7 @@ fn arrival(rider: Rider, route: [Stop], now: Int) -> Arrival {
 // A real rider would stay at a door that can't be served. Here they pass on without the money, so
 // that trouble further along shows too.
 fn walk(rider: Rider, route: [Stop], now: Int, partner: Arrival) -> Forecast {
-  claim result.steps.size == route.size
+  claim is_forecast_of(rider.load, route, result.steps)
 
   // A route that's within the limit is never stopped by it, whichever notes change hands.
   claim if is_within_limit(rider.load, route) {
@@ -77,6 +132,8 @@ fn walk(rider: Rider, route: [Stop], now: Int, partner: Arrival) -> Forecast {
   var here = rider.place, minute = max(rider.busy_until, now + 1)
   for position, stop in route {
     invariant steps.size == position and notes.total() <= planned_cash(rider.load, route, position)
+    invariant is_forecast_of(rider.load, route[..position], steps)
+    invariant notes == (steps.last()?.notes else rider.load.pouch.notes)
 
     place = rider.place_of(stop)
     minute += city.minutes_between(here, place)
