@@ -1,6 +1,7 @@
 import ./cash { Cash }
 import ./day { Day, opening_time }
 import ./morning { DayNumber, Level, new_day }
+import ./moves { Moves, play }
 import ./parcel { Parcel }
 import ./route { Meeting, meeting_in }
 import ./samples { cash_parcel, finish, honest_day, rider_with, run_until }
@@ -141,4 +142,37 @@ test "no meeting is suggested that would keep a rider out past the cutoff" {
   var day = new_day(3980, :month_end)
   follow_advice(edit day, (_, _, _) => {})
   expect day.minute < cutoff_time
+}
+
+fn doors_in(route: [Stop]) -> List<Size> {
+  route.filter_map(stop => if stop is :door(parcel) { parcel } else { none }).sorted()
+}
+
+test "after any orders, a suggestion can be followed, drops no parcel unsaid, and has true figures" (
+  number: DayNumber,
+  level: Level,
+  moves: Moves,
+) {
+  set_time_limit(120s)
+  var day = new_day(number, level)
+  play(edit day, moves)
+  if not day.takes_new_routes() { return }
+  before = List.filled_by(4, rider => forecast_for(day.riders, rider, day.minute))
+  for index in 0..4 {
+    for suggestion in advise(day.riders, index, day.minute) {
+      var trial = copy day
+      expect trial.give(:replan(suggestion.plans))
+      after = List.filled_by(4, rider => forecast_for(trial.riders, rider, day.minute))
+      expect suggestion.troubles_left == after[index].trouble_count()
+      expect suggestion.extra_minutes == after.sum(it => it.home_at) - before.sum(it => it.home_at)
+      expect suggestion.extra_late
+        == after.sum(it => it.late_count()) - before.sum(it => it.late_count())
+      for rider in 0..4 {
+        wanted = doors_in(day.riders[rider].route)
+          .filter(parcel => rider != index or suggestion.remedy != :take_back(parcel))
+        expect doors_in(trial.riders[rider].route) == wanted
+        expect rider == index or after[rider].trouble_count() <= before[rider].trouble_count()
+      }
+    }
+  }
 }

@@ -101,6 +101,16 @@ pub fn Cash.change_for(self, amount: Int) -> Cash? {
     every part: Cash { not @can_pay(amount, part) }
   }
 
+  // No other way of paying has more of a larger note.
+  claim if result is some(change) {
+    every part: Cash {
+      if @can_pay(amount, part) {
+        (part.n1000, part.n500, part.n200, part.n100)
+          <= (change.n1000, change.n500, change.n200, change.n100)
+      }
+    }
+  }
+
   if amount < 0 { return none }
   for n1000 in reverse 0..=min(@n1000, amount / 1000) {
     invariant every part: Cash {
@@ -140,6 +150,14 @@ fn Cash.small_change_for(self, amount: Int) -> Cash? {
 pub fn Cash.smallest_within(self, amount: Size) -> Cash {
   claim @holds(result) and result.total() <= amount
   claim if @total() <= amount { result == self }
+
+  // A note is left out only if there's no room for it beside the smaller ones.
+  claim every note: Note {
+    result.count(note) == @count(note)
+      or note.value
+          + Note.all.sum(it => if it.value <= note.value { it.value * result.count(it) } else { 0 })
+        > amount
+  }
 
   n50 = min(@n50, amount / 50)
   n100 = min(@n100, (amount - 50 * n50) / 100)

@@ -1,7 +1,7 @@
 import ./day { cutoff_time, opening_time }
 import ./limit { first_breach }
 import ./morning { DayNumber, Level, new_day }
-import ./moves { Move, order_for }
+import ./moves { Moves, play }
 import ./route { Meeting }
 import ./samples { cash_parcel, finish, honest_day, phone_parcel, rider_with, run_until }
 
@@ -73,15 +73,11 @@ test "a rider waits for a partner who's stuck on the way, and the warning is the
 test "the forecast also holds in mid-route, and through deposits and meetings" (
   number: DayNumber,
   level: Level,
-  moves: List<Move>,
+  moves: Moves,
 ) {
   set_time_limit(120s)
   var day = honest_day(new_day(number, level).riders)
-  for move in moves {
-    if move is :wait(minutes) { run_until(edit day, day.minute + minutes % 40) }
-    if order_for(day, move) is some(order) { _ = day.give(order) }
-  }
-
+  play(edit day, moves)
   forecasts = List.filled_by(4, index => forecast_for(day.riders, index, day.minute))
   var made = List.filled(4, List<(Int, Cash)>())
   while not day.is_over() and day.minute + 1 < cutoff_time {

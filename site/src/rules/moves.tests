@@ -6,6 +6,7 @@ import ./day { Day, Order }
 import ./meetings
 import ./plan { Plan, moved, with_stop, without_stop }
 import ./route { Meeting }
+import ./samples { run_until }
 
 pub type Who = Int where 0 <= it <= 3
 pub type Few = Int where 0 <= it <= 9
@@ -19,6 +20,9 @@ pub type Move =
   | follow_advice(Who)
   | transfer(Who)
   | undo
+
+// Advice is slow to work out for a route with hundreds of deposits.
+pub type Moves = List<Move> where it.size <= 40
 
 // It's none if the move isn't an order, or has nothing to act on.
 pub fn order_for(day: Day, move: Move) -> Order? {
@@ -36,5 +40,13 @@ pub fn order_for(day: Day, move: Move) -> Order? {
     :follow_advice(rider) => :replan((try advise(riders, rider, day.minute).first()).plans)
     :transfer(rider) => :ask_for_transfer(rider)
     else => none
+  }
+}
+
+// A day has no undo, so that move does nothing here.
+pub fn play(edit day: Day, moves: [Move]) {
+  for move in moves {
+    if move is :wait(minutes) { run_until(edit day, day.minute + minutes % 40) }
+    if order_for(day, move) is some(order) { _ = day.give(order) }
   }
 }
