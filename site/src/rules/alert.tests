@@ -1,6 +1,6 @@
 import ./cash { Cash }
 import ./parcel { Customer }
-import ./samples { cash_parcel, phone_parcel, rider_with }
+import ./samples { cash_parcel, phone_parcel, rider_with, run_until }
 
 test "a surprise that uses up the change is heard at once, and so is the stoppage after it" {
   parcels = [phone_parcel(:surulere, 1500), cash_parcel(:mushin, 2500)]
@@ -17,4 +17,16 @@ test "a surprise that uses up the change is heard at once, and so is the stoppag
   }
 
   expect heard == [(9 * 60 + 15, false), (9 * 60 + 33, true)]
+}
+
+test "more trouble is heard for a rider who had some already, and the alert names them" {
+  parcels = [phone_parcel(:surulere, 1500), cash_parcel(:mushin, 2500), cash_parcel(:isolo, 1950)]
+  var customers = parcels.map(it => Customer { payment: it.payment })
+  customers[0].payment = :cash(Cash { n1000: 2 })
+  var day = Day([rider_with(Cash {}, []), rider_with(Cash { n500: 1 }, parcels)], [[], customers])
+  run_until(edit day, 9 * 60 + 14)
+  before = copy day
+  day.tick()
+  expect (trouble_count(before, 1), trouble_count(day, 1)) == (1, 2)
+  expect alert_between(before, day) == Alert { rider: 1, is_stopped: false }
 }

@@ -72,7 +72,13 @@ pub fn Day.is_over(self) -> Bool { @riders.all(rider => rider.is_home()) }
 
 pub fn Day.is_closed(self) -> Bool { @riders.all(rider => rider.is_signed_off) }
 
-pub fn Day.takes_new_routes(self) -> Bool { @minute < cutoff_time and not @is_over() }
+pub fn Day.takes_new_routes(self) -> Bool {
+  claim result
+    == (@minute < 17 * 60
+      and any rider in @riders { rider.activity != :at_hub or not rider.route.is_empty() })
+
+  @minute < cutoff_time and not @is_over()
+}
 
 // The number of doors at which a rider has been stopped, however many times they tried each.
 pub fn Day.stoppage_count(self) -> Int {

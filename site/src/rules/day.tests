@@ -94,6 +94,24 @@ test "a customer who can't transfer isn't asked again" {
   expect day.riders[0].is_stopped() and not day.give(:ask_for_transfer(0))
 }
 
+test "a meeting at the same door waits for a transfer that's under way" {
+  parcel = cash_parcel(:surulere, 2500)
+  customer = Customer { payment: parcel.payment, can_transfer: true }
+  var day = Day([rider_with(Cash {}, []), rider_with(Cash {}, [parcel])], [[], [customer]])
+  run_until(edit day, opening_time + 20)
+  meeting = Meeting { place: :surulere, partner: 1, gives: Cash {}, gets: Cash {} }
+  expect day.give(:ask_for_transfer(1)) and day.give(meeting_order(meeting, meeting.mirrored(0)))
+  finish(edit day)
+  expect day.reports[1..3].map(it => (it.minute - opening_time, it.news))
+    == [(35, :delivered(0, true)), (35, :exchanged(meeting.mirrored(0)))]
+}
+
+test "two riders who are each stopped at their first door make two stoppages" {
+  var day = honest_day(List.filled(2, rider_with(Cash {}, [cash_parcel(:surulere, 2500)])))
+  finish(edit day)
+  expect day.stoppage_count() == 2
+}
+
 test "a parcel that's left off the route comes back to the hub" {
   var day = stuck_day(false)
   expect day.give(replan([:door(1)]))
@@ -109,6 +127,7 @@ test "routes that make no sense are refused" {
   expect not day.give(replan([:bank(:agege)]))
   expect not day.give(replan([:meeting(alone)]))
   expect not day.give(:replan([Plan { rider: 1, route: [] }]))
+  expect not day.give(:ask_for_transfer(1))
 }
 
 test "a parcel that's been paid for or refused can't go back on a route" {

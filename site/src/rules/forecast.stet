@@ -75,7 +75,9 @@ spec fn is_right(load: Load, notes: Cash, step: Step) -> Bool {
     :meeting(meeting) => if step.is_trouble() {
       step.notes == notes
     } else {
-      notes.holds(meeting.gives) and is_swap(notes, meeting.gives, meeting.gets, step.notes)
+      notes.holds(meeting.gives)
+        and is_swap(notes, meeting.gives, meeting.gets, step.notes)
+        and step.notes.total() <= load.pouch.limit
     }
   }
 }

@@ -35,6 +35,8 @@ pub fn Shift.new(logbook: Logbook) -> Shift {
 }
 
 pub fn Shift.tick(edit self) {
+  claim identical(@logbook, Logbook { ..old @logbook, minute: @day.minute })
+
   @day.tick()
   @logbook.minute = @day.minute
 }
@@ -44,6 +46,13 @@ fn Shift.run_until(edit self, minute: Int) {
 }
 
 pub fn Shift.give(edit self, order: Order) -> Bool {
+  // The logbook gets each order that's followed, and no other.
+  claim if result {
+    @logbook.orders == old @logbook.orders + [Given { minute: @day.minute, order }]
+  } else {
+    identical(self, old self)
+  }
+
   if not @day.give(order) { return false }
   @logbook.orders.push(Given { minute: @day.minute, order })
   true
@@ -57,6 +66,12 @@ pub fn Shift.can_undo(self) -> Bool {
 }
 
 pub fn Shift.undo(edit self) {
+  // What riders have had time to act on is never taken back, and nor is the count of a pouch.
+  claim identical(self, old self)
+    or (old @logbook.orders.last() is some(last)
+      and last.minute == old @day.minute
+      and last.order is not :sign_off(_))
+
   if not @can_undo() { return }
   var logbook = copy @logbook
   _ = logbook.orders.pop()

@@ -32,6 +32,14 @@ test "an order can be undone until the clock moves" {
   expect shift.give(:replan([Plan { rider: 0, route: [] }]))
   shift.tick()
   expect not shift.can_undo()
+  later = copy shift
+  shift.undo()
+  expect shift == later
+}
+
+test "the count of a pouch can't be undone" {
+  var shift = Shift(Logbook { number: 1, level: :market, minute: 24 * 60 })
+  expect shift.give(:sign_off(0)) and not shift.can_undo()
 }
 
 test "a logbook with nonsense in it still opens" {
