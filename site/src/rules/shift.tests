@@ -1,3 +1,4 @@
+import ./books { as_csv }
 import ./moves { Move, order_for }
 import ./plan { Plan }
 
@@ -46,4 +47,32 @@ test "a logbook with nonsense in it still opens" {
   orders: List<Given> = [Given { minute: -5, order: :sign_off(9) }]
   shift = Shift(Logbook { number: 1, level: :quiet, minute: Int.max_value(), orders })
   expect shift.day.is_over() and shift.logbook.orders.is_empty()
+}
+
+// A saved day is replayed from its number and its orders. So a change to the generator, the map or
+// the timings would quietly alter a day that's under way in someone's browser. The figures in these
+// two tests were recorded from the first version, and are here to make such a change a known one.
+const saved_day: [u8] = embed "saved_day.json"
+
+test "a day that the first version saved still ends the same way" {
+  shift = Shift(json.decode<Logbook>(saved_day))
+  expect shift.logbook.orders.size == 3
+  expect as_csv(shift.day).lines()[1..] == [
+    "Tunde,2950,6200,6000,-800,2350,2350,9400,7,1,2,0,4",
+    "Amaka,4050,15850,0,0,19900,19900,0,7,4,0,0,3",
+    "Musa,2400,12800,0,800,16000,16000,0,7,2,0,0,5",
+    "Efe,2350,6450,0,0,8800,8800,8000,7,2,1,0,4",
+  ]
+}
+
+// The sums, over twenty days with no orders, of the closing cash and of the times of all reports.
+fn fingerprint(level: Level) -> (Int, Int) {
+  days = List.filled_by(20, i => Shift(Logbook { number: 1 + 500 * i, level, minute: 24 * 60 }).day)
+  cash = days.sum(day => day.riders.sum(rider => rider.load.pouch.notes.total()))
+  (cash, days.sum(day => day.reports.sum(report => report.minute)))
+}
+
+test "each kind of day still brings the same customers, at the same times" {
+  expect Level.all.map(fingerprint)
+    == [(1_609_250, 368_652), (1_578_150, 363_063), (1_265_400, 306_008)]
 }
