@@ -61,6 +61,8 @@ test "stops can be moved, removed and put back, and each change undone" {
 
   for _ in 0..3 { tab.click("Undo") }
   expect stops(tab) == before and tab.is_disabled("Undo")
+  tab.reload()
+  expect stops(tab) == before
 }
 
 test "a deposit goes in where the bank is on the way, even twice" {
@@ -83,6 +85,18 @@ test "a second tab follows the first, and can't undo its work" {
   second.click("Remove Zainab, Ilupeju")
   first.reload()
   expect stops(first).size == 5
+}
+
+test "an order from another tab pauses the clock, and isn't overwritten" {
+  first = open_console()
+  second = open_tab("/")
+  first.click("Send riders out")
+  wait(1.25s)
+  second.click("Remove Zainab, Ilupeju")
+  wait(5s)
+  for tab in [first, second] {
+    expect tab.texts(css("time")) == ["09:02"] and stops(tab).size == 6
+  }
 }
 
 test "a save that can't be read gives a fresh day" {

@@ -1,10 +1,21 @@
 // Steps that the page tests share.
+import json
 import test_tabs { BrowserTab, css, open_blank_tab, wait }
+import ./rules/shift { Given, Logbook }
 
 // Opens the console on the morning of a market day.
 pub fn open_console(day: Int = 3) -> BrowserTab {
+  open_saved(`{"level": "market", "number": ` + "{day}\}")
+}
+
+// Opens the console partway through market day 3, with these orders given.
+pub fn open_at(minute: Int, orders: [Given] = []) -> BrowserTab {
+  open_saved(json.encode(Logbook { number: 3, level: :market, minute, orders }))
+}
+
+fn open_saved(logbook: Str) -> BrowserTab {
   tab = open_blank_tab()
-  tab.store(:local, "logbook", `{"level": "market", "number": ` + "{day}\}")
+  tab.store(:local, "logbook", logbook)
   tab.visit("/")
   tab.resize(1440, 900)
   tab.set_frame_rate(4)

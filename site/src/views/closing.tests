@@ -1,5 +1,7 @@
 import test_tabs { BrowserTab, css }
-import ../steps { open_console, pick_rider, run_until_halt }
+import ../rules/plan { Plan }
+import ../rules/shift { Given }
+import ../steps { open_at, open_console, pick_rider, run_until_halt }
 
 with test_tabs
 
@@ -48,4 +50,26 @@ test "a whole day, played by the suggestions, closes with the books balanced" {
     "Musa,4000,20300,14000,0,10300,10300,3850,7,4,1,2,0",
     "Efe,3050,16500,0,0,19550,19550,19650,7,3,4,0,0",
   ]
+}
+
+// Tunde is kept in until 11:00, and then takes only Ronke's parcel. Amaka is left stuck at a door.
+test "a poor day shows each parcel that was late, refused or brought back, and earns one star" {
+  tab = open_at(24 * 60, orders: [
+    Given { minute: 9 * 60, order: :replan([Plan { rider: 0, route: [] }]) },
+    Given { minute: 11 * 60, order: :replan([Plan { rider: 0, route: [:door(0)] }]) },
+  ])
+
+  rows = tab.texts(css(".manifest tbody tr:has(td)"))
+  expect rows.size == 28
+  expect [0, 12, 18, 21].map(row => rows[row]) == [
+    "Ronke perfume Oshodi Tunde Paid cash 11:00 11:26, late ₦7,200",
+    "Chief Coker Ankara fabric Oworo Amaka Undelivered 12:45 ₦4,950",
+    "Obinna adire scarf Apapa Musa Refused 12:45 11:04 ₦5,650",
+    "Ngozi shea butter Ebute Metta Efe Paid by phone 10:30 09:11 ₦8,500",
+  ]
+
+  for name in ["Tunde", "Amaka", "Musa", "Efe"] { tab.click("Count {name}'s pouch") }
+  expect tab.texts(css(".result .eyebrow")) == ["Day closed · 1 of 3 stars"]
+  expect tab.texts(css(".goals small")) == ["18 of 26 delivered", "17 of 26 on time", "1 stoppage"]
+  expect tab.texts(css(".takings")) == ["₦98,650 taken, and every naira accounted for."]
 }

@@ -64,3 +64,20 @@ test "a stopped rider can ask for a transfer, which frees them" {
   expect tab.texts(css(".off-route li")).last() == "Chief Coker, ₦4,950 Paid by phone"
   expect tab.texts(css(".rider-1 .carrying")) == ["₦21,550"]
 }
+
+test "a suggestion that doesn't mend everything says what's left, and what it makes late" {
+  tab = open_console(day: 15)
+  pick_rider(tab, "Efe")
+  expect tab.count(css(".when.late")) == 0
+  fix = ".fix:has(.danger)"
+  expect tab.texts(css("{fix} .badge")) == ["3 problems left", "+104 min", "6 more late"]
+  tab.click(css(fix))
+  expect tab.count(css(".stop.trouble")) == 3 and tab.count(css(".when.late")) == 6
+}
+
+test "a surprise that makes trouble further on pauses the clock" {
+  tab = open_console(day: 5)
+  run_until_halt(tab)
+  expect tab.texts(css("time")) == ["09:38"]
+  expect tab.is_visible("Paused: there's new trouble ahead for Musa.")
+}

@@ -1,5 +1,5 @@
-import test_tabs { css, wait }
-import ../steps { open_console, pick_rider, run_for, stops }
+import test_tabs { css, open_tab, wait }
+import ../steps { open_at, open_console, pick_rider, run_for, stops }
 
 with test_tabs
 
@@ -54,4 +54,35 @@ test "removing a meeting from one route takes it off the other" {
   tab.click("Remove Meet Tunde in Yaba")
   pick_rider(tab, "Tunde")
   expect stops(tab).size == 7 and tab.is_visible("No change in Ikeja")
+}
+
+// Amaka is stopped at a door with ₦21,550, and may carry ₦25,000.
+test "a handover that would break the limit can't be arranged" {
+  tab = open_at(10 * 60 + 55)
+  pick_rider(tab, "Amaka")
+  tab.click("Arrange a meeting")
+  tab.type("With", "Musa")
+  for _ in 0..3 { tab.click("One more ₦1,000 from Musa") }
+  expect not tab.is_disabled("Arrange it")
+  tab.click("One more ₦1,000 from Musa")
+  expect tab.texts(css(".verdict")) == ["That would put a pouch over the limit."]
+  expect tab.is_disabled("Arrange it")
+}
+
+test "if two tabs arrange a meeting for one rider, the second is told that it's too late" {
+  first = open_console()
+  second = open_tab("/")
+  for (tab, partner) in [(first, "Musa"), (second, "Efe")] {
+    tab.click("Arrange a meeting")
+    tab.type("With", partner)
+    tab.type("Where", "Yaba")
+    tab.click("One more ₦100 from Tunde")
+  }
+
+  first.click("Arrange it")
+  second.click("Arrange it")
+  expect second.is_visible("It's too late for that order.")
+  for tab in [first, second] {
+    expect stops(tab).filter(stop => stop.starts_with("Meet")) == ["Meet Musa in Yaba"]
+  }
 }

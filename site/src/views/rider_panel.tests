@@ -1,5 +1,9 @@
 import test_tabs { css }
-import ../steps { open_console, pick_rider, run_until_halt }
+import ../rules/cash { Cash }
+import ../rules/plan { Plan }
+import ../rules/route { Meeting }
+import ../rules/shift { Given }
+import ../steps { open_at, open_console, pick_rider, run_until_halt }
 
 with test_tabs
 
@@ -30,4 +34,26 @@ test "the pouch book and the radio tell what happened at each door" {
   said = tab.texts(css(".radio .rider-1 .said"))
   expect said.size == 6 and said[0] == "Amaka Wahala! Chief Coker's cash would take me to ₦26,500."
   expect said[2].starts_with("Amaka Mr Balogun paid ₦6,550") and said[2].ends_with("not in cash.")
+}
+
+// After Ronke's door, Tunde's small notes come to ₦2,200, so there's no room to keep a ₦1,000.
+test "the pouch book's balance follows a meeting and a deposit too" {
+  meeting = Meeting { place: :yaba, partner: 1, gives: Cash {}, gets: Cash { n500: 1 } }
+  plans: List<Plan> = [
+    Plan { rider: 0, route: [:meeting(meeting), :door(0), :bank(:ikeja)] },
+    Plan { rider: 1, route: [:meeting(meeting.mirrored(0))] },
+  ]
+
+  tab = open_at(10 * 60, orders: [Given { minute: 9 * 60, order: :replan(plans) }])
+  tab.click("Pouch book")
+  expect tab.texts(css(".book .amount")) == ["+₦2,500", "+₦500", "+₦7,200", "−₦8,000"]
+  expect tab.texts(css(".book .balance")) == ["₦2,500", "₦3,000", "₦10,200", "₦2,200"]
+  expect tab.texts(css(".radio .rider-0 .said"))[0] == "Tunde Banked ₦8,000 in Ikeja."
+}
+
+test "a stop that can't be reached before the cutoff says so" {
+  tab = open_at(16 * 60 + 50)
+  pick_rider(tab, "Amaka")
+  expect tab.texts(css(".stop strong"))
+    == ["₦1,500 over the limit", "₦600 over the limit", "After the 17:00 call-in"]
 }
