@@ -148,8 +148,7 @@ pub fn Day.give(edit self, order: Order) -> Bool {
     }
   }
 
-  // A customer is asked for a transfer only while the rider is stopped at their door, and only
-  // once.
+  // A customer is asked for a transfer once at most, and while the rider is stopped at their door.
   claim if result and order is :ask_for_transfer(index) {
     old @riders[index].activity is :stopped(parcel, _)
       and old @riders[index].route.first() == Stop.door(parcel)
@@ -194,10 +193,21 @@ pub fn Day.tick(edit self) {
 }
 
 fn Day.call_in(edit self) {
+  claim @minute == old @minute and every rider in @riders { rider.route.is_empty() }
+
   for index in 0..@riders.size { @riders[index].route.clear() }
 }
 
 fn Day.act(edit self, index: Size) {
+  claim @minute == old @minute
+
+  // Routes only get shorter, and a pouch changes only as a stop is crossed off its rider's route.
+  claim every i in 0..@riders.size {
+    @riders[i].route.size <= old @riders[i].route.size
+      and (@riders[i].route.size < old @riders[i].route.size
+        or identical(@riders[i].load.pouch, old @riders[i].load.pouch))
+  }
+
   if @riders[index].activity is :awaiting_transfer(parcel) { @finish_transfer(index, parcel) }
   if @riders[index].place != @riders[index].destination() {
     @riders[index].ride_on(@minute)
@@ -253,6 +263,11 @@ spec fn fate_at_door(pouch: Pouch, price: Int, customer: Customer) -> Fate {
 }
 
 fn Day.finish_transfer(edit self, index: Size, parcel: Size) {
+  claim every i in 0..@riders.size {
+    @riders[i].route.size <= old @riders[i].route.size
+      and identical(@riders[i].load.pouch, old @riders[i].load.pouch)
+  }
+
   edit rider = @riders[index]
   spec before = rider
   if @customers[index][parcel].can_transfer {
