@@ -28,32 +28,58 @@ customers, so you can try one again, or set it for a friend.
 
 ## The rules it keeps
 
-These are proved for all inputs, for calls that return:
+### Proved
+
+These hold for all inputs, for calls that return. It isn't proved that no call panics, or that each
+one ends.
 
 - **Change comes only from notes in the pouch, and is found whenever an exact combination exists.**
-  A cash sale is refused only if there's no such combination, or if it would break the limit.
+  A rider is stopped at a door just when there's no such combination, or the price would break the
+  limit. Change prefers large notes.
 - **Opening cash plus collections, less deposits and adjusted for exchanges, equals closing cash.**
-  That holds for each pouch at every moment, and for the figures in its closing statement. Each kind
-  of note is accounted for too, the book's past is never rewritten, and exchanges add up to nothing
-  across the riders.
-- **A pouch never holds more than its limit.**
-- **Parcels reconcile.** The cash collected equals the prices of the parcels delivered for cash. A
-  rider's load never gains or loses a parcel, and one that's been settled stays as it is.
+  That holds for each pouch at every moment. Each kind of note is accounted for too, and each figure
+  in a closing statement is the one that the pouch or the parcels give. No order and no minute of
+  the day rewrites a book's past.
+- **Exchanges cancel across the riders, note by note.** When two riders meet, the agreed notes move
+  both ways if both can do their side, and otherwise none move.
+- **A pouch never holds more than its limit.** It changes only as a stop is crossed off its rider's
+  route, and a bank never adds a note to it.
+- **Parcels reconcile.** Each one that's delivered for cash has one line in the book, with its price
+  and the notes that its own customer handed over, and there are no other sales. A rider's load
+  never gains or loses a parcel, and one that's been settled stays as it is.
+- **Routes make sense all day.** None has a settled parcel, the same door twice, a deposit where
+  there's no bank, or two meetings. Both sides of a meeting agree on who, where and which notes. New
+  routes that keep those rules are always taken, until 17:00 or until everyone is home. From 17:00
+  nobody has a stop left.
+- **The look-ahead is right about each door,** given what its customer has said and the notes that
+  the stops before it would leave. Its times, and whether a partner can do their side of a meeting,
+  are only tested.
 
-**A suggested route never plans to exceed the carrying limit.** This rule is checked on every call.
-The search isn't proved, but it's proved that only routes that pass the check are offered, and that
-the check is right. It assumes the worst: everyone who said cash pays cash, and a meeting never
-lightens the pouch. It's also proved that the look-ahead shows no stop over the limit on such a
-route. A customer who said "phone" and then pays cash can still stop a rider.
+The proofs stop at the values in site/src/rules. That the page shows those values, and sends the
+order that was clicked, is only tested.
 
-These are only tested:
+### Checked on every call
 
-- The simulation passes those rules the right customer, notes and rider, and every day ends.
-- With honest customers, the day goes as forecast up to the first trouble, to the minute and the note.
-- Suggestions are found, can be followed, and clear what they say. The search tries each move of one
-  stop and a few meetings, so it can miss a fix, or a better one.
-- Saving, resuming and undoing.
-- All that the page draws and says, including the score.
+- **A suggested route never plans to exceed the carrying limit.** The search isn't proved, but it's
+  proved that only routes that pass the check are offered, and that the check is right. It assumes
+  the worst: everyone who said cash pays cash, and a meeting never lightens the pouch. It's also
+  proved that the look-ahead shows no stop over the limit on a route that a suggestion gives. A
+  customer who said "phone" and then pays cash can still stop a rider.
+- **A day starts in order,** with empty books, floats within the limit, every parcel aboard, a
+  customer for each, and routes that make sense. The proofs above start from there.
+
+### Only tested
+
+- Riders take the quickest roads, stops take the time that they should, and every day ends.
+- With honest customers, the day goes as forecast up to the first trouble, to the minute and the
+  note. That's tried in mid-route, and through deposits and meetings.
+- Suggestions are found, can be followed, cost what they say, and drop no parcel without saying so.
+  The search tries each move of one stop and a few meetings, so it can miss a fix, or a better one.
+- A stopped rider's customer can be asked for a transfer, and a pouch can be counted at the close.
+- Saving, resuming, undoing, and two tabs on one day. A saved day is replayed from its number and
+  orders, so two tests pin how some days turn out.
+- The downloaded books have a header, and a line for each rider's statement.
+- All that the page draws and says, including the score, the radio and when the clock pauses.
 
 ## Decisions
 
@@ -66,13 +92,15 @@ The brief left these open.
 - A deposit keeps up to ₦3,000, smallest notes first. Banks give no change.
 - A rider has at most one meeting ahead, so that nobody waits in a circle. If either rider can't make
   the agreed exchange by then, nothing changes hands. Parcels stay with their rider.
+- A rider waits at a meeting for a partner who's stuck at a door. The look-ahead warns of that on
+  the partner's route alone.
 - Anyone who's still out at 17:00 is called in.
 - The map is a sketch, and there's no traffic.
 
 ## The code
 
 - site/src/rules/ has the rules, with no vars or views. Start at cash.stet, and go on to pouch, load,
-  day, forecast, limit and advice.
+  day, forecast, limit and advice. soundness.stet says, for the claims, which routes make sense.
 - site/src/console.stet has the state and the clock, and site/src/views/ draws it.
 
 The page uses Stet's look, icons, data table, sortable list, zoomable frame, dialogs, menus, tabs,
