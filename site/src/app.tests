@@ -62,7 +62,7 @@ test "stops can be moved, removed and put back, and each change undone" {
   for _ in 0..3 { tab.click("Undo") }
   expect stops(tab) == before and tab.is_disabled("Undo")
   tab.reload()
-  expect stops(tab) == before
+  expect stops(tab) == before and tab.is_disabled("Undo")
 }
 
 test "a deposit goes in where the bank is on the way, even twice" {

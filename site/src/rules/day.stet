@@ -183,6 +183,7 @@ pub fn Day.give(edit self, order: Order) -> Bool {
 
 pub fn Day.tick(edit self) {
   claim if old @is_over() { identical(self, old self) } else { @minute == old @minute + 1 }
+  claim pays_only_at_stops(old @riders, @riders)
 
   if @is_over() { return }
   if @minute + 1 == cutoff_time { @call_in() }
@@ -192,21 +193,24 @@ pub fn Day.tick(edit self) {
   }
 }
 
+// Routes only get shorter, and a pouch changes only as a stop is crossed off its rider's route.
+spec fn pays_only_at_stops(before: [Rider], after: [Rider]) -> Bool {
+  after.size == before.size and every i in 0..before.size {
+    after[i].route.size < before[i].route.size
+      or (after[i].route.size == before[i].route.size
+        and identical(after[i].load.pouch, before[i].load.pouch))
+  }
+}
+
 fn Day.call_in(edit self) {
+  claim every i in 0..@riders.size { identical(@riders[i].load, old @riders[i].load) }
   claim @minute == old @minute and every rider in @riders { rider.route.is_empty() }
 
   for index in 0..@riders.size { @riders[index].route.clear() }
 }
 
 fn Day.act(edit self, index: Size) {
-  claim @minute == old @minute
-
-  // Routes only get shorter, and a pouch changes only as a stop is crossed off its rider's route.
-  claim every i in 0..@riders.size {
-    @riders[i].route.size <= old @riders[i].route.size
-      and (@riders[i].route.size < old @riders[i].route.size
-        or identical(@riders[i].load.pouch, old @riders[i].load.pouch))
-  }
+  claim @minute == old @minute and pays_only_at_stops(old @riders, @riders)
 
   if @riders[index].activity is :awaiting_transfer(parcel) { @finish_transfer(index, parcel) }
   if @riders[index].place != @riders[index].destination() {
