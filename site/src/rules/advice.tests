@@ -82,6 +82,21 @@ test "no reordering is suggested that would let another rider down" {
   expect advise(riders, 0, opening_time).is_empty()
 }
 
+// Going to Mushin before the meeting would be quickest, and would save two doors' change. But the
+// rider would be stuck there, without the ₦100 that the partner is bringing.
+test "no reordering is suggested that would leave a partner waiting" {
+  parcels = [cash_parcel(:mushin, 1500), cash_parcel(:ogba, 1800), cash_parcel(:ketu, 1800)]
+  meeting = Meeting { place: :ikeja, partner: 1, gives: Cash {}, gets: Cash { n100: 1 } }
+  var asker = rider_with(Cash { n200: 2 }, parcels), helper = rider_with(Cash { n100: 1 }, [])
+  asker.route.insert(0, :meeting(meeting))
+  helper.route.push(:meeting(meeting.mirrored(0)))
+  var day = honest_day([asker, helper])
+  [only] = advise(day.riders, 0, day.minute) else panic("one suggestion")
+  expect day.give(:replan(only.plans))
+  run_until(edit day, 12 * 60)
+  expect day.riders[1].is_home()
+}
+
 // Takes the first suggestion for each rider, whenever there's news.
 fn follow_advice(edit day: Day, check: fn(Day, Size, Suggestion)) {
   var reports_heard = -1

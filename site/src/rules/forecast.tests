@@ -59,13 +59,13 @@ fn is_stuck_before_meeting(seen: Forecast) -> Bool {
     is some(:door(_))
 }
 
-test "a rider waits for a partner who's stuck on the way, and the warning is the partner's" {
+test "a rider waits for a partner who's stuck on the way, and both are warned" {
   meeting = Meeting { place: :mushin, partner: 1, gives: Cash {}, gets: Cash {} }
   var asker = rider_with(Cash {}, []), helper = rider_with(Cash {}, [cash_parcel(:surulere, 1500)])
   asker.route.push(:meeting(meeting))
   helper.route.push(:meeting(meeting.mirrored(0)))
   var day = honest_day([asker, helper])
-  expect [0, 1].map(index => forecast_for(day.riders, index, day.minute).trouble_count()) == [0, 1]
+  expect [0, 1].map(index => forecast_for(day.riders, index, day.minute).trouble_count()) == [1, 1]
   run_until(edit day, cutoff_time - 1)
   expect day.riders.map(it => it.activity) == [:awaiting_partner, :stopped(0, :no_change(500))]
 }

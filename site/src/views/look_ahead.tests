@@ -1,5 +1,9 @@
 import test_tabs { css }
-import ../steps { open_console, pick_rider, run_for, run_until_halt, stops }
+import ../rules/cash { Cash }
+import ../rules/plan { Plan }
+import ../rules/route { Meeting }
+import ../rules/shift { Given }
+import ../steps { open_at, open_console, pick_rider, run_for, run_until_halt, stops }
 
 with test_tabs
 
@@ -80,4 +84,27 @@ test "a surprise that makes trouble further on pauses the clock" {
   run_until_halt(tab)
   expect tab.texts(css("time")) == ["09:38"]
   expect tab.is_visible("Paused: there's new trouble ahead for Musa.")
+}
+
+// Tunde's fourth door is in Ogba, and would take him over the limit.
+test "a rider whose partner won't get to their meeting isn't shown a clear route" {
+  meeting = Meeting { place: :ikeja, partner: 3, gives: Cash { n1000: 1 }, gets: Cash {} }
+  plans: List<Plan> = [
+    Plan { rider: 0, route: [:door(0), :door(1), :door(2), :door(3), :meeting(meeting)] },
+    Plan { rider: 3, route: [:meeting(meeting.mirrored(0)), :door(0)] },
+  ]
+
+  tab = open_at(9 * 60, orders: [Given { minute: 9 * 60, order: :replan(plans) }])
+  expect tab.texts(css(".clear")).is_empty()
+  pick_rider(tab, "Efe")
+  expect tab.texts(css(".rider-3 .summary strong")) == ["Left waiting in Ikeja"]
+  expect tab.texts(css(".why"))[0]
+    == "Tunde won't get past a door in Ogba. Mend that route, or call off the meeting."
+  expect tab.texts(css(".stop strong")) == ["Tunde won't get past Ogba"]
+  expect tab.texts(css(".chart .trouble .step")) == ["1"]
+  expect tab.texts(css(".fix b")) == ["Call off the meeting"]
+
+  pick_rider(tab, "Tunde")
+  tab.click(css(".fix", showing: "Deposit in Ikeja"))
+  expect tab.texts(css(".clear")) == ["Tunde has a clear route", "Efe has a clear route"]
 }
