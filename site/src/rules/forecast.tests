@@ -1,7 +1,7 @@
-import ./day { cutoff_time, opening_time }
+import ./day { Day, cutoff_time, opening_time }
 import ./limit { first_breach }
 import ./morning { DayNumber, Level, new_day }
-import ./moves { Moves, play }
+import ./moves { Appointment, Moves, arrange, play }
 import ./route { Meeting }
 import ./samples { cash_parcel, finish, honest_day, phone_parcel, rider_with, run_until }
 
@@ -54,11 +54,6 @@ test "with honest customers, the day goes as forecast up to the first trouble" (
   }
 }
 
-fn is_stuck_before_meeting(seen: Forecast) -> Bool {
-  seen.steps.first_where(step => step.is_trouble() or step.stop is :meeting(_))?.stop
-    is some(:door(_))
-}
-
 test "a rider waits for a partner who's stuck on the way, and both are warned" {
   meeting = Meeting { place: :mushin, partner: 1, gives: Cash {}, gets: Cash {} }
   var asker = rider_with(Cash {}, []), helper = rider_with(Cash {}, [cash_parcel(:surulere, 1500)])
@@ -78,6 +73,21 @@ test "the forecast also holds in mid-route, and through deposits and meetings" (
   set_time_limit(120s)
   var day = honest_day(new_day(number, level).riders)
   play(edit day, moves)
+  expect_forecasts_to_hold(day)
+}
+
+test "the forecast holds for a meeting anywhere on two routes" (
+  number: DayNumber,
+  level: Level,
+  appointment: Appointment,
+) {
+  var day = honest_day(new_day(number, level).riders)
+  arrange(edit day, appointment)
+  expect_forecasts_to_hold(day)
+}
+
+// Each rider makes every stop before their first warning, at its minute and with its notes.
+fn expect_forecasts_to_hold(take day: Day) {
   forecasts = List.filled_by(4, index => forecast_for(day.riders, index, day.minute))
   var made = List.filled(4, List<(Int, Cash)>())
   while not day.is_over() and day.minute + 1 < cutoff_time {
@@ -91,10 +101,6 @@ test "the forecast also holds in mid-route, and through deposits and meetings" (
   for index, seen in forecasts {
     for position, step in seen.steps {
       if step.is_trouble() or step.minute >= cutoff_time { break }
-      if step.stop is :meeting(meeting) and is_stuck_before_meeting(forecasts[meeting.partner]) {
-        break
-      }
-
       expect made[index].get(position) == (step.minute, step.notes)
     }
   }

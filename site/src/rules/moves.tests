@@ -4,7 +4,7 @@ import ./cash { Cash }
 import ./city { Place }
 import ./day { Day, Order }
 import ./meetings
-import ./plan { Plan, moved, with_stop, without_stop }
+import ./plan { Plan, inserted, moved, with_stop, without_stop }
 import ./route { Meeting }
 import ./samples { run_until }
 
@@ -49,4 +49,31 @@ pub fn play(edit day: Day, moves: [Move]) {
     if move is :wait(minutes) { run_until(edit day, day.minute + minutes % 40) }
     if order_for(day, move) is some(order) { _ = day.give(order) }
   }
+}
+
+// A meeting anywhere on two routes, as the dispatcher could drag it. Moves seldom make one that
+// comes after any trouble.
+pub data Appointment {
+  rider: Who,
+  position: Few,
+  partner: Who,
+  partner_position: Few,
+  place: Place,
+  n1000: Int where 0 <= it <= 4,
+  n100: Int where 0 <= it <= 2,
+}
+
+// Nothing is arranged if the two riders are the same.
+pub fn arrange(edit day: Day, appointment: Appointment) {
+  Appointment { rider, position, partner, partner_position, place, n1000, n100 } = appointment
+  meeting = Meeting { place, partner, gives: Cash { n1000 }, gets: Cash { n100 } }
+  _ = day.give(:replan([
+    plan_with(day, rider, position, meeting),
+    plan_with(day, partner, partner_position, meeting.mirrored(rider)),
+  ]))
+}
+
+fn plan_with(day: Day, rider: Size, position: Size, meeting: Meeting) -> Plan {
+  route = day.riders[rider].route
+  Plan { rider, route: inserted(route, min(position, route.size), :meeting(meeting)) }
 }
