@@ -52,8 +52,8 @@ one ends.
   routes that keep those rules are always taken, until 17:00 or until everyone is home. From 17:00
   nobody has a stop left.
 - **The look-ahead is right about each door,** given what its customer has said and the notes that
-  the stops before it would leave. Its times, and whether a partner can do their side of a meeting,
-  are only tested.
+  the stops before it would leave. Its times, and whether a partner will get to a meeting and can do
+  their side of it, are only tested.
 
 The proofs stop at the values in site/src/rules. That the page shows those values, and sends the
 order that was clicked, is only tested.
@@ -93,7 +93,7 @@ The brief left these open.
 - A rider has at most one meeting ahead, so that nobody waits in a circle. If either rider can't make
   the agreed exchange by then, nothing changes hands. Parcels stay with their rider.
 - A rider waits at a meeting for a partner who's stuck at a door. The look-ahead warns of that on
-  the partner's route alone.
+  both routes.
 - Anyone who's still out at 17:00 is called in.
 - The map is a sketch, and there's no traffic.
 

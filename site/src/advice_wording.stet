@@ -7,6 +7,7 @@ import ./rules/route { Stop, meeting_in }
 import ./wording { naira, notes_text, stop_title }
 
 pub fn warning_title(step: Step) -> Text {
+  if step.partner_stuck_in is not none { return "Left waiting in {step.place.title}" }
   match step.outlook {
     :trouble(:no_change(_)) => "No change in {step.place.title}"
     :trouble(:over_limit(_)) => "Too much cash in {step.place.title}"
@@ -14,7 +15,12 @@ pub fn warning_title(step: Step) -> Text {
   }
 }
 
-pub fn warning_text(rider: Rider, step: Step) -> Text {
+pub fn warning_text(riders: [Rider], rider: Rider, step: Step) -> Text {
+  if step.stop is :meeting(meeting) and step.partner_stuck_in is some(place) {
+    return "{riders[meeting.partner].name} won't get past a door in {place.title}. "
+      + "Mend that route, or call off the meeting."
+  }
+
   :door(number) =
     step.stop else return "One of the riders won't have the agreed notes, or the room for them."
 

@@ -97,7 +97,7 @@ fn Desk.suggestions(self) -> List<Suggestion> {
     if best.troubles_left < to_beat { found.push(best) }
   }
 
-  if steps.find_where(step => step.outlook == :exchange_fails) is some(position) {
+  if steps.find_where(step => step.stop is :meeting(_) and step.is_trouble()) is some(position) {
     if @weigh(:call_off_meeting, without_stop(@riders, @index, position)) is some(call_off) {
       found.push(call_off)
     }

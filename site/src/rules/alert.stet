@@ -12,13 +12,14 @@ pub fn alert_between(before: Day, after: Day) -> Alert? {
     return Alert { rider: report.rider, is_stopped: true }
   }
 
+  var troubled = List<Size>()
   for rider in 0..after.riders.size {
-    if trouble_count(after, rider) > trouble_count(before, rider) {
-      return Alert { rider, is_stopped: false }
-    }
+    if trouble_count(after, rider) > trouble_count(before, rider) { troubled.push(rider) }
   }
 
-  none
+  // When one rider would be left waiting for another, it's the other's route that needs mending.
+  rider = try troubled.min_by(it => forecast_for(after.riders, it, after.minute).is_left_waiting())
+  Alert { rider, is_stopped: false }
 }
 
 fn trouble_count(day: Day, rider: Size) -> Int {

@@ -1,5 +1,6 @@
 import ./cash { Cash }
 import ./parcel { Customer }
+import ./route { Meeting }
 import ./samples { cash_parcel, phone_parcel, rider_with, run_until }
 
 test "a surprise that uses up the change is heard at once, and so is the stoppage after it" {
@@ -28,5 +29,21 @@ test "more trouble is heard for a rider who had some already, and the alert name
   before = copy day
   day.tick()
   expect (trouble_count(before, 1), trouble_count(day, 1)) == (1, 2)
+  expect alert_between(before, day) == Alert { rider: 1, is_stopped: false }
+}
+
+test "when a surprise leaves a partner waiting, the alert names the rider who'll be stuck" {
+  parcels = [phone_parcel(:surulere, 1500), cash_parcel(:mushin, 2500)]
+  var customers = parcels.map(it => Customer { payment: it.payment })
+  customers[0].payment = :cash(Cash { n1000: 2 })
+  meeting = Meeting { place: :isolo, partner: 1, gives: Cash {}, gets: Cash {} }
+  var waiting = rider_with(Cash {}, []), stuck = rider_with(Cash { n500: 1 }, parcels)
+  waiting.route.push(:meeting(meeting))
+  stuck.route.push(:meeting(meeting.mirrored(0)))
+  var day = Day([waiting, stuck], [[], customers])
+  run_until(edit day, 9 * 60 + 14)
+  before = copy day
+  day.tick()
+  expect forecast_for(day.riders, 0, day.minute).is_left_waiting()
   expect alert_between(before, day) == Alert { rider: 1, is_stopped: false }
 }

@@ -21,9 +21,12 @@ pub data Step {
   notes: Cash,
   outlook: Outlook,
   is_late: Bool,
+  // At a meeting, this is the place of any door that the partner won't get past on the way. The
+  // rest of the step is how the meeting would go once that was mended.
+  partner_stuck_in: Place?,
 }
 
-pub fn Step.is_trouble(self) -> Bool { @outlook is not :fine(_) }
+pub fn Step.is_trouble(self) -> Bool { @outlook is not :fine(_) or @partner_stuck_in is not none }
 
 pub fn Step.is_over_limit(self) -> Bool { @outlook is :trouble(:over_limit(_)) }
 
@@ -35,8 +38,13 @@ pub fn Forecast.late_count(self) -> Int { @steps.count(step => step.is_late) }
 
 pub fn Forecast.first_trouble(self) -> Step? { @steps.first_where(step => step.is_trouble()) }
 
-// When the partner reaches a meeting, and whether they can do their side of it.
-data Arrival { minute: Int = 0, can_exchange: Bool = true }
+pub fn Forecast.is_left_waiting(self) -> Bool {
+  @steps.any(step => step.partner_stuck_in is not none)
+}
+
+// When the partner reaches a meeting, whether they can do their side of it, and where they'd be
+// stuck on the way.
+data Arrival { minute: Int = 0, can_exchange: Bool = true, stuck_in: Place? = none }
 
 // The forecast for one rider, as of `now`. Any `plans` stand in for the routes that riders have.
 pub fn forecast_for(riders: [Rider], index: Size, now: Int, plans: [Plan] = []) -> Forecast {
@@ -72,7 +80,7 @@ spec fn is_right(load: Load, notes: Cash, step: Step) -> Bool {
       :cash(tender) => is_right_about_sale(notes, load.pouch.limit, parcel.price, tender, step)
     }
     :bank(_) => not step.is_trouble() and step.notes == notes.smallest_within(kept_after_deposit)
-    :meeting(meeting) => if step.is_trouble() {
+    :meeting(meeting) => if step.outlook == :exchange_fails {
       step.notes == notes
     } else {
       notes.holds(meeting.gives)
@@ -116,8 +124,12 @@ fn route_for(riders: [Rider], index: Size, plans: [Plan]) -> List<Stop> {
 
 fn arrival(rider: Rider, route: [Stop], now: Int) -> Arrival {
   steps = walk(rider, route, now, Arrival {}).steps
-  step = steps.first_where(it => it.stop is :meeting(_)) else panic("a meeting is on both routes")
-  Arrival { minute: step.minute, can_exchange: not step.is_trouble() }
+  position = steps.find_where(it => it.stop is :meeting(_)) else panic("both routes have a meeting")
+  Arrival {
+    minute: steps[position].minute,
+    can_exchange: not steps[position].is_trouble(),
+    stuck_in: steps[..position].first_where(it => it.is_trouble())?.place,
+  }
 }
 
 // A real rider would stay at a door that can't be served. Here they pass on without the money, so
@@ -143,7 +155,8 @@ fn walk(rider: Rider, route: [Stop], now: Int, partner: Arrival) -> Forecast {
     outlook = make_stop(rider, stop, edit notes, partner)
     prove notes.total() <= planned_cash(rider.load, route, position + 1)
     is_late = stop is :door(index) and minute > rider.load.parcels[index].due
-    steps.push(Step { stop, place, minute, notes, outlook, is_late })
+    partner_stuck_in = if stop is :meeting(_) { partner.stuck_in } else { none }
+    steps.push(Step { stop, place, minute, notes, outlook, is_late, partner_stuck_in })
     minute += stop.minutes()
     here = place
   }

@@ -48,7 +48,7 @@ view Warning(index: Size, rider: Rider, step: Step) {
 
 view Fixes(index: Size, rider: Rider, step: Step) {
   <div class="fixes">
-    <p class="why">{warning_text(rider, step)}</p>
+    <p class="why">{warning_text(console.day.riders, rider, step)}</p>
     if rider.transfer_to_ask_for() is not none {
       <button class="plain fix transfer" on.click={console.give(:ask_for_transfer(index))}>
         <Icon name={icons.smartphone}/>
@@ -59,7 +59,7 @@ view Fixes(index: Size, rider: Rider, step: Step) {
     for position, suggestion in console.suggestions key position {
       <Fix index={index} position={position} suggestion={suggestion}/>
     }
-    if console.suggestions.is_empty() {
+    if console.suggestions.is_empty() and step.partner_stuck_in is none {
       <p class="why no-fix">
         "No fix has been found. One may turn up as the pouches change, "
         "or the customer may agree to a transfer at the door."

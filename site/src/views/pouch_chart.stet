@@ -1,6 +1,6 @@
 // What a pouch will hold after each stop: its value against the limit, and its small notes.
 import ../rules/cash { Cash, Note }
-import ../rules/forecast { Outlook, Step }
+import ../rules/forecast { Step }
 import ../rules/pouch { Pouch }
 import ../wording { naira }
 
@@ -17,21 +17,21 @@ pub view PouchChart(pouch: Pouch, steps: [Step]) {
       <span class="step">"Stop"</span>
       for note in Note.all[1..] { <span class="note-{note.name}">{naira(note.value)}</span> }
     </div>
-    <Column label="Now" notes={pouch.notes} limit={pouch.limit} outlook={:fine(Cash {})}/>
+    <Column label="Now" notes={pouch.notes} limit={pouch.limit}/>
     for position, step in steps key position {
-      <Column label="{position + 1}" notes={step.notes} limit={pouch.limit} outlook={step.outlook}/>
+      <Column label="{position + 1}" notes={step.notes} limit={pouch.limit} step={step}/>
     }
   </figure>
 }
 
-view Column(label: Str, notes: Cash, limit: Int, outlook: Outlook) {
+view Column(label: Str, notes: Cash, limit: Int, step: Step? = none) {
   <div
     class="column"
-    class.trouble={outlook is not :fine(_)}
+    class.trouble={step?.is_trouble() else false}
     data-tip="{naira(notes.total())} in the pouch"
   >
     <span class="plot">
-      if outlook is :trouble(:over_limit(would_hold)) {
+      if step?.outlook is some(:trouble(:over_limit(would_hold))) {
         <span class="excess" style.height="{min(100, limit_height * would_hold / limit)}%"></span>
       }
       <span class="bar" style.height="{limit_height * notes.total() / limit}%"></span>

@@ -93,6 +93,9 @@ view StopRow(index: Size, rider: Rider, position: Size, step: Step) {
         :exchange_fails => <strong>"This exchange won't work"</strong>
         :fine(_) => {}
       }
+      if step.stop is :meeting(meeting) and step.partner_stuck_in is some(place) {
+        <strong>"{console.day.riders[meeting.partner].name} won't get past {place.title}"</strong>
+      }
       if step.minute >= cutoff_time { <strong>"After the {clock(cutoff_time)} call-in"</strong> }
     </div>
     <div class="when" class.late={step.is_late}>
