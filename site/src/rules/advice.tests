@@ -82,6 +82,19 @@ test "no reordering is suggested that would let another rider down" {
   expect advise(riders, 0, opening_time).is_empty()
 }
 
+// Amaka's quickest deposit would bank the notes that she's promised to Tunde. Without them, he'd be
+// over the limit at one door fewer, so he'd have as many warnings as before.
+test "no deposit is suggested that would bank the notes promised to another rider" {
+  var day = honest_day(new_day(17, :month_end).riders)
+  play(edit day, [:meet(1, 0, :ketu, 4, 0)])
+  found = advise(day.riders, 1, day.minute)
+  expect not found.is_empty()
+  for suggestion in found {
+    seen = forecast_for(day.riders, 0, day.minute, plans: suggestion.plans)
+    expect seen.steps.all(step => step.outlook != :exchange_fails)
+  }
+}
+
 // Going to Mushin before the meeting would be quickest, and would save two doors' change. But the
 // rider would be stuck there, without the ₦100 that the partner is bringing.
 test "no reordering is suggested that would leave a partner waiting" {

@@ -47,3 +47,17 @@ test "when a surprise leaves a partner waiting, the alert names the rider who'll
   expect forecast_for(day.riders, 0, day.minute).is_left_waiting()
   expect alert_between(before, day) == Alert { rider: 1, is_stopped: false }
 }
+
+// The first customer's cash brings the limit forward from the third door to the second.
+test "trouble that moves to another door is heard, though there's no more of it" {
+  parcels = [phone_parcel(:surulere, 4000), cash_parcel(:mushin, 7000), cash_parcel(:isolo, 4000)]
+  var customers = parcels.map(it => Customer { payment: it.payment })
+  customers[0].payment = :cash(Cash { n1000: 4 })
+  var day = Day([rider_with(Cash {}, parcels)], [customers])
+  run_until(edit day, 9 * 60 + 14)
+  before = copy day
+  day.tick()
+  expect [before, day].map(it => forecast_for(it.riders, 0, it.minute).first_trouble()?.place)
+    == [:isolo, :mushin]
+  expect alert_between(before, day) == Alert { rider: 0, is_stopped: false }
+}
