@@ -1,7 +1,7 @@
 import ./cash { Cash }
 import ./day { Day, opening_time }
 import ./morning { DayNumber, Level, new_day }
-import ./moves { Moves, play }
+import ./moves { Appointment, Moves, arrange, play }
 import ./parcel { Parcel }
 import ./route { Meeting, meeting_in }
 import ./samples { cash_parcel, finish, honest_day, rider_with, run_until }
@@ -200,6 +200,34 @@ test "after any orders, a suggestion can be followed, drops no parcel unsaid, an
           .filter(parcel => rider != index or suggestion.remedy != :take_back(parcel))
         expect doors_in(trial.riders[rider].route) == wanted
         expect rider == index or after[rider].trouble_count() <= before[rider].trouble_count()
+      }
+    }
+  }
+}
+
+fn has_exchanged(day: Day) -> Bool { day.reports.any(report => report.news is :exchanged(_)) }
+
+test "helping one rider never costs another a delivery, or spoils a meeting that would have worked" (
+  number: DayNumber,
+  level: Level,
+  appointment: Appointment,
+) {
+  set_time_limit(120s)
+  var day = honest_day(new_day(number, level).riders)
+  arrange(edit day, appointment)
+  var unhelped = copy day
+  finish(edit unhelped)
+  for index in 0..4 {
+    for suggestion in advise(day.riders, index, day.minute) {
+      var helped = copy day
+      expect helped.give(:replan(suggestion.plans))
+      finish(edit helped)
+      expect has_exchanged(helped) or not has_exchanged(unhelped)
+      for other in 0..4 {
+        for position, parcel in unhelped.riders[other].load.parcels {
+          if other == index or not parcel.is_delivered() { continue }
+          expect helped.riders[other].load.parcels[position].is_delivered()
+        }
       }
     }
   }

@@ -1,7 +1,8 @@
 import ./cash { Cash }
+import ./morning { DayNumber, Level, new_day }
 import ./parcel { Customer }
 import ./route { Meeting }
-import ./samples { cash_parcel, phone_parcel, rider_with, run_until }
+import ./samples { cash_parcel, honest_day, phone_parcel, rider_with, run_until }
 
 test "a surprise that uses up the change is heard at once, and so is the stoppage after it" {
   parcels = [phone_parcel(:surulere, 1500), cash_parcel(:mushin, 2500)]
@@ -60,4 +61,39 @@ test "trouble that moves to another door is heard, though there's no more of it"
   expect [before, day].map(it => forecast_for(it.riders, 0, it.minute).first_trouble()?.place)
     == [:isolo, :mushin]
   expect alert_between(before, day) == Alert { rider: 0, is_stopped: false }
+}
+
+// The dispatcher reads the look-ahead in the morning and at each pause, and at no other time.
+test "a stoppage was always in view at the last pause, unless that customer changed their mind" (
+  number: DayNumber,
+  level: Level,
+) {
+  set_time_limit(120s)
+  var day = new_day(number, level), last_seen = new_day(number, level)
+  while not day.is_over() and day.minute < 13 * 60 {
+    before = copy day
+    day.tick()
+    for report in day.reports[before.reports.size..] {
+      :stopped(parcel, _) = report.news else continue
+      steps = forecast_for(last_seen.riders, report.rider, last_seen.minute).steps
+      expect steps.any(step => step.stop == :door(parcel) and step.is_trouble())
+        or day.riders[report.rider].load.parcels[parcel].payment
+          != before.riders[report.rider].load.parcels[parcel].payment
+    }
+
+    if alert_between(before, day) is not none { last_seen = day }
+  }
+}
+
+test "with honest customers, the clock pauses only for a stoppage" (
+  number: DayNumber,
+  level: Level,
+) {
+  set_time_limit(120s)
+  var day = honest_day(new_day(number, level).riders)
+  while not day.is_over() and day.minute < 13 * 60 {
+    before = copy day
+    day.tick()
+    if alert_between(before, day) is some(alert) { expect day.riders[alert.rider].is_stopped() }
+  }
 }
