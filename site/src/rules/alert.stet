@@ -1,6 +1,6 @@
 // Picks out the news that the dispatcher has to hear at once.
 import ./day { Day }
-import ./forecast { forecast_for }
+import ./forecast { Forecast, forecast_for }
 
 // The rider is either stopped at a door, or has trouble ahead that nobody foresaw.
 pub data Alert { rider: Size, is_stopped: Bool }
@@ -14,14 +14,12 @@ pub fn alert_between(before: Day, after: Day) -> Alert? {
 
   var troubled = List<Size>()
   for rider in 0..after.riders.size {
-    if trouble_count(after, rider) > trouble_count(before, rider) { troubled.push(rider) }
+    if seen(after, rider).has_new_trouble(seen(before, rider)) { troubled.push(rider) }
   }
 
   // When one rider would be left waiting for another, it's the other's route that needs mending.
-  rider = try troubled.min_by(it => forecast_for(after.riders, it, after.minute).is_left_waiting())
+  rider = try troubled.min_by(it => seen(after, it).is_left_waiting())
   Alert { rider, is_stopped: false }
 }
 
-fn trouble_count(day: Day, rider: Size) -> Int {
-  forecast_for(day.riders, rider, day.minute).trouble_count()
-}
+fn seen(day: Day, rider: Size) -> Forecast { forecast_for(day.riders, rider, day.minute) }

@@ -29,7 +29,7 @@ test "more trouble is heard for a rider who had some already, and the alert name
   run_until(edit day, 9 * 60 + 14)
   before = copy day
   day.tick()
-  expect (trouble_count(before, 1), trouble_count(day, 1)) == (1, 2)
+  expect (seen(before, 1).trouble_count(), seen(day, 1).trouble_count()) == (1, 2)
   expect alert_between(before, day) == Alert { rider: 1, is_stopped: false }
 }
 

@@ -38,6 +38,17 @@ pub fn Forecast.late_count(self) -> Int { @steps.count(step => step.is_late) }
 
 pub fn Forecast.first_trouble(self) -> Step? { @steps.first_where(step => step.is_trouble()) }
 
+// Whether this warns of anything that `before` didn't. One warning often takes another's place, so
+// their number doesn't tell.
+pub fn Forecast.has_new_trouble(self, before: Forecast) -> Bool {
+  (@is_left_waiting() and not before.is_left_waiting())
+    or @steps.any(step => @fails_at(step.stop) and not before.fails_at(step.stop))
+}
+
+fn Forecast.fails_at(self, stop: Stop) -> Bool {
+  @steps.any(step => step.stop == stop and step.outlook is not :fine(_))
+}
+
 pub fn Forecast.is_left_waiting(self) -> Bool {
   @steps.any(step => step.partner_stuck_in is not none)
 }
