@@ -4,7 +4,7 @@ import ./morning { DayNumber, Level, new_day }
 import ./moves { Appointment, Moves, arrange, play }
 import ./parcel { Parcel }
 import ./route { Meeting, meeting_in }
-import ./samples { cash_parcel, finish, honest_day, rider_with, run_until }
+import ./samples { cash_parcel, finish, honest_day, phone_parcel, rider_with, run_until }
 
 test "a clear route needs no advice" {
   expect advise([rider_with(Cash {}, [cash_parcel(:ikeja, 3000)])], 0, opening_time).is_empty()
@@ -170,6 +170,14 @@ test "no meeting is suggested that would keep a rider out past the cutoff" {
   var day = new_day(3980, :month_end)
   follow_advice(edit day, (_, _, _) => {})
   expect day.minute < cutoff_time
+}
+
+test "a fix isn't withheld because two other riders will be out late at a meeting" {
+  exact = Parcel { ..cash_parcel(:mushin, 1500), payment: :cash(Cash { n1000: 1, n500: 1 }) }
+  rider = rider_with(Cash {}, [cash_parcel(:surulere, 2500), exact])
+  far = rider_with(Cash {}, [phone_parcel(:ikate, 900)])
+  riders = with_meeting(far, rider_with(Cash {}, []), Cash {}) + [rider]
+  expect advise(riders, 2, 15 * 60 + 30).map(it => it.plans[0].route) == [[:door(1), :door(0)]]
 }
 
 fn doors_in(route: [Stop]) -> List<Size> {
