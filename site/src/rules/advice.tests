@@ -240,3 +240,22 @@ test "helping one rider never costs another a delivery, or spoils a meeting that
     }
   }
 }
+
+test "a suggestion's time home is that of the last rider whose day it changes" (
+  number: DayNumber,
+  level: Level,
+  appointment: Appointment,
+) {
+  var day = new_day(number, level)
+  arrange(edit day, appointment)
+  for index in 0..4 {
+    for suggestion in advise(day.riders, index, day.minute) {
+      changed = [0, 1, 2, 3].filter_map(rider => {
+        after = forecast_for(day.riders, rider, day.minute, plans: suggestion.plans)
+        if after == forecast_for(day.riders, rider, day.minute) { none } else { after.home_at }
+      })
+
+      expect changed.max() == suggestion.home_at
+    }
+  }
+}
