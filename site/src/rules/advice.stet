@@ -151,6 +151,8 @@ fn Desk.weigh(self, remedy: Remedy, proposed: [Plan]) -> Suggestion? {
     after = forecast_for(@riders, each, @now, plans: plans)
     if each == @index {
       suggestion.troubles_left = after.trouble_count()
+    } else if after == before {
+      continue
     } else if after.has_new_trouble(before) {
       return none
     }
