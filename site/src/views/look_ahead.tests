@@ -108,3 +108,14 @@ test "a rider whose partner won't get to their meeting isn't shown a clear route
   tab.click(css(".fix", showing: "Deposit in Ikeja"))
   expect tab.texts(css(".clear")) == ["Tunde has a clear route", "Efe has a clear route"]
 }
+
+// Amaka is stopped in Oworo. By way of the bank, she'd be back at that door after 17:00.
+test "a suggestion that the call-in would cut short says so, and so does the look-ahead" {
+  tab = open_at(16 * 60 + 35)
+  pick_rider(tab, "Amaka")
+  fix = ".fix:nth-child(1 of .fix:not(.transfer))"
+  expect tab.texts(css("{fix} b")) == ["Deposit in Gbagada"]
+  expect tab.texts(css("{fix} .badge")) == ["2 undelivered at 17:00", "+36 min"]
+  tab.click(css(fix))
+  expect tab.texts(css(".clear.rider-1")) == ["Amaka will be called in with 2 undelivered"]
+}

@@ -69,6 +69,18 @@ test "a handover that would break the limit can't be arranged" {
   expect tab.is_disabled("Arrange it")
 }
 
+// Amaka is stopped in Oworo, and Tunde in Maryland.
+test "a meeting that the call-in would come before says so" {
+  tab = open_at(16 * 60 + 35)
+  pick_rider(tab, "Amaka")
+  tab.click("Arrange a meeting")
+  tab.click("One more ₦100 from Tunde")
+  tab.type("Where", "Gbagada")
+  expect tab.texts(css(".verdict")) == ["They'd meet at 16:58."]
+  tab.type("Where", "Ikate")
+  expect tab.texts(css(".verdict")) == ["They'd be called in at 17:00, before they could meet."]
+}
+
 test "if two tabs arrange a meeting for one rider, the second is told that it's too late" {
   first = open_console()
   second = open_tab("/")
