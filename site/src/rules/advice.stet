@@ -30,6 +30,8 @@ pub data Suggestion {
   home_at: Int = 0,
 }
 
+pub fn Suggestion.clears_route(self) -> Bool { @troubles_left == 0 }
+
 // Giving up a sale is quick, but it comes last.
 fn Suggestion.rank(self) -> (Bool, Int, Int) {
   (@remedy is :take_back(_), @troubles_left, @extra_minutes + minutes_for_late_parcel * @extra_late)

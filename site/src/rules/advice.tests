@@ -259,3 +259,27 @@ test "a suggestion's time home is that of the last rider whose day it changes" (
     }
   }
 }
+
+type Afternoon = Int where 14 * 60 <= it < 17 * 60
+
+// With no help until the afternoon, riders are still stopped wherever their first trouble was.
+test "however late it's taken, a suggestion that clears the route gets its parcels delivered" (
+  number: DayNumber,
+  level: Level,
+  appointment: Appointment,
+  minute: Afternoon,
+) {
+  set_time_limit(120s)
+  var day = honest_day(new_day(number, level).riders)
+  arrange(edit day, appointment)
+  run_until(edit day, minute)
+  for index in 0..4 {
+    for suggestion in advise(day.riders, index, day.minute).filter(it => it.clears_route()) {
+      var helped = copy day
+      expect helped.give(:replan(suggestion.plans))
+      wanted = doors_in(helped.riders[index].route)
+      finish(edit helped)
+      expect wanted.all(parcel => helped.riders[index].load.parcels[parcel].is_delivered())
+    }
+  }
+}

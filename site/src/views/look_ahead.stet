@@ -98,7 +98,7 @@ view Fix(index: Size, position: Size, suggestion: Suggestion) {
     <b>{suggestion_title(console.day.riders, index, suggestion)}</b>
     if not @detail.is_empty() { <span class="detail">{@detail}</span> }
     <span class="effects">
-      if suggestion.troubles_left == 0 {
+      if suggestion.clears_route() {
         <span class="badge success">"Clears the route"</span>
       } else {
         <span class="badge warning">
