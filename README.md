@@ -94,7 +94,8 @@ The brief left these open.
   the agreed exchange by then, nothing changes hands. Parcels stay with their rider.
 - A rider waits at a meeting for a partner who's stuck at a door. The look-ahead warns of that on
   both routes.
-- Anyone who's still out at 17:00 is called in.
+- Anyone who's still out at 17:00 is called in. A reordering or a meeting is suggested only if it
+  gets its riders home by then. Any other suggestion says how many parcels it leaves undelivered.
 - The map is a sketch, and there's no traffic.
 
 ## The code

@@ -26,15 +26,20 @@ pub data Suggestion {
   troubles_left: Int = 0,
   extra_minutes: Int = 0,
   extra_late: Int = 0,
-  // When the last of the riders that it affects would be back at the hub.
+  // Of the riders that it affects: the parcels that they'd be called in with, and when the last of
+  // them would be back at the hub.
+  undelivered: Int = 0,
   home_at: Int = 0,
 }
 
-pub fn Suggestion.clears_route(self) -> Bool { @troubles_left == 0 }
+// A door that the call-in comes before is no better than one where the rider is stopped.
+fn Suggestion.shortfall(self) -> Int { @troubles_left + @undelivered }
+
+pub fn Suggestion.clears_route(self) -> Bool { @shortfall() == 0 }
 
 // Giving up a sale is quick, but it comes last.
 fn Suggestion.rank(self) -> (Bool, Int, Int) {
-  (@remedy is :take_back(_), @troubles_left, @extra_minutes + minutes_for_late_parcel * @extra_late)
+  (@remedy is :take_back(_), @shortfall(), @extra_minutes + minutes_for_late_parcel * @extra_late)
 }
 
 // The best suggestion of each kind for one rider, with the best of all first.
@@ -90,7 +95,7 @@ fn Desk.suggestions(self) -> List<Suggestion> {
     found.push(deposit)
 
     // Other remedies come with the same deposits, so they have to do better than those alone.
-    to_beat = min(to_beat, deposit.troubles_left)
+    to_beat = min(to_beat, deposit.shortfall())
   }
 
   for options in [@reorderings(), @meetings()] {
@@ -161,6 +166,7 @@ fn Desk.weigh(self, remedy: Remedy, proposed: [Plan]) -> Suggestion? {
 
     suggestion.extra_minutes += after.home_at - before.home_at
     suggestion.extra_late += after.late_count() - before.late_count()
+    suggestion.undelivered += after.undelivered_count()
     suggestion.home_at = max(suggestion.home_at, after.home_at)
   }
 

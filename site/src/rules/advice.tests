@@ -241,21 +241,24 @@ test "helping one rider never costs another a delivery, or spoils a meeting that
   }
 }
 
-test "a suggestion's time home is that of the last rider whose day it changes" (
+test "a suggestion's time home and undelivered parcels are those of the riders that it affects" (
   number: DayNumber,
   level: Level,
   appointment: Appointment,
+  minute: Afternoon?,
 ) {
   var day = new_day(number, level)
   arrange(edit day, appointment)
+  run_until(edit day, minute else opening_time)
   for index in 0..4 {
     for suggestion in advise(day.riders, index, day.minute) {
       changed = [0, 1, 2, 3].filter_map(rider => {
         after = forecast_for(day.riders, rider, day.minute, plans: suggestion.plans)
-        if after == forecast_for(day.riders, rider, day.minute) { none } else { after.home_at }
+        if after == forecast_for(day.riders, rider, day.minute) { none } else { after }
       })
 
-      expect changed.max() == suggestion.home_at
+      expect changed.map(it => it.home_at).max() == suggestion.home_at
+      expect changed.sum(it => it.undelivered_count()) == suggestion.undelivered
     }
   }
 }

@@ -1,6 +1,7 @@
 // The look-ahead: how each stop will go if customers do as they've said.
 import ./cash { Cash, Note }
 import ./city { Place }
+import ./day { cutoff_time }
 import ./limit { is_within_limit, planned_cash }
 import ./load { Load }
 import ./plan { Plan }
@@ -30,11 +31,18 @@ pub fn Step.is_trouble(self) -> Bool { @outlook is not :fine(_) or @partner_stuc
 
 pub fn Step.is_over_limit(self) -> Bool { @outlook is :trouble(:over_limit(_)) }
 
+pub fn Step.is_after_call_in(self) -> Bool { @minute >= cutoff_time }
+
 pub data Forecast { steps: List<Step>, home_at: Int }
 
 pub fn Forecast.trouble_count(self) -> Int { @steps.count(step => step.is_trouble()) }
 
 pub fn Forecast.late_count(self) -> Int { @steps.count(step => step.is_late) }
+
+// The parcels whose doors the rider won't reach before being called in.
+pub fn Forecast.undelivered_count(self) -> Int {
+  @steps.count(step => step.stop is :door(_) and step.is_after_call_in())
+}
 
 pub fn Forecast.first_trouble(self) -> Step? { @steps.first_where(step => step.is_trouble()) }
 

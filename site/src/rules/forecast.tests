@@ -111,3 +111,13 @@ test "a parcel is forecast to be late only after its promised minute" {
   riders = [rider_with(Cash {}, [phone_parcel(:surulere, 900)])]
   expect [705, 706].map(now => forecast_for(riders, 0, now).late_count()) == [0, 1]
 }
+
+test "a parcel is forecast to be undelivered just when the call-in gets there first" {
+  for (now, undelivered) in [(cutoff_time - 16, 0), (cutoff_time - 15, 1)] {
+    rider = Rider { ..rider_with(Cash {}, [phone_parcel(:surulere, 900)]), busy_until: now + 1 }
+    var day = honest_day([rider])
+    expect forecast_for(day.riders, 0, day.minute).undelivered_count() == undelivered
+    finish(edit day)
+    expect day.riders[0].load.count_with(:aboard) == undelivered
+  }
+}

@@ -2,9 +2,10 @@
 
 h2 { order: -2 }
 
-.clear { display: flex; align-items: center; gap: 4px; margin: 0; padding: 5px 9px; color: var(--muted-foreground) }
+.clear, .cut-short { display: flex; align-items: center; gap: 4px; margin: 0; padding: 5px 9px; color: var(--muted-foreground) }
 .clear :global(svg) { margin-right: 5px; color: var(--good) }
-.clear b, .whose b { color: var(--rider) }
+.cut-short :global(svg) { flex: none; margin-right: 5px; color: var(--caution) }
+.clear b, .cut-short b, .whose b { color: var(--rider) }
 
 .alarm { --tone: var(--caution); border-radius: 9px; background: var(--caution-wash) }
 .alarm.stopped { order: -1; --tone: var(--bad); background: var(--bad-wash); box-shadow: inset 0 0 0 1.5px var(--bad) }

@@ -5,7 +5,7 @@ import ../advice_wording {
 }
 import ../console
 import ../rules/advice { Remedy, Suggestion }
-import ../rules/day { minutes_for_transfer }
+import ../rules/day { cutoff_time, minutes_for_transfer }
 import ../rules/forecast { Step }
 import ../rules/rider { Rider }
 import ../wording { clock }
@@ -14,8 +14,16 @@ pub view LookAhead() {
   <section class="look-ahead panel" aria-label="Look-ahead" tabindex="-1">
     <h2 class="eyebrow">"Look-ahead"</h2>
     for index, rider in console.day.riders key index {
-      if console.forecasts[index].first_trouble() is some(step) {
+      forecast = console.forecasts[index]
+      if forecast.first_trouble() is some(step) {
         <Warning index={index} rider={rider} step={step}/>
+      } else if forecast.undelivered_count() > 0 {
+        <p class="cut-short rider-{index}">
+          <Icon name={icons.clock}/>
+          <span>
+            <b>{rider.name}</b>" will be called in with {forecast.undelivered_count()} undelivered"
+          </span>
+        </p>
       } else {
         <p class="clear rider-{index}">
           <Icon name={icons.circle_check}/>
@@ -100,9 +108,14 @@ view Fix(index: Size, position: Size, suggestion: Suggestion) {
     <span class="effects">
       if suggestion.clears_route() {
         <span class="badge success">"Clears the route"</span>
-      } else {
+      } else if suggestion.troubles_left > 0 {
         <span class="badge warning">
           "{suggestion.troubles_left.with_noun("problem", "problems")} left"
+        </span>
+      }
+      if suggestion.undelivered > 0 {
+        <span class="badge danger">
+          "{suggestion.undelivered} undelivered at {clock(cutoff_time)}"
         </span>
       }
       <span class="badge">{minutes_text(suggestion.extra_minutes)}</span>

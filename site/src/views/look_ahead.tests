@@ -117,5 +117,5 @@ test "a suggestion that the call-in would cut short says so, and so does the loo
   expect tab.texts(css("{fix} b")) == ["Deposit in Gbagada"]
   expect tab.texts(css("{fix} .badge")) == ["2 undelivered at 17:00", "+36 min"]
   tab.click(css(fix))
-  expect tab.texts(css(".clear.rider-1")) == ["Amaka will be called in with 2 undelivered"]
+  expect tab.texts(css(".cut-short")) == ["Amaka will be called in with 2 undelivered"]
 }

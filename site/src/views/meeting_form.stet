@@ -4,6 +4,7 @@ import widgets/dialog
 import ../console
 import ../rules/cash { Cash, Note }
 import ../rules/city { Place }
+import ../rules/day { cutoff_time }
 import ../rules/forecast { Step, forecast_for }
 import ../rules/meetings
 import ../rules/plan { Plan }
@@ -76,11 +77,17 @@ pub view MeetingForm(index: Size, on.close) {
         <NotePicker owner={@riders[index].name} available={@own_notes} picked={edit @gives}/>
         <NotePicker owner={@riders[@partner].name} available={@partner_notes} picked={edit @gets}/>
       </div>
-      <p class="verdict" class.danger={@step.is_trouble()} role="status">
+      <p
+        class="verdict"
+        class.danger={@step.is_trouble() or @step.is_after_call_in()}
+        role="status"
+      >
         if not (@own_notes.holds(@gives) and @partner_notes.holds(@gets)) {
           "They won't have all of those notes by then."
         } else if @step.is_trouble() {
           "That would put a pouch over the limit."
+        } else if @step.is_after_call_in() {
+          "They'd be called in at {clock(cutoff_time)}, before they could meet."
         } else {
           "They'd meet at {clock(@step.minute)}."
           if @is_blank { " Pick the notes that change hands." }

@@ -96,7 +96,7 @@ view StopRow(index: Size, rider: Rider, position: Size, step: Step) {
       if step.stop is :meeting(meeting) and step.partner_stuck_in is some(place) {
         <strong>"{console.day.riders[meeting.partner].name} won't get past {place.title}"</strong>
       }
-      if step.minute >= cutoff_time { <strong>"After the {clock(cutoff_time)} call-in"</strong> }
+      if step.is_after_call_in() { <strong>"After the {clock(cutoff_time)} call-in"</strong> }
     </div>
     <div class="when" class.late={step.is_late}>
       <span class="eta">{clock(step.minute)}</span>
