@@ -286,3 +286,11 @@ test "however late it's taken, a suggestion that clears the route gets its parce
     }
   }
 }
+
+// Trying every move of every stop would break the test's limits on time and memory.
+test "advice still comes at once for a route with a thousand deposits" {
+  var day = new_day(269, :market)
+  route = day.riders[0].route + List.filled(1000, Stop.bank(:ikeja))
+  expect day.give(:replan([Plan { rider: 0, route }]))
+  expect advise(day.riders, 0, day.minute).is_empty()
+}
