@@ -1,7 +1,7 @@
 import ./cash { Cash }
 import ./day { Day, opening_time }
 import ./morning { DayNumber, Level, new_day }
-import ./moves { Appointment, Moves, arrange, play }
+import ./moves { Appointment, Moves, Who, arrange, play }
 import ./parcel { Parcel }
 import ./route { Meeting, meeting_in }
 import ./samples { cash_parcel, finish, honest_day, phone_parcel, rider_with, run_until }
@@ -293,4 +293,25 @@ test "advice still comes at once for a route with a thousand deposits" {
   route = day.riders[0].route + List.filled(1000, Stop.bank(:ikeja))
   expect day.give(:replan([Plan { rider: 0, route }]))
   expect advise(day.riders, 0, day.minute).is_empty()
+}
+
+type Deposits = Int where 0 <= it <= 1000
+
+// The long route may be that of the rider who needs help, or of one who could bring change.
+test "whoever has a long route, everyone's advice comes within the test's limits" (
+  number: DayNumber,
+  level: Level,
+  rider: Who,
+  deposits: Deposits,
+) {
+  set_time_limit(120s)
+  var day = new_day(number, level)
+  route = List.filled(deposits, Stop.bank(:yaba)) + day.riders[rider].route
+  expect day.give(:replan([Plan { rider, route }]))
+  for index in 0..4 {
+    for suggestion in advise(day.riders, index, day.minute) {
+      var trial = copy day
+      expect trial.give(:replan(suggestion.plans))
+    }
+  }
 }
