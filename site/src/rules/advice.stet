@@ -121,10 +121,17 @@ fn Desk.suggestions(self) -> List<Suggestion> {
 
 fn Desk.alone(self, route: [Stop]) -> List<Plan> { [Plan { rider: @index, route }] }
 
+// Whether the rider's stops alone, without any riding, would end before the cutoff. If not, no
+// reordering or meeting could be in time, so there's no need to search a route of any length.
+fn Desk.has_time(self, rider: Size) -> Bool {
+  @now + @riders[rider].route.sum(stop => stop.minutes()) < cutoff_time
+}
+
 // Every way of moving one stop.
 fn Desk.reorderings(self) -> List<Suggestion> {
   route = @riders[@index].route
   var options = List<Suggestion>()
+  if not @has_time(@index) { return options }
   for from in 0..route.size {
     for to in 0..route.size {
       if to == from { continue }
@@ -138,6 +145,7 @@ fn Desk.reorderings(self) -> List<Suggestion> {
 fn Desk.meetings(self) -> List<Suggestion> {
   var options = List<Suggestion>()
   for helper in 0..@riders.size {
+    if not (@has_time(@index) and @has_time(helper)) { continue }
     for plans in meetings.for_change(@riders, @index, helper, @now) {
       options.push(@weigh(:meeting, plans) else continue)
     }

@@ -21,7 +21,7 @@ pub type Move =
   | transfer(Who)
   | undo
 
-// Advice is slow to work out for a route with hundreds of deposits.
+// This keeps the tests quick. Very long routes have a test of their own.
 pub type Moves = List<Move> where it.size <= 40
 
 // It's none if the move isn't an order, or has nothing to act on.
