@@ -1,4 +1,4 @@
-import test_tabs { css }
+import test_tabs { css, role, wait }
 import ../rules/cash { Cash }
 import ../rules/plan { Plan }
 import ../rules/route { Meeting }
@@ -21,6 +21,17 @@ test "the chart follows the pouch from stop to stop" {
   line = tab.bounding_box(css(".chart .limit")).y
   expect tab.bounding_box(css("{column}(4) .bar")).y > line
   expect tab.bounding_box(css("{column}(3) .excess")).y < line
+}
+
+test "the keyboard can read what the pouch will hold after each stop" {
+  tab = open_console()
+  pick_rider(tab, "Amaka")
+  tab.focus(css(".rider-card.rider-3"))
+  for amount in ["₦2,550", "₦9,050"] {
+    tab.press("tab")
+    wait(1s)
+    expect tab.texts(role(:tooltip)) == ["{amount} in the pouch"]
+  }
 }
 
 test "the pouch book and the radio tell what happened at each door" {
