@@ -1,5 +1,5 @@
 import test_tabs { css, open_tab, wait }
-import ./steps { open_console, run_for, run_until_halt, stops }
+import ./steps { open_at, open_console, run_for, run_until_halt, stops }
 
 with test_tabs
 
@@ -114,6 +114,11 @@ test "the console fits a phone and a small laptop" {
     play = tab.bounding_box(css(".play"))
     expect play.x + play.width <= F64(width) and play.y + play.height <= F64(height)
   }
+}
+
+test "on each screen, whatever has a tooltip can take the keyboard's focus" {
+  tab = open_at(each(9 * 60, 11 * 60, 24 * 60))
+  expect tab.count(css("[data-tip]:not(button, a[href], input, select, [tabindex='0'])")) == 0
 }
 
 test "random clicking and typing never breaks the page" {
