@@ -8,7 +8,7 @@ import ../wording { naira }
 const limit_height = 75
 
 pub view PouchChart(pouch: Pouch, steps: [Step]) {
-  <figure class="chart" role="img" aria-label="The pouch after each stop">
+  <figure class="chart" aria-label="The pouch after each stop">
     <div class="limit" style.top="{(100 - limit_height) * 68 / 100}px">
       <span>"Limit {naira(pouch.limit)}"</span>
     </div>
@@ -28,6 +28,9 @@ view Column(label: Str, notes: Cash, limit: Int, step: Step? = none) {
   <div
     class="column"
     class.trouble={step?.is_trouble() else false}
+    role="group"
+    aria-label={if step is none { label } else { "After stop {label}" }}
+    tabindex="0"
     data-tip="{naira(notes.total())} in the pouch"
   >
     <span class="plot">
