@@ -93,7 +93,7 @@ pub fn detour(from: Place, via: Place, to: Place) -> Int {
 
 // The bank that's least out of the way between two places.
 pub fn bank_between(from: Place, to: Place) -> Place {
-  banks.min_by(bank => detour(from, bank, to)) else hub
+  banks.min_by(bank => detour(from, bank, to)) else panic("the city has a bank")
 }
 
 fn road_minutes(a: Place, b: Place) -> Int {

@@ -115,7 +115,7 @@ fn untouched(notes: Cash, later: [Step]) -> Cash {
 }
 
 fn rendezvous(take asker: Side, take helper: Side) -> Rendezvous {
-  place = Place.all.min_by(it => cost_at(it, asker.gap, helper.gap)) else city.hub
+  place = Place.all.min_by(it => cost_at(it, asker.gap, helper.gap)) else panic("there are places")
   cost = cost_at(place, asker.gap, helper.gap)
   Rendezvous { asker, helper, place, cost }
 }

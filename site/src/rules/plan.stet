@@ -90,7 +90,7 @@ pub fn with_stop(rider: Rider, stop: Stop) -> List<Stop> {
     detour(from, rider.place_of(stop), to)
   })
 
-  inserted(rider.route, nearest else 0, stop)
+  inserted(rider.route, nearest else panic("even an empty route has a position"), stop)
 }
 
 // Where the ride to the stop at `position` starts and ends. Past the last stop, it's the ride home.
