@@ -60,7 +60,7 @@ pub proof fn advice_clears_the_limit(riders: [Rider], index: Size, now: Int) {
     every suggestion in suggestions {
       every plan in suggestion.plans {
         if forecast_for(riders, plan.rider, now, plans: suggestion.plans) returns seen {
-          every step in seen.steps { not step.is_over_limit() }
+          every step in seen.steps { step.outlook is not :trouble(:over_limit(_)) }
         }
       }
     }

@@ -70,7 +70,7 @@ pub fn forecast_for(riders: [Rider], index: Size, now: Int, plans: [Plan] = []) 
   spec planned = plans.first_where(plan => plan.rider == index)?.route else riders[index].route
   claim is_forecast_of(riders[index].load, planned, result.steps)
   claim if is_within_limit(riders[index].load, planned) {
-    every step in result.steps { not step.is_over_limit() }
+    every step in result.steps { step.outlook is not :trouble(:over_limit(_)) }
   }
 
   route = route_for(riders, index, plans)
@@ -94,10 +94,13 @@ pub spec fn is_forecast_of(load: Load, route: [Stop], steps: [Step]) -> Bool {
 // Whether the step says what would happen to a rider who came to it with these notes.
 spec fn is_right(load: Load, notes: Cash, step: Step) -> Bool {
   match step.stop {
-    :door(index) => load.parcels.get(index) is some(parcel) and match parcel.payment {
-      :phone => step.outlook == :fine(Cash {}) and step.notes == notes
-      :cash(tender) => is_right_about_sale(notes, load.pouch.limit, parcel.price, tender, step)
-    }
+    :door(index) => load.parcels.get(index) is some(parcel)
+      and step.place == parcel.place
+      and step.partner_stuck_in is none
+      and match parcel.payment {
+        :phone => step.outlook == :fine(Cash {}) and step.notes == notes
+        :cash(tender) => is_right_about_sale(notes, load.pouch.limit, parcel.price, tender, step)
+      }
     :bank(_) => not step.is_trouble() and step.notes == notes.smallest_within(kept_after_deposit)
     :meeting(meeting) => if step.outlook == :exchange_fails {
       step.notes == notes
@@ -115,9 +118,11 @@ spec fn is_right_about_sale(notes: Cash, limit: Int, price: Int, tender: Cash, s
     :fine(change) => notes.can_pay(due, change)
       and notes.total() + price <= limit
       and is_swap(notes, change, tender, step.notes)
-    :trouble(:no_change(_)) => step.notes == notes
+    :trouble(:no_change(needed)) => step.notes == notes
+      and needed == due
       and every part: Cash { not notes.can_pay(due, part) }
-    :trouble(:over_limit(_)) => step.notes == notes and notes.total() + price > limit
+    :trouble(:over_limit(would_hold)) =>
+      step.notes == notes and would_hold == notes.total() + price and would_hold > limit
     :exchange_fails => false
   }
 }
@@ -158,7 +163,7 @@ fn walk(rider: Rider, route: [Stop], now: Int, partner: Arrival) -> Forecast {
 
   // A route that's within the limit is never stopped by it, whichever notes change hands.
   claim if is_within_limit(rider.load, route) {
-    every step in result.steps { not step.is_over_limit() }
+    every step in result.steps { step.outlook is not :trouble(:over_limit(_)) }
   }
 
   var steps = List<Step>(), notes = rider.load.pouch.notes

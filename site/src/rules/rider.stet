@@ -60,6 +60,19 @@ pub fn Rider.transfer_to_ask_for(self) -> Size? {
 }
 
 pub fn Rider.is_ready_to_meet(self, minute: Int) -> Bool {
+  // No notes change hands with a rider who's still on the road, or busy with a customer.
+  claim if result {
+    @busy_until <= minute and @activity is not :awaiting_transfer(_)
+  }
+
+  // And one who's there and free doesn't keep the other waiting.
+  claim if @route.first() is some(:meeting(meeting))
+      and @has_reached(:meeting(meeting))
+      and @activity == :awaiting_partner
+      and @busy_until <= minute {
+    result
+  }
+
   some(:meeting(meeting)) = @route.first() else return false
   @busy_until <= minute and meeting.place == @place and @activity is not :awaiting_transfer(_)
 }
