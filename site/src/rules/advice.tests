@@ -172,6 +172,13 @@ test "no meeting is suggested that would keep a rider out past the cutoff" {
   expect day.minute < cutoff_time
 }
 
+// Late in the day, Amaka is stopped, and a reordering would mend only a door further on.
+test "following the first suggestion doesn't leave a rider at a door until the cutoff" {
+  var day = new_day(3288, :month_end)
+  follow_advice(edit day, (_, _, _) => {})
+  expect day.minute < cutoff_time
+}
+
 test "a fix isn't withheld because two other riders will be out late at a meeting" {
   exact = Parcel { ..cash_parcel(:mushin, 1500), payment: :cash(Cash { n1000: 1, n500: 1 }) }
   rider = rider_with(Cash {}, [cash_parcel(:surulere, 2500), exact])
