@@ -322,3 +322,19 @@ test "whoever has a long route, everyone's advice comes within the test's limits
     }
   }
 }
+
+test "the first suggestion for a stopped rider gets them moving" (number: DayNumber, level: Level) {
+  var day = new_day(number, level)
+  run_until(edit day, 12 * 60)
+  for index, rider in day.riders {
+    if not rider.is_stopped() { continue }
+    frees = advise(day.riders, index, day.minute).map(suggestion => {
+      var trial = copy day
+      expect trial.give(:replan(suggestion.plans))
+      trial.tick()
+      not trial.riders[index].is_stopped()
+    })
+
+    expect frees.first() == true
+  }
+}
