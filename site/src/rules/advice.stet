@@ -19,11 +19,12 @@ pub type Remedy =
   | take_back(parcel: Size)
 
 // The figures compare the plans with the routes that riders have now, and cover all the riders,
-// apart from `troubles_left`, which is only for the one who needs help.
+// apart from `troubles_left` and `leaves_stopped`, which are only for the one who needs help.
 pub data Suggestion {
   remedy: Remedy,
   plans: List<Plan>,
   troubles_left: Int = 0,
+  leaves_stopped: Bool = false,
   extra_minutes: Int = 0,
   extra_late: Int = 0,
   // Of the riders that it affects: the parcels that they'd be called in with, and when the last of
@@ -37,9 +38,10 @@ fn Suggestion.shortfall(self) -> Int { @troubles_left + @undelivered }
 
 pub fn Suggestion.clears_route(self) -> Bool { @shortfall() == 0 }
 
-// Giving up a sale is quick, but it comes last.
-fn Suggestion.rank(self) -> (Bool, Int, Int) {
-  (@remedy is :take_back(_), @shortfall(), @extra_minutes + minutes_for_late_parcel * @extra_late)
+// Giving up a sale is quick, but it comes after anything else that gets the rider moving.
+fn Suggestion.rank(self) -> (Bool, Bool, Int, Int) {
+  minutes = @extra_minutes + minutes_for_late_parcel * @extra_late
+  (@leaves_stopped, @remedy is :take_back(_), @shortfall(), minutes)
 }
 
 // The best suggestion of each kind for one rider, with the best of all first.
@@ -166,6 +168,8 @@ fn Desk.weigh(self, remedy: Remedy, proposed: [Plan]) -> Suggestion? {
     after = forecast_for(@riders, each, @now, plans: plans)
     if each == @index {
       suggestion.troubles_left = after.trouble_count()
+      suggestion.leaves_stopped =
+        @riders[each].is_stopped() and after.steps.first()?.stop == before.steps.first()?.stop
     } else if after == before {
       continue
     } else if after.has_new_trouble(before) {
