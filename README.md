@@ -12,6 +12,16 @@ only been tried in Chromium.
     stet prove
     stet release        # writes the site to site/dist
 
+## Questions for the owner
+
+- **Should a suggested route leave room for a customer who said "phone" and pays cash?** Today it
+  doesn't, so such a customer can stop a rider at the limit. Leaving room would take more deposits.
+- **Should a fix be ranked by its time before the problems that it mends?** Today fewer problems
+  always come first, so the top suggestion can be a meeting with a three-hour wait. It says so.
+- **Should a saved day say which version made it?** Today it's replayed from its number and orders,
+  so a new version with another map, other timings or other customers would alter a day that's
+  under way, and drop the orders that no longer fit. It could offer a fresh day instead.
+
 ## Using it
 
 1. **Read the look-ahead.** It names the next door on each route where the change or the limit will
@@ -19,7 +29,7 @@ only been tried in Chromium.
 2. **Or plan by hand.** Drag stops, add a deposit, take a parcel off a route, or arrange a meeting
    note by note. An order can be undone until the clock moves.
 3. **Send the riders out.** Some customers pay another way than they said, or refuse the parcel. The
-   clock pauses when that makes new trouble, and when a rider is stopped.
+   clock pauses when that puts a warning on a stop that had none, and when a rider is stopped.
 4. **Close the day.** Count each pouch against its book, see what became of every parcel, and
    download the books. Three goals earn a star each.
 
@@ -74,7 +84,10 @@ order that was clicked, is only tested.
 - With honest customers, the day goes as forecast up to the first trouble, to the minute and the
   note. That's tried in mid-route, and through deposits and meetings.
 - Suggestions are found, can be followed, cost what they say, and drop no parcel without saying so.
-  The search tries each move of one stop and a few meetings, so it can miss a fix, or a better one.
+  With honest customers, one that "clears the route" does, however late it's taken, and none stops
+  another rider at a door or leaves them waiting. A stopped rider's first suggestion gets them
+  moving, if any does. The search tries each move of one stop and a few meetings, so it can miss a
+  fix, or a better one.
 - A stopped rider's customer can be asked for a transfer, and a pouch can be counted at the close.
 - Saving, resuming, undoing, and two tabs on one day. A saved day is replayed from its number and
   orders, so two tests pin how some days turn out.
