@@ -17,7 +17,8 @@ only been tried in Chromium.
 - **Should a suggested route leave room for a customer who said "phone" and pays cash?** Today it
   doesn't, so such a customer can stop a rider at the limit. Leaving room would take more deposits.
 - **Should a fix be ranked by its time before the problems that it mends?** Today fewer problems
-  always come first, so the top suggestion can be a meeting with a three-hour wait. It says so.
+  always come first, so the top suggestion can be a meeting with a three-hour wait. Its extra
+  minutes are shown.
 - **Should a saved day say which version made it?** Today it's replayed from its number and orders,
   so a new version with another map, other timings or other customers would alter a day that's
   under way, and drop the orders that no longer fit. It could offer a fresh day instead.
