@@ -12,17 +12,6 @@ only been tried in Chromium.
     stet prove
     stet release        # writes the site to site/dist
 
-## Questions for the owner
-
-- **Should a suggested route leave room for a customer who said "phone" and pays cash?** Today it
-  doesn't, so such a customer can stop a rider at the limit. Leaving room would take more deposits.
-- **Should a fix be ranked by its time before the problems that it mends?** Today fewer problems
-  always come first, so the top suggestion can be a meeting with a three-hour wait. Its extra
-  minutes are shown.
-- **Should a saved day say which version made it?** Today it's replayed from its number and orders,
-  so a new version with another map, other timings or other customers would alter a day that's
-  under way, and drop the orders that no longer fit. It could offer a fresh day instead.
-
 ## Using it
 
 1. **Read the look-ahead.** It names the next door on each route where the change or the limit will
@@ -36,6 +25,24 @@ only been tried in Chromium.
 
 The day is saved in the browser, and shared by its tabs. A day's number and kind decide all of its
 customers, so you can try one again, or set it for a friend.
+
+## The safe
+
+The hub's safe starts each day with 2×₦500, 4×₦200, 4×₦100 and 4×₦50, and has no limit. The console
+always shows its notes, and which are set aside for whom.
+
+- **Floats.** At 09:00, while the day is open, notes move one by one between the safe and any pouch.
+  That takes no time, and can be undone. What each holds when the clock first moves is its opening
+  cash.
+- **A call at the hub** is a stop of 4 minutes in Yaba, where a rider hands notes in, takes notes,
+  or both. A route has one ahead at most. The notes to be taken must be free, and are set aside until
+  the call is made, fails, is removed or is cancelled by a call-in. Notes to be handed in aren't free
+  until they arrive. If the rider lacks them by then, or would go over the limit, nothing moves.
+- **Suggestions.** A change shortage brings a top-up of the float at 09:00, and a call after that.
+  Each uses only free notes, and mends as many of the route's problems as it can. Of those that do so
+  equally quickly, it takes the fewest naira, and then the fewest notes.
+- **Closing.** A call counts as an exchange. The safe has its own receipt, and the last line of the
+  downloaded books.
 
 ## The rules it keeps
 
@@ -108,9 +115,19 @@ The brief left these open.
   the agreed exchange by then, nothing changes hands. Parcels stay with their rider.
 - A rider waits at a meeting for a partner who's stuck at a door. The look-ahead warns of that on
   both routes.
-- Anyone who's still out at 17:00 is called in. A reordering or a meeting is suggested only if it
-  gets its riders home by then. Any other suggestion says how many parcels it leaves undelivered.
+- Anyone who's still out at 17:00 is called in. A reordering, a meeting or a call at the hub is
+  suggested only if it gets its riders home by then. Any other suggestion says how many parcels it
+  leaves undelivered.
+- The star for at most one stoppage also needs at least half of the wanted parcels delivered.
 - The map is a sketch, and there's no traffic.
+
+The owner settled these.
+
+- A suggested route leaves no room for a customer who said "phone" and pays cash, so one can stop a
+  rider at the limit.
+- A fix that leaves fewer problems ranks first, however long it takes. Its extra minutes are shown.
+- A saved day has no version, and is replayed from its number and orders. So the customers, the
+  starting floats, the map and the timings have to stay as they are.
 
 ## The code
 
