@@ -43,7 +43,8 @@ test "calling everyone in ends the day, with a handover on both riders' receipts
   expect tab.texts(css(".rider-1 .money dd")) == ["₦2,550", "₦0", "₦0", "−₦500", "₦2,050"]
   expect tab.texts(css(".rider-0 .parcels dd")) == ["0", "0", "0", "7", "7"]
   for name in ["Tunde", "Amaka", "Musa", "Efe"] { tab.click("Count {name}'s pouch") }
-  expect tab.texts(css(".goals li:not(.met) small")) == ["0 of 28 delivered", "0 of 28 on time"]
+  expect tab.texts(css(".goals li:not(.met) small"))
+    == ["0 of 28 delivered", "0 of 28 on time", "0 stoppages, under half delivered"]
 }
 
 test "the keys do what the help says, and the clock waits while it's open" {

@@ -95,13 +95,17 @@ pub fn score(day: Day) -> Score {
 pub table Goal | title: Str {
   deliver_all  | "Deliver every parcel that's wanted"
   punctual     | "Get nine in ten there on time"
-  keep_moving  | "Have at most one stoppage"
+  keep_moving  | "Deliver half, with at most one stoppage"
 }
+
+pub fn Score.delivered(self) -> Int { @accepted - @undelivered }
+
+pub fn Score.has_delivered_half(self) -> Bool { 2 * @delivered() >= @accepted }
 
 pub fn Score.meets(self, goal: Goal) -> Bool {
   match goal {
     :deliver_all => @undelivered == 0
     :punctual => 10 * @on_time >= 9 * @accepted
-    :keep_moving => @stoppages <= 1
+    :keep_moving => @stoppages <= 1 and @has_delivered_half()
   }
 }

@@ -53,3 +53,11 @@ test "each goal is met up to its edge" {
   missed = Score { accepted: 20, on_time: 17, undelivered: 1, stoppages: 2 }
   expect Goal.all.all(goal => met.meets(goal) and not missed.meets(goal))
 }
+
+test "the stoppage star needs at least half of the wanted parcels delivered" {
+  stars = [(28, 14), (28, 15), (27, 13), (27, 14)].map(((accepted, undelivered)) => {
+    Score { accepted, on_time: 0, undelivered, stoppages: 0 }.meets(:keep_moving)
+  })
+
+  expect stars == [true, false, true, false]
+}

@@ -65,10 +65,12 @@ view Result(score: Score) {
 }
 
 fn progress_text(score: Score, goal: Goal) -> Text {
+  stoppages = score.stoppages.with_noun("stoppage", "stoppages")
   match goal {
-    :deliver_all => "{score.accepted - score.undelivered} of {score.accepted} delivered"
+    :deliver_all => "{score.delivered()} of {score.accepted} delivered"
     :punctual => "{score.on_time} of {score.accepted} on time"
-    :keep_moving => score.stoppages.with_noun("stoppage", "stoppages")
+    :keep_moving if score.has_delivered_half() => stoppages
+    :keep_moving => "{stoppages}, under half delivered"
   }
 }
 
