@@ -27,6 +27,6 @@
 
   .console { flex: 1; min-height: 0; grid-template: minmax(0, 1fr) / clamp(265px, 21.5vw, 360px) minmax(0, 1fr) clamp(345px, 24vw, 400px) }
 
-  .middle { order: 0; grid-column: auto; grid-template-rows: minmax(0, 1fr) auto }
+  .middle { order: 0; grid-column: auto; grid-template-rows: minmax(0, 1fr) auto auto }
   .side { grid-template-rows: minmax(0, auto) minmax(90px, 1fr) }
 }

@@ -12,6 +12,7 @@ import ./views/new_day_form { NewDayForm }
 import ./views/radio_log { RadioLog }
 import ./views/rider_cards { RiderCards }
 import ./views/rider_panel { RiderPanel }
+import ./views/safe_panel { SafePanel }
 import ./views/top_bar { TopBar }
 
 view Page() {
@@ -37,7 +38,7 @@ view Page() {
 view Desk() {
   <main class="console">
     <div class="side"><LookAhead/><RadioLog/></div>
-    <section class="middle"><CityMap/><RiderCards/></section>
+    <section class="middle"><CityMap/><RiderCards/><SafePanel/></section>
     <RiderPanel/>
   </main>
 }

@@ -2,8 +2,9 @@
 import csv
 import ./day { Day }
 import ./load { Load }
+import ./safe { Safe }
 
-// One rider's account. Money is in naira.
+// One rider's account, or the safe's. Money is in naira.
 pub data Statement {
   rider: Text,
   opening: Int,
@@ -66,13 +67,34 @@ pub fn statement_for(rider: Str, load: Load) -> Statement {
   }
 }
 
+pub fn safe_statement(safe: Safe) -> Statement {
+  claim result.opening == safe.opening.total() and result.exchanged == safe.exchanged
+  claim result.counted == safe.notes.total() and result.expected == result.counted
+  claim result.opening + result.collected - result.deposited + result.exchanged == result.counted
+
+  Statement {
+    rider: "Hub safe",
+    opening: safe.opening.total(),
+    collected: 0,
+    deposited: 0,
+    exchanged: safe.exchanged,
+    expected: safe.opening.total() + safe.exchanged,
+    counted: safe.notes.total(),
+    paid_by_phone: 0,
+    parcels_loaded: 0,
+    parcels_for_cash: 0,
+    parcels_by_phone: 0,
+    parcels_refused: 0,
+    parcels_undelivered: 0,
+  }
+}
+
 pub fn as_csv(day: Day) -> Text {
   var sheet = csv.Writer.for_programs(',')
   sheet.write_header<Statement>()
-  for rider in day.riders {
-    sheet.write_record(statement_for(rider.name, rider.load)) catch _ {
-      panic("a statement is flat")
-    }
+  for statement in day.riders.map(it => statement_for(it.name, it.load))
+      + [safe_statement(day.safe)] {
+    sheet.write_record(statement) catch _ { panic("a statement is flat") }
   }
 
   sheet.take_text()

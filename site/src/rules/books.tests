@@ -25,7 +25,7 @@ test "a statement accounts for every naira and every parcel" {
   expect score(day) == Score { accepted: 3, on_time: 2, undelivered: 1, stoppages: 1 }
 }
 
-test "the books have a line for each rider, under a header that names each figure" {
+test "the books have a line for each rider and the safe, under a header that names each figure" {
   meeting = Meeting { place: :yaba, partner: 1, gives: Cash { n200: 1 }, gets: Cash { n500: 1 } }
   var tunde = rider_with(Cash { n200: 2 }, [cash_parcel(:surulere, 2500)])
   var amaka = Rider { ..rider_with(Cash { n500: 3 }, [phone_parcel(:mushin, 900)]), name: "Amaka" }
@@ -38,14 +38,15 @@ test "the books have a line for each rider, under a header that names each figur
       + "parcels_for_cash,parcels_by_phone,parcels_refused,parcels_undelivered",
     "Tunde,400,2500,0,300,3200,3200,0,1,1,0,0,0",
     "Amaka,1500,0,0,-300,1200,1200,900,1,0,1,0,0",
+    "Hub safe,2400,0,0,0,2400,2400,0,0,0,0,0,0",
   ]
 }
 
-test "any day's books read back as its riders' statements" (number: DayNumber, level: Level) {
+test "any day's books read back as its statements" (number: DayNumber, level: Level) {
   var day = new_day(number, level)
   finish(edit day)
   expect csv.decode<Statement>(as_csv(day), ',')
-    == day.riders.map(it => statement_for(it.name, it.load))
+    == day.riders.map(it => statement_for(it.name, it.load)) + [safe_statement(day.safe)]
 }
 
 test "each goal is met up to its edge" {

@@ -8,6 +8,7 @@ import ./pouch { Entry, Pouch, gains_add_up, kept_after_deposit }
 import ./radio { News, Report }
 import ./rider { Rider }
 import ./route { Meeting, Stop }
+import ./safe { Safe, starting_notes }
 import ./soundness { are_sound, cross_off }
 
 pub const opening_time = 9 * 60
@@ -24,6 +25,7 @@ pub Order is Json
 pub type Day {
   pub readonly minute: Int = opening_time,
   pub readonly riders: List<Rider>,
+  pub readonly safe: Safe,
   pub readonly reports: List<Report> = [],
   // There's one for each parcel of each rider. They're private, so the look-ahead can't peek.
   customers: List<List<Customer>>,
@@ -59,13 +61,13 @@ spec fn keeps_loads(before: [Rider], after: [Rider]) -> Bool {
     and every i in 0..before.size { keeps_past(before[i].load, after[i].load) }
 }
 
-pub fn Day.new(riders: [Rider], customers: [List<Customer>]) -> Day {
+pub fn Day.new(riders: [Rider], customers: [List<Customer>], safe: Cash = starting_notes) -> Day {
   require riders.all(rider => rider.load.pouch.entries.is_empty())
   require riders.all(rider => rider.load.parcels.all(parcel => parcel.fate == :aboard))
   require customers.map(list => list.size) == riders.map(rider => rider.load.parcels.size)
   require can_follow_routes(riders)
 
-  Day { riders, customers }
+  Day { riders, safe: Safe(safe), customers }
 }
 
 pub fn Day.is_over(self) -> Bool { @riders.all(rider => rider.is_home()) }

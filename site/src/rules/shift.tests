@@ -1,4 +1,5 @@
 import ./books { as_csv }
+import ./cash { Cash }
 import ./moves { Move, order_for }
 import ./plan { Plan }
 
@@ -62,7 +63,30 @@ test "a day that the first version saved still ends the same way" {
     "Amaka,4050,15850,0,0,19900,19900,0,7,4,0,0,3",
     "Musa,2400,12800,0,800,16000,16000,0,7,2,0,0,5",
     "Efe,2350,6450,0,0,8800,8800,8000,7,2,1,0,4",
+    "Hub safe,2400,0,0,0,2400,2400,0,0,0,0,0,0",
   ]
+}
+
+// These figures were recorded from the last version that had no safe.
+test "a day that was saved under way, before there was a safe, resumes as it was" {
+  saved = json.decode<Logbook>(saved_day)
+  day = Shift(Logbook { ..saved, minute: 620, orders: saved.orders[..1] }).day
+  expect day.minute == 620
+  expect day.riders.map(it => it.route) == [
+    [:bank(:ikeja), :door(5)],
+    [:door(4), :door(5), :door(6)],
+    [:door(0)],
+    [:door(3), :door(4), :door(5), :door(6)],
+  ]
+  expect day.riders.map(it => it.load.pouch.notes) == [
+    Cash { n1000: 6, n500: 3, n200: 2, n100: 3, n50: 3 },
+    Cash { n1000: 16, n500: 5, n200: 4, n100: 5, n50: 2 },
+    Cash { n1000: 11, n200: 1, n100: 3, n50: 2 },
+    Cash { n1000: 8, n500: 1, n100: 3 },
+  ]
+  expect day.riders.map(it => (it.load.count_with(:paid_cash), it.load.count_with(:aboard)))
+    == [(1, 5), (4, 3), (1, 6), (2, 4)]
+  expect day.safe.notes == Cash { n500: 2, n200: 4, n100: 4, n50: 4 }
 }
 
 // The sums, over twenty days with no orders, of the closing cash and of the times of all reports.

@@ -6,7 +6,7 @@ import ../console
 import ../rules/books { Goal, Score, as_csv, score }
 import ../wording { clock, naira }
 import ./parcel_table { ParcelTable }
-import ./statement_card { StatementCard }
+import ./statement_card { SafeReceipt, StatementCard }
 
 pub view Closing() {
   live day = console.day
@@ -22,6 +22,7 @@ pub view Closing() {
     }
     <div class="receipts">
       for index, rider in @day.riders key index { <StatementCard index={index} rider={rider}/> }
+      <SafeReceipt safe={@day.safe}/>
     </div>
     <section class="panel manifest">
       <h3>"Every parcel"</h3>

@@ -32,7 +32,8 @@ test "a whole day, played by the suggestions, closes with the books balanced" {
 
   for name in ["Tunde", "Amaka", "Musa"] { tab.click("Count {name}'s pouch") }
   tab.reload()
-  expect tab.count(css(".stamp")) == 3 and not tab.is_visible("Download the books")
+  expect tab.count(css(".receipt:not(.safe) .stamp")) == 3
+    and not tab.is_visible("Download the books")
   tab.click("Count Efe's pouch")
   expect tab.texts(css(".stamp"))[1] == "Counted ₦18,550 · Balanced"
   expect tab.texts(css(".rider-1 .count")) == ["18 of", "1 of", "0 of", "0 of", "1 of"]
@@ -49,6 +50,7 @@ test "a whole day, played by the suggestions, closes with the books balanced" {
     "Amaka,2550,28000,12000,0,18550,18550,12150,7,5,2,0,0",
     "Musa,4000,20300,14000,0,10300,10300,3850,7,4,1,2,0",
     "Efe,3050,16500,0,0,19550,19550,19650,7,3,4,0,0",
+    "Hub safe,2400,0,0,0,2400,2400,0,0,0,0,0,0",
   ]
 }
 
@@ -72,4 +74,11 @@ test "a poor day shows each parcel that was late, refused or brought back, and e
   expect tab.texts(css(".result .eyebrow")) == ["Day closed · 1 of 3 stars"]
   expect tab.texts(css(".goals small")) == ["18 of 26 delivered", "17 of 26 on time", "1 stoppage"]
   expect tab.texts(css(".takings")) == ["₦98,650 taken, and every naira accounted for."]
+}
+
+test "the safe's receipt needs no click" {
+  tab = open_at(24 * 60)
+  expect tab.texts(css(".safe .money dd")) == ["₦2,400", "₦0", "₦2,400"]
+  expect tab.texts(css(".safe .count")) == ["0 of", "2 of", "4 of", "4 of", "4 of"]
+  expect tab.texts(css(".stamp")) == ["Counted ₦2,400 · Balanced"]
 }

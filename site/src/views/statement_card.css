@@ -1,4 +1,6 @@
 .receipt { display: grid; gap: 12px; padding: 14px 16px; border-top: 4px solid var(--rider) }
+.safe { --rider: var(--danfo); grid-template-rows: auto 1fr auto; align-items: start }
+.safe h3 { color: inherit }
 
 h3 { margin: 0; font-size: 1.2rem; color: var(--rider) }
 

@@ -1,8 +1,9 @@
-// One rider's reconciliation, laid out like a till receipt.
+// A rider's reconciliation, or the safe's, laid out like a till receipt.
 import icons { Icon }
 import ../console
-import ../rules/books { Statement, statement_for }
+import ../rules/books { Statement, safe_statement, statement_for }
 import ../rules/rider { Rider }
+import ../rules/safe { Safe }
 import ../wording { naira, signed_naira }
 import ./rider_cards { NoteStacks }
 
@@ -39,6 +40,20 @@ pub view StatementCard(index: Size, rider: Rider) {
         </button>
       }
     </div>
+  </article>
+}
+
+pub view SafeReceipt(safe: Safe) {
+  live statement = safe_statement(safe)
+
+  <article class="receipt panel safe">
+    <h3>{@statement.rider}</h3>
+    <dl class="money">
+      <Line label="Opening cash" figure={naira(@statement.opening)}/>
+      <Line label="Exchanges" figure={signed_naira(@statement.exchanged)}/>
+      <Line label="Should be in the safe" figure={naira(@statement.expected)} is_total/>
+    </dl>
+    <div class="counting"><NoteStacks notes={safe.notes}/><Stamp statement={@statement}/></div>
   </article>
 }
 

@@ -1,0 +1,14 @@
+// The safe at the hub, which has notes for floats and change.
+import ./cash { Cash }
+
+pub const starting_notes = Cash { n500: 2, n200: 4, n100: 4, n50: 4 }
+
+pub type Safe {
+  pub readonly opening: Cash,
+  pub readonly notes: Cash,
+  // What riders have handed in, less what they took.
+  pub readonly exchanged: Int = 0,
+}
+  claim @opening.total() + @exchanged == @notes.total()
+
+pub fn Safe.new(opening: Cash) -> Safe { Safe { opening, notes: opening } }
