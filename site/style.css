@@ -43,3 +43,14 @@ body { background: var(--desk); font-variant-numeric: tabular-nums }
 .note-n200 { --note: #2a7f8a }
 .note-n100 { --note: #bd4468 }
 .note-n50 { --note: #3f74b8 }
+
+.banknote {
+  width: 54px;
+  border-radius: 3px;
+  font-size: 0.82rem;
+  font-weight: 700;
+  line-height: 24px;
+  text-align: center;
+  color: white;
+  background: var(--note);
+}

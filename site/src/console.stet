@@ -8,6 +8,7 @@ import ./rules/forecast { forecast_for }
 import ./rules/morning { DayNumber, Level }
 import ./rules/plan { Plan }
 import ./rules/route { Stop }
+import ./rules/safe { Swap }
 import ./rules/shift { Logbook, Shift }
 
 // This day opens with a reorder, a meeting and a deposit all on offer.
@@ -97,6 +98,10 @@ pub fn give(order: Order) {
 pub fn replan(plans: [Plan]) { give(:replan(plans)) }
 
 pub fn set_route(rider: Size, route: [Stop]) { replan([Plan { rider, route }]) }
+
+pub fn change_float(rider: Size, swap: Swap) {
+  give(:change_float(Plan { rider, route: @day.riders[rider].route }, swap))
+}
 
 pub fn undo() {
   @shift.undo()

@@ -47,6 +47,12 @@ pub fn Cash.set_count(edit self, note: Note, count: Count) {
   }
 }
 
+pub fn one(note: Note) -> Cash {
+  var bundle = Cash {}
+  bundle.set_count(note, 1)
+  bundle
+}
+
 // What the bundle is worth, in naira.
 pub fn Cash.total(self) -> Int {
   claim result == Note.all.sum(note => note.value * @count(note))

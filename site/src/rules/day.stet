@@ -3,12 +3,12 @@ import json { Json }
 import ./cash { Cash, Note }
 import ./load { Load, keeps_past }
 import ./parcel { Customer, Fate, Parcel }
-import ./plan { Plan, can_follow_routes, replanned, with_plans }
+import ./plan { Plan, can_follow_routes, replanned, with_float, with_plans }
 import ./pouch { Entry, Pouch, gains_add_up, kept_after_deposit }
 import ./radio { News, Report }
 import ./rider { Rider }
 import ./route { Meeting, Stop }
-import ./safe { Safe, starting_notes }
+import ./safe { Safe, Swap, starting_notes }
 import ./soundness { are_sound, cross_off }
 
 pub const opening_time = 9 * 60
@@ -18,8 +18,14 @@ pub const cutoff_time = 17 * 60
 
 pub const minutes_for_transfer = 15
 
-// What a dispatcher can tell the riders to do.
-pub type Order = replan(List<Plan>) | ask_for_transfer(rider: Size) | sign_off(rider: Size)
+// What a dispatcher can tell the riders to do. A change of float comes with its rider's route, as a
+// heavier pouch may need a deposit.
+pub type Order =
+  | replan(List<Plan>)
+  | ask_for_transfer(rider: Size)
+  | sign_off(rider: Size)
+  | change_float(plan: Plan, swap: Swap)
+
 pub Order is Json
 
 pub type Day {
@@ -42,8 +48,24 @@ pub type Day {
   // Each parcel is settled the way that its own customer settled it.
   claim @customers.size == @riders.size
     and every i in 0..@riders.size { are_settled_by(@riders[i].load.parcels, @customers[i]) }
-  // The books can't be made to balance by handing a rider a fresh pouch or other parcels.
-  claim every method { keeps_loads(old @riders, @riders) }
+  // Nothing is sold, banked or exchanged until the clock moves.
+  claim @minute >= opening_time
+  claim @minute > opening_time
+    or (@safe.notes == @safe.opening
+      and every rider in @riders { rider.load.pouch.entries.is_empty() })
+  // Once it has, the books can't be made to balance by a fresh pouch or safe, or by other parcels.
+  claim every method {
+    (keeps_loads(old @riders, @riders) and @safe.opening == old @safe.opening)
+      or (old @minute == opening_time
+        and @minute == opening_time
+        and keeps_all_but_floats(old @riders, @riders))
+  }
+  // Until then, floats only move notes about.
+  claim every method {
+    every note: Note {
+      opening_count(@riders, @safe, note) == opening_count(old @riders, old @safe, note)
+    }
+  }
 
 spec fn are_settled_by(parcels: [Parcel], customers: [Customer]) -> Bool {
   customers.size == parcels.size and every i in 0..parcels.size {
@@ -59,6 +81,18 @@ spec fn are_settled_by(parcels: [Parcel], customers: [Customer]) -> Bool {
 spec fn keeps_loads(before: [Rider], after: [Rider]) -> Bool {
   after.size == before.size
     and every i in 0..before.size { keeps_past(before[i].load, after[i].load) }
+}
+
+spec fn keeps_all_but_floats(before: [Rider], after: [Rider]) -> Bool {
+  after.size == before.size and every i in 0..before.size {
+    after[i].load.parcels == before[i].load.parcels
+      and after[i].load.pouch.limit == before[i].load.pouch.limit
+  }
+}
+
+// How many of this note the riders and the safe opened with, between them.
+spec fn opening_count(riders: [Rider], safe: Safe, note: Note) -> Int {
+  safe.opening.count(note) + riders.sum(rider => rider.load.pouch.opening.count(note))
 }
 
 pub fn Day.new(riders: [Rider], customers: [List<Customer>], safe: Cash = starting_notes) -> Day {
@@ -80,6 +114,19 @@ pub fn Day.takes_new_routes(self) -> Bool {
       and any rider in @riders { rider.activity != :at_hub or not rider.route.is_empty() })
 
   @minute < cutoff_time and not @is_over()
+}
+
+pub fn Day.takes_new_floats(self) -> Bool {
+  claim result == (@minute == 9 * 60 and @takes_new_routes())
+
+  @minute == opening_time and @takes_new_routes()
+}
+
+pub fn Day.can_change_float(self, index: Size, swap: Swap) -> Bool {
+  @takes_new_floats()
+    and index < @riders.size
+    and @safe.notes.holds(swap.gets)
+    and @riders[index].load.can_exchange(swap.gives, swap.gets)
 }
 
 // The number of doors at which a rider has been stopped, however many times they tried each.
@@ -138,8 +185,22 @@ proof fn each_pouch_adds_up(riders: [Rider], note: Note) {
 pub fn Day.give(edit self, order: Order) -> Bool {
   claim result or identical(self, old self)
 
-  // No order moves money by itself. That takes a door, a bank or a meeting.
-  claim every i in 0..@riders.size { identical(@riders[i].load.pouch, old @riders[i].load.pouch) }
+  // Only a change of float moves money by itself. Otherwise that takes a stop.
+  claim order is :change_float(_, _) or identical(@safe, old @safe)
+  claim every i in 0..@riders.size {
+    (order is :change_float(plan, _) and plan.rider == i)
+      or identical(@riders[i].load.pouch, old @riders[i].load.pouch)
+  }
+
+  // A float changes only at 09:00, in no time, and by just the notes that the safe gives and takes.
+  claim if result and order is :change_float(plan, swap) {
+    old @takes_new_floats() and @minute == old @minute and every note: Note {
+      gain = swap.gets.count(note) - swap.gives.count(note)
+      @riders[plan.rider].load.pouch.notes.count(note)
+          == old @riders[plan.rider].load.pouch.notes.count(note) + gain
+        and @safe.notes.count(note) == old @safe.notes.count(note) - gain
+    }
+  }
 
   // New routes are taken whenever they're sound and the day is still open.
   claim if order is :replan(plans) {
@@ -177,6 +238,11 @@ pub fn Day.give(edit self, order: Order) -> Bool {
     :sign_off(index) => {
       if index >= @riders.size or @riders[index].is_signed_off or not @is_over() { return false }
       @riders[index].is_signed_off = true
+    }
+    :change_float(plan, swap) => {
+      if not @can_change_float(plan.rider, swap) { return false }
+      @riders = replanned(with_float(@riders, plan.rider, swap), [plan]) else return false
+      @safe = Safe(@safe.notes.minus(swap.gets).plus(swap.gives))
     }
   }
 

@@ -45,6 +45,13 @@ pub fn Load.new(float: Cash, limit: Int, parcels: [Parcel]) -> Load {
   Load { pouch: Pouch(float, limit), parcels }
 }
 
+// The same parcels with another float. Once there's a line in the book, it's too late for that.
+pub fn Load.with_float(self, float: Cash) -> Load {
+  require @pouch.entries.is_empty()
+
+  Load { pouch: Pouch(float, @pouch.limit), parcels: @parcels }
+}
+
 // Tries to hand a parcel over for this payment. If that can't be done, the parcel stays aboard.
 pub fn Load.deliver(edit self, minute: Int, index: Size, payment: Payment) -> Trouble? {
   require @is_aboard(index)

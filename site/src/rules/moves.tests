@@ -1,15 +1,25 @@
 // What a dispatcher might do, for generated tests to share.
 import ./advice { advise }
-import ./cash { Cash }
+import ./cash { Cash, Note }
 import ./city { Place }
 import ./day { Day, Order }
 import ./meetings
 import ./plan { Plan, inserted, moved, with_stop, without_stop }
 import ./route { Meeting }
+import ./safe { Swap }
 import ./samples { run_until }
 
 pub type Who = Int where 0 <= it <= 3
 pub type Few = Int where 0 <= it <= 9
+
+// So few notes that a pouch or the safe often has them.
+pub type Handful = List<Note> where it.size <= 3
+
+pub fn cash_of(notes: [Note]) -> Cash {
+  var cash = Cash {}
+  for note in notes { cash.set_count(note, cash.count(note) + 1) }
+  cash
+}
 
 pub type Move =
   | wait(u8)
@@ -17,6 +27,7 @@ pub type Move =
   | remove(Who, Few)
   | deposit(Who, Place)
   | meet(Who, Who, Place, Few, Few)
+  | float(Who, gives: Handful, gets: Handful)
   | follow_advice(Who)
   | transfer(Who)
   | undo
@@ -37,6 +48,10 @@ pub fn order_for(day: Day, move: Move) -> Order? {
       meeting = Meeting { place, partner, gives: Cash { n1000 }, gets: Cash { n100 } }
       :replan(meetings.at_place(riders, rider, meeting, day.minute))
     }
+    :float(rider, gives, gets) => :change_float(
+      Plan { rider, route: riders[rider].route },
+      Swap { gives: cash_of(gives), gets: cash_of(gets) },
+    )
     :follow_advice(rider) => :replan((try advise(riders, rider, day.minute).first()).plans)
     :transfer(rider) => :ask_for_transfer(rider)
     else => none

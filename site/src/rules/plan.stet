@@ -3,6 +3,7 @@ import json { Json }
 import ./city { Place, detour }
 import ./rider { Rider }
 import ./route { Stop }
+import ./safe { Swap }
 import ./soundness { are_sound }
 
 // A parcel that's left off its rider's route goes back to the hub.
@@ -43,6 +44,14 @@ pub fn with_plans(riders: [Rider], plans: [Plan]) -> List<Rider>? {
     after[plan.rider].route = plan.route
   }
 
+  after
+}
+
+// The riders as they'd be if one of them made this swap before setting out.
+pub fn with_float(riders: [Rider], index: Size, swap: Swap) -> List<Rider> {
+  var after: List<Rider> = riders
+  load = riders[index].load
+  after[index].load = load.with_float(load.pouch.notes.minus(swap.gives).plus(swap.gets))
   after
 }
 

@@ -32,3 +32,8 @@ pub fn run_until(edit day: Day, minute: Int) {
 }
 
 pub fn finish(edit day: Day) { run_until(edit day, 24 * 60) }
+
+// The naira in all the pouches and the safe.
+pub fn cash_in_hand(day: Day) -> Int {
+  day.safe.notes.total() + day.riders.sum(rider => rider.load.pouch.notes.total())
+}

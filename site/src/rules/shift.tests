@@ -2,6 +2,7 @@ import ./books { as_csv }
 import ./cash { Cash }
 import ./moves { Move, order_for }
 import ./plan { Plan }
+import ./samples { cash_in_hand }
 
 test "whatever the dispatcher does, the day can be saved and resumed, and it ends balanced" (
   number: DayNumber,
@@ -9,6 +10,7 @@ test "whatever the dispatcher does, the day can be saved and resumed, and it end
   moves: List<Move>,
 ) {
   var shift = Shift(Logbook { number, level })
+  opening = cash_in_hand(shift.day)
   for move in moves {
     if move is :wait(minutes) { shift.run_until(shift.day.minute + minutes % 40) }
     if move == :undo { shift.undo() }
@@ -16,11 +18,10 @@ test "whatever the dispatcher does, the day can be saved and resumed, and it end
   }
 
   expect Shift(json.decode<Logbook>(json.encode(shift.logbook))) == shift
-  opening = shift.day.riders.sum(rider => rider.load.pouch.opening.total())
   shift.run_until(19 * 60)
   expect shift.day.is_over()
   banked = shift.day.reports.sum(it => if it.news is :deposited(_, amount) { amount } else { 0 })
-  expect shift.day.riders.sum(rider => rider.load.pouch.notes.total())
+  expect cash_in_hand(shift.day)
     == opening + shift.day.riders.sum(rider => rider.load.value_with(:paid_cash)) - banked
 }
 

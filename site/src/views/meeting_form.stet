@@ -107,7 +107,7 @@ view NotePicker(owner: Str, available: Cash, edit picked: Cash) {
     for note in Note.all {
       count = @picked.count(note)
       <div class="line note-{note.name}">
-        <span class="face">{naira(note.value)}</span>
+        <span class="banknote">{naira(note.value)}</span>
         <button
           type="button"
           class="icon small"

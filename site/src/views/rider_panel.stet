@@ -2,17 +2,21 @@
 import widgets/tabs
 import ../console
 import ../wording { naira }
+import ./float_sheet { FloatSheet }
 import ./pouch_book { PouchBook }
 import ./pouch_chart { PouchChart }
 import ./route_list { RouteList }
 
 table Sheet | title: Str {
   route     | "Route"
+  float     | "Float"
   book      | "Pouch book"
 }
 
 pub view RiderPanel() {
-  var sheet = Sheet.route
+  var chosen = Sheet.route
+  live sheets = Sheet.all.filter(it => it != :float or console.day.takes_new_floats())
+  live sheet = if @sheets.has(@chosen) { @chosen } else { Sheet.route }
   live index = console.selected
   live rider = console.day.riders[@index]
 
@@ -29,15 +33,16 @@ pub view RiderPanel() {
     <tabs.Tabs
       id="sheets"
       aria-label="Details"
-      items={Sheet.all}
+      items={@sheets}
       selected={@sheet}
-      on.select={@sheet = value}
+      on.select={@chosen = value}
     >
       view label(sheet) { {sheet.title} }
     </tabs.Tabs>
     <tabs.Panel id="sheets" class="sheet">
       match @sheet {
         :route => <RouteList key={@index} index={@index} rider={@rider}/>
+        :float => <FloatSheet key={@index} index={@index} rider={@rider}/>
         :book => <PouchBook key={@index} index={@index}/>
       }
     </tabs.Panel>
