@@ -11,7 +11,11 @@ pub fn warning_title(step: Step) -> Text {
   match step.outlook {
     :trouble(:no_change(_)) => "No change in {step.place.title}"
     :trouble(:over_limit(_)) => "Too much cash in {step.place.title}"
-    else => "Meeting won't work"
+    else => if step.stop is :hub_call(_) {
+      "Call at the hub won't work"
+    } else {
+      "Meeting won't work"
+    }
   }
 }
 
@@ -19,6 +23,16 @@ pub fn warning_text(riders: [Rider], rider: Rider, step: Step) -> Text {
   if step.stop is :meeting(meeting) and step.partner_stuck_in is some(place) {
     return "{riders[meeting.partner].name} won't get past a door in {place.title}. "
       + "Mend that route, or call off the meeting."
+  }
+
+  if step.stop is :hub_call(swap) {
+    if not step.notes.holds(swap.gives) {
+      return "{rider.name} won't have {notes_text(swap.gives)} to hand in, so no notes will move."
+    }
+
+    would_hold = step.notes.total() - swap.gives.total() + swap.gets.total()
+    return "The call would take the pouch to {naira(would_hold)}, "
+      + "and the limit is {naira(rider.load.pouch.limit)}, so no notes will move."
   }
 
   :door(number) =
@@ -108,5 +122,6 @@ fn short_name(rider: Rider, stop: Stop) -> Text {
     :door(parcel) => rider.load.parcels[parcel].customer
     :bank(place) => "the {place.title} deposit"
     :meeting(_) => "the meeting"
+    :hub_call(_) => "the call at the hub"
   }
 }

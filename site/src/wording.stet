@@ -3,7 +3,7 @@ import ./rules/cash { Cash, Note }
 import ./rules/parcel { Fate }
 import ./rules/pouch { Trouble }
 import ./rules/rider { Rider }
-import ./rules/route { Meeting, Stop }
+import ./rules/route { Stop }
 
 pub fn naira(amount: Int) -> Text {
   if amount < 0 { "−₦{amount.abs().with_commas()}" } else { "₦{amount.with_commas()}" }
@@ -46,13 +46,14 @@ pub fn stop_title(riders: [Rider], index: Size, stop: Stop) -> Text {
     :door(parcel) => "{riders[index].load.parcels[parcel].customer}, {place}"
     :bank(_) => "Deposit in {place}"
     :meeting(meeting) => "Meet {riders[meeting.partner].name} in {place}"
+    :hub_call(_) => "Call at the hub"
   }
 }
 
-pub fn exchange_text(meeting: Meeting) -> Text {
-  if meeting.gives.total() == 0 { return "Gets {notes_text(meeting.gets)}" }
-  if meeting.gets.total() == 0 { return "Hands over {notes_text(meeting.gives)}" }
-  "Swaps {notes_text(meeting.gives)} for {notes_text(meeting.gets)}"
+pub fn exchange_text(gives: Cash, gets: Cash) -> Text {
+  if gives.total() == 0 { return "Gets {notes_text(gets)}" }
+  if gets.total() == 0 { return "Hands over {notes_text(gives)}" }
+  "Swaps {notes_text(gives)} for {notes_text(gets)}"
 }
 
 // What a rider is doing now.
@@ -65,6 +66,7 @@ pub fn status_text(riders: [Rider], index: Size) -> Text {
     :serving(:door(_)) => "At a door in {here}"
     :serving(:bank(_)) => "Banking in {here}"
     :serving(:meeting(meeting)) => "With {riders[meeting.partner].name}"
+    :serving(:hub_call(_)) => "At the hub's safe"
     :awaiting_transfer(_) => "Waiting for a transfer"
     :awaiting_partner if rider.route.first() is some(:meeting(meeting)) =>
       "Waiting for {riders[meeting.partner].name}"

@@ -4,6 +4,7 @@ import ./morning { DayNumber, Level, new_day }
 import ./moves { Appointment, Moves, Who, arrange, play }
 import ./parcel { Parcel }
 import ./route { Meeting, meeting_in }
+import ./safe { Swap }
 import ./samples { cash_parcel, finish, honest_day, phone_parcel, rider_with, run_until }
 
 test "a clear route needs no advice" {
@@ -56,6 +57,13 @@ test "a rider with notes to spare breaks a thousand, or else hands over just wha
 
 test "a rider is never asked for change that they need themselves" {
   expect meeting_advice(rider_with(Cash { n200: 1 }, [cash_parcel(:surulere, 1800)])).is_empty()
+}
+
+test "a call that will fail doesn't hide a meeting that comes after it" {
+  var asker = rider_with(Cash {}, [cash_parcel(:mushin, 2800)])
+  asker.route.insert(0, :hub_call(Swap { gives: Cash { n50: 1 } }))
+  found = advise([asker, rider_with(Cash { n200: 1 }, [])], 0, opening_time)
+  expect found.any(it => it.remedy == :meeting and it.troubles_left == 1)
 }
 
 fn with_meeting(take asker: Rider, take helper: Rider, gives: Cash) -> List<Rider> {

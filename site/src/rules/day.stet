@@ -3,13 +3,13 @@ import json { Json }
 import ./cash { Cash, Note }
 import ./load { Load, keeps_past }
 import ./parcel { Customer, Fate, Parcel }
-import ./plan { Plan, can_follow_routes, replanned, with_float, with_plans }
+import ./plan { Plan, can_follow_routes, left_after_calls, replanned, with_float, with_plans }
 import ./pouch { Entry, Pouch, gains_add_up, kept_after_deposit }
 import ./radio { News, Report }
 import ./rider { Rider }
 import ./route { Meeting, Stop }
 import ./safe { Safe, Swap, starting_notes }
-import ./soundness { are_sound, cross_off }
+import ./soundness { are_sound, covers_calls, cross_off, promised_to }
 
 pub const opening_time = 9 * 60
 
@@ -36,11 +36,15 @@ pub type Day {
   // There's one for each parcel of each rider. They're private, so the look-ahead can't peek.
   customers: List<List<Customer>>,
 }
-  // Whatever one rider hands over at a meeting, another receives, in naira and note by note.
-  claim @riders.sum(rider => rider.load.pouch.exchanged) == 0
+  // Whatever a rider hands over in an exchange, another rider or the safe receives, and the other
+  // way round, in naira and note by note.
+  claim @riders.sum(rider => rider.load.pouch.exchanged) + @safe.exchanged == 0
   claim every note: Note {
-    @riders.sum(rider => rider.load.pouch.gain_from_riders(note)) == 0
+    @riders.sum(rider => rider.load.pouch.gain_from_exchanges(note))
+      == @safe.opening.count(note) - @safe.notes.count(note)
   }
+  // The safe holds every note that's set aside, and none is promised twice.
+  claim covers_calls(@safe.notes, @riders)
   // No route leads to a settled parcel, and no rider goes to a meeting that the other doesn't have.
   claim are_sound(@riders)
   // Everyone has been called in by the cutoff, and can't be sent out again.
@@ -99,7 +103,7 @@ pub fn Day.new(riders: [Rider], customers: [List<Customer>], safe: Cash = starti
   require riders.all(rider => rider.load.pouch.entries.is_empty())
   require riders.all(rider => rider.load.parcels.all(parcel => parcel.fate == :aboard))
   require customers.map(list => list.size) == riders.map(rider => rider.load.parcels.size)
-  require can_follow_routes(riders)
+  require can_follow_routes(riders) and left_after_calls(safe, riders) is not none
 
   Day { riders, safe: Safe(safe), customers }
 }
@@ -122,10 +126,19 @@ pub fn Day.takes_new_floats(self) -> Bool {
   @minute == opening_time and @takes_new_routes()
 }
 
+// The notes in the safe that aren't set aside for anyone.
+pub fn Day.free_notes(self) -> Cash {
+  claim every note: Note {
+    result.count(note) == @safe.notes.count(note) - promised_to(@riders, note)
+  }
+
+  left_after_calls(@safe.notes, @riders) else panic("the safe holds what's set aside")
+}
+
 pub fn Day.can_change_float(self, index: Size, swap: Swap) -> Bool {
   @takes_new_floats()
     and index < @riders.size
-    and @safe.notes.holds(swap.gets)
+    and @free_notes().holds(swap.gets)
     and @riders[index].load.can_exchange(swap.gives, swap.gets)
 }
 
@@ -139,10 +152,11 @@ pub fn Day.stoppage_count(self) -> Int {
   doors.size
 }
 
-// Over all the riders, exchanges cancel out, so every naira is in a pouch or at a bank.
+// Exchanges cancel out, so every naira is in a pouch, in the safe or at a bank.
 pub proof fn fleet_balances(day: Day) {
-  claim day.riders.sum(rider => rider.load.pouch.notes.total())
-    == day.riders.sum(rider => rider.load.pouch.opening.total())
+  claim day.safe.notes.total() + day.riders.sum(rider => rider.load.pouch.notes.total())
+    == day.safe.opening.total()
+      + day.riders.sum(rider => rider.load.pouch.opening.total())
       + day.riders.sum(rider => rider.load.pouch.collected)
       - day.riders.sum(rider => rider.load.pouch.deposited)
 
@@ -159,11 +173,13 @@ proof fn each_pouch_balances(riders: [Rider]) {
   if riders.size > 0 { each_pouch_balances(riders[..riders.size - 1]) }
 }
 
-// No note comes from nowhere or vanishes. Between them, the riders hold those that they opened with
-// and those that customers handed over, less those that went as change or to a bank.
+// No note comes from nowhere or vanishes. Between them, the riders and the safe hold those that
+// they opened with and those that customers handed over, less those that went as change or to a
+// bank.
 pub proof fn fleet_keeps_its_notes(day: Day, note: Note) {
-  claim day.riders.sum(rider => rider.load.pouch.notes.count(note))
-    == day.riders.sum(rider => rider.load.pouch.opening.count(note))
+  claim day.safe.notes.count(note) + day.riders.sum(rider => rider.load.pouch.notes.count(note))
+    == day.safe.opening.count(note)
+      + day.riders.sum(rider => rider.load.pouch.opening.count(note))
       + day.riders.sum(rider => rider.load.pouch.gain_from_outside(note))
 
   each_pouch_adds_up(day.riders, note)
@@ -172,7 +188,7 @@ pub proof fn fleet_keeps_its_notes(day: Day, note: Note) {
 proof fn each_pouch_adds_up(riders: [Rider], note: Note) {
   claim riders.sum(rider => rider.load.pouch.notes.count(note))
     == riders.sum(rider => rider.load.pouch.opening.count(note))
-      + riders.sum(rider => rider.load.pouch.gain_from_riders(note))
+      + riders.sum(rider => rider.load.pouch.gain_from_exchanges(note))
       + riders.sum(rider => rider.load.pouch.gain_from_outside(note))
 
   if riders.last() is some(last) {
@@ -202,11 +218,13 @@ pub fn Day.give(edit self, order: Order) -> Bool {
     }
   }
 
-  // New routes are taken whenever they're sound and the day is still open.
+  // New routes are taken whenever they're sound, the safe has their notes and the day is still
+  // open.
   claim if order is :replan(plans) {
     match with_plans(old @riders, plans) {
-      some(after) if are_sound(after) and old @takes_new_routes() =>
-        result and identical(@riders, after)
+      some(after)
+        if are_sound(after) and covers_calls(old @safe.notes, after) and old @takes_new_routes() =>
+          result and identical(@riders, after)
       else => not result
     }
   }
@@ -226,7 +244,9 @@ pub fn Day.give(edit self, order: Order) -> Bool {
   match order {
     :replan(plans) => {
       if not @takes_new_routes() { return false }
-      @riders = replanned(@riders, plans) else return false
+      after = replanned(@riders, plans) else return false
+      if left_after_calls(@safe.notes, after) is none { return false }
+      @riders = after
     }
     :ask_for_transfer(index) => {
       if index >= @riders.size { return false }
@@ -241,8 +261,11 @@ pub fn Day.give(edit self, order: Order) -> Bool {
     }
     :change_float(plan, swap) => {
       if not @can_change_float(plan.rider, swap) { return false }
-      @riders = replanned(with_float(@riders, plan.rider, swap), [plan]) else return false
-      @safe = Safe(@safe.notes.minus(swap.gets).plus(swap.gives))
+      after = replanned(with_float(@riders, plan.rider, swap), [plan]) else return false
+      notes = @safe.notes.minus(swap.gets).plus(swap.gives)
+      if left_after_calls(notes, after) is none { return false }
+      @riders = after
+      @safe = Safe(notes)
     }
   }
 
@@ -290,6 +313,7 @@ fn Day.act(edit self, index: Size) {
     some(:door(parcel)) => @knock(index, parcel)
     some(:bank(_)) => @deposit(index)
     some(:meeting(meeting)) => @meet(index, meeting)
+    some(:hub_call(swap)) => @call_at_hub(index, swap)
     none => @park(index)
   }
 }
@@ -401,8 +425,8 @@ fn Day.meet(edit self, index: Size, meeting: Meeting) {
   prove are_sound(@riders)
   if @riders[index].load.can_exchange(meeting.gives, meeting.gets)
       and @riders[partner].load.can_exchange(meeting.gets, meeting.gives) {
-    @riders[index].load.exchange(@minute, partner, meeting.gives, meeting.gets)
-    @riders[partner].load.exchange(@minute, index, meeting.gets, meeting.gives)
+    @riders[index].load.exchange(@minute, :rider(partner), meeting.gives, meeting.gets)
+    @riders[partner].load.exchange(@minute, :rider(index), meeting.gets, meeting.gives)
     @report(index, :exchanged(meeting))
   } else {
     @report(index, :exchange_failed(meeting))
@@ -419,12 +443,49 @@ spec fn can_keep(load: Load, meeting: Meeting) -> Bool {
 spec fn has_kept(before: Load, after: Load, meeting: Meeting, minute: Int) -> Bool {
   line = Entry {
     minute,
-    reason: :exchange(meeting.partner),
+    reason: :exchange(:rider(meeting.partner)),
     took: meeting.gets,
     gave: meeting.gives,
   }
 
   after.pouch.entries == before.pouch.entries + [line] and after.parcels == before.parcels
+}
+
+// The safe always has its side ready, as that was set aside.
+fn Day.call_at_hub(edit self, index: Size, swap: Swap) {
+  proved require @riders[index].has_reached(:hub_call(swap))
+
+  // The notes move, with one line in the book, just when the rider has theirs and room for the
+  // rest.
+  spec pouch = old @riders[index].load.pouch
+  spec line = Entry {
+    minute: old @minute,
+    reason: :exchange(:safe),
+    took: swap.gets,
+    gave: swap.gives,
+  }
+
+  claim if pouch.notes.holds(swap.gives) and pouch.notes.total() + line.net() <= pouch.limit {
+    @riders[index].load.pouch.entries == pouch.entries + [line] and every note: Note {
+      @safe.notes.count(note) == old @safe.notes.count(note) - line.gain(note)
+    }
+  } else {
+    identical(@riders[index].load.pouch, pouch) and identical(@safe, old @safe)
+  }
+
+  // Either way, the call is over, and nobody else is touched.
+  claim @riders[index].route == (old @riders[index].route).without(0)
+  claim every i in 0..@riders.size { i == index or identical(@riders[i], old @riders[i]) }
+
+  edit rider = @riders[index]
+  rider.finish_stop(@minute)
+  if rider.load.can_exchange(swap.gives, swap.gets) {
+    rider.load.exchange(@minute, :safe, swap.gives, swap.gets)
+    @safe.exchange(swap)
+    @report(index, :called_at_hub(swap))
+  } else {
+    @report(index, :hub_call_failed)
+  }
 }
 
 fn Day.park(edit self, index: Size) {

@@ -29,6 +29,9 @@ pub data Step {
 
 pub fn Step.is_trouble(self) -> Bool { @outlook is not :fine(_) or @partner_stuck_in is not none }
 
+// A call at the hub that fails is trouble too, but the rider goes on as planned.
+pub fn Step.is_snag(self) -> Bool { @is_trouble() and @stop is not :hub_call(_) }
+
 pub fn Step.is_over_limit(self) -> Bool { @outlook is :trouble(:over_limit(_)) }
 
 pub fn Step.is_after_call_in(self) -> Bool { @minute >= cutoff_time }
@@ -109,6 +112,14 @@ spec fn is_right(load: Load, notes: Cash, step: Step) -> Bool {
         and is_swap(notes, meeting.gives, meeting.gets, step.notes)
         and step.notes.total() <= load.pouch.limit
     }
+    :hub_call(swap) => step.place == :yaba
+      and step.partner_stuck_in is none
+      and if notes.holds(swap.gives)
+          and notes.total() - swap.gives.total() + swap.gets.total() <= load.pouch.limit {
+            step.outlook == :fine(Cash {}) and is_swap(notes, swap.gives, swap.gets, step.notes)
+          } else {
+            step.outlook == :exchange_fails and step.notes == notes
+          }
   }
 }
 
@@ -152,7 +163,7 @@ fn arrival(rider: Rider, route: [Stop], now: Int) -> Arrival {
   Arrival {
     minute: steps[position].minute,
     can_exchange: not steps[position].is_trouble(),
-    stuck_in: steps[..position].first_where(it => it.is_trouble())?.place,
+    stuck_in: steps[..position].first_where(it => it.is_snag())?.place,
   }
 }
 
@@ -209,6 +220,10 @@ fn make_stop(rider: Rider, stop: Stop, edit notes: Cash, partner: Arrival) -> Ou
       }
 
       notes = notes.minus(meeting.gives).plus(meeting.gets)
+    }
+    :hub_call(swap) => {
+      if not can_exchange(notes, limit, swap.gives, swap.gets) { return :exchange_fails }
+      notes = notes.minus(swap.gives).plus(swap.gets)
     }
   }
 

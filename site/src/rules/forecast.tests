@@ -3,6 +3,7 @@ import ./limit { first_breach }
 import ./morning { DayNumber, Level, new_day }
 import ./moves { Appointment, Moves, arrange, play }
 import ./route { Meeting }
+import ./safe { Swap }
 import ./samples { cash_parcel, finish, honest_day, phone_parcel, rider_with, run_until }
 
 test "the look-ahead sees one door use up the next one's change" {
@@ -65,7 +66,7 @@ test "a rider waits for a partner who's stuck on the way, and both are warned" {
   expect day.riders.map(it => it.activity) == [:awaiting_partner, :stopped(0, :no_change(500))]
 }
 
-test "the forecast also holds in mid-route, and through deposits and meetings" (
+test "the forecast also holds in mid-route, and through deposits, meetings and calls" (
   number: DayNumber,
   level: Level,
   moves: Moves,
@@ -120,4 +121,27 @@ test "a parcel is forecast to be undelivered just when the call-in gets there fi
     finish(edit day)
     expect day.riders[0].load.count_with(:aboard) == undelivered
   }
+}
+
+test "a call that will fail is warned of, but leaves no partner waiting" {
+  meeting = Meeting { place: :mushin, partner: 1, gives: Cash {}, gets: Cash {} }
+  var asker = rider_with(Cash {}, []), helper = rider_with(Cash {}, [])
+  asker.route = [:meeting(meeting)]
+  helper.route = [:hub_call(Swap { gives: Cash { n50: 1 } }), :meeting(meeting.mirrored(0))]
+  expect [0, 1].map(
+    index => forecast_for([asker, helper], index, opening_time).first_trouble()?.outlook
+  ) == [none, :exchange_fails]
+  expect_forecasts_to_hold(honest_day([
+    asker,
+    helper,
+    rider_with(Cash {}, []),
+    rider_with(Cash {}, []),
+  ]))
+}
+
+test "a call counts toward the limit of a planned route, but never lightens it" {
+  load =
+    rider_with(Cash { n1000: 4 }, [cash_parcel(:surulere, 6000), cash_parcel(:mushin, 50)]).load
+  expect first_breach(load, [:hub_call(Swap { gets: Cash { n50: 1 } }), :door(0)]) == 1
+  expect first_breach(load, [:hub_call(Swap { gives: Cash { n1000: 4 } }), :door(0), :door(1)]) == 2
 }

@@ -1,7 +1,8 @@
 // Whether a route keeps its rider within the carrying limit.
 //
 // This counts naira and not notes, and assumes the worst: that everyone who has said they'll pay
-// cash does, whatever change they need, and that a meeting only ever adds to the pouch.
+// cash does, whatever change they need, and that a meeting or a call at the hub only ever adds to
+// the pouch.
 import ./load { Load }
 import ./pouch { kept_after_deposit }
 import ./route { Stop }
@@ -20,6 +21,7 @@ pub spec fn planned_cash(load: Load, route: [Stop], count: Int) -> Int {
     }
     :bank(_) => min(before, kept_after_deposit)
     :meeting(meeting) => max(before, before - meeting.gives.total() + meeting.gets.total())
+    :hub_call(swap) => max(before, before - swap.gives.total() + swap.gets.total())
   }
 }
 
@@ -42,6 +44,7 @@ pub fn first_breach(load: Load, route: [Stop]) -> Size? {
       }
       :bank(_) => carrying = min(carrying, kept_after_deposit)
       :meeting(meeting) => carrying += max(0, meeting.gets.total() - meeting.gives.total())
+      :hub_call(swap) => carrying += max(0, swap.gets.total() - swap.gives.total())
     }
 
     prove carrying == planned_cash(load, route, position + 1)

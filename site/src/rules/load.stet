@@ -1,7 +1,7 @@
 // What a rider answers for at the end of the day: a pouch and some parcels.
 import ./cash { Cash, Note }
 import ./parcel { Fate, Parcel, Payment }
-import ./pouch { Pouch, Trouble, can_exchange, keeps_book, quote }
+import ./pouch { Party, Pouch, Trouble, can_exchange, keeps_book, quote }
 
 pub type Load { pub readonly pouch: Pouch, pub readonly parcels: List<Parcel> }
   // The cash collected is exactly the price of the parcels that were handed over for cash.
@@ -81,7 +81,7 @@ pub fn Load.deliver(edit self, minute: Int, index: Size, payment: Payment) -> Tr
   claim if result is not none or payment == :phone { identical(@pouch, old @pouch) }
   claim @pouch.exchanged == old @pouch.exchanged
   claim every note: Note {
-    @pouch.gain_from_riders(note) == (old @pouch).gain_from_riders(note)
+    @pouch.gain_from_exchanges(note) == (old @pouch).gain_from_exchanges(note)
   }
 
   edit parcel = @parcels[index]
@@ -110,10 +110,10 @@ pub fn Load.mark_asked_to_transfer(edit self, index: Size) {
 
 pub fn Load.deposit(edit self, minute: Int) { @pouch.deposit(minute) }
 
-pub fn Load.exchange(edit self, minute: Int, rider: Size, gives: Cash, gets: Cash) {
+pub fn Load.exchange(edit self, minute: Int, party: Party, gives: Cash, gets: Cash) {
   require @can_exchange(gives, gets)
 
-  @pouch.exchange(minute, rider, gives, gets)
+  @pouch.exchange(minute, party, gives, gets)
 }
 
 pub fn Load.can_exchange(self, gives: Cash, gets: Cash) -> Bool {

@@ -38,10 +38,10 @@ pub fn for_change(riders: [Rider], asker: Size, helper: Size, now: Int) -> List<
 
   (route, steps) = with_limit_kept(riders, asker, now)
   (helper_route, helper_steps) = with_limit_kept(riders, helper, now)
-  short_at = steps.find_where(step => step.is_trouble()) else return proposals
+  short_at = steps.find_where(step => step.is_snag()) else return proposals
 
   // A helper who's stuck at a door won't get to anything that comes after it.
-  free_until = helper_steps.find_where(step => step.is_trouble()) else helper_steps.size
+  free_until = helper_steps.find_where(step => step.is_snag()) else helper_steps.size
   var options = List<Rendezvous>()
   for helper_gap in gaps(riders[helper], helper_route, helper_steps, now)[..=free_until] {
     if top_up(steps[short_at], helper_gap.spare) is none { continue }
@@ -75,11 +75,11 @@ pub fn at_place(riders: [Rider], index: Size, meeting: Meeting, now: Int) -> Lis
   best.plans(meeting.gives, meeting.gets)
 }
 
-// The gaps that a rider can reach before any trouble.
+// The gaps that a rider can reach before any snag.
 fn sides(riders: [Rider], index: Size, now: Int) -> List<Side> {
   route = riders[index].route
   steps = forecast_for(riders, index, now).steps
-  free_until = steps.find_where(step => step.is_trouble()) else steps.size
+  free_until = steps.find_where(step => step.is_snag()) else steps.size
   gaps(riders[index], route, steps, now)[..=free_until].map(gap => Side { index, route, gap })
 }
 
@@ -132,7 +132,7 @@ fn exchanges_at(riders: [Rider], meeting: Rendezvous, now: Int) -> List<List<Pla
   var spare = Cash { ..meeting.helper.gap.spare, n1000: 0 }
   loop {
     seen = forecast_for(riders, meeting.asker.index, now, plans: meeting.plans(Cash {}, gets))
-    shortage = seen.first_trouble() else return proposals
+    shortage = seen.steps.first_where(step => step.is_snag()) else return proposals
     more = top_up(shortage, spare) else return proposals
     gets = gets.plus(more)
     spare = spare.minus(more)

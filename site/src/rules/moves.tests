@@ -5,7 +5,7 @@ import ./city { Place }
 import ./day { Day, Order }
 import ./meetings
 import ./plan { Plan, inserted, moved, with_stop, without_stop }
-import ./route { Meeting }
+import ./route { Meeting, Stop }
 import ./safe { Swap }
 import ./samples { run_until }
 
@@ -28,6 +28,7 @@ pub type Move =
   | deposit(Who, Place)
   | meet(Who, Who, Place, Few, Few)
   | float(Who, gives: Handful, gets: Handful)
+  | hub_call(Who, position: Few, gives: Handful, gets: Handful)
   | follow_advice(Who)
   | transfer(Who)
   | undo
@@ -52,6 +53,10 @@ pub fn order_for(day: Day, move: Move) -> Order? {
       Plan { rider, route: riders[rider].route },
       Swap { gives: cash_of(gives), gets: cash_of(gets) },
     )
+    :hub_call(rider, position, gives, gets) => {
+      swap = Swap { gives: cash_of(gives), gets: cash_of(gets) }
+      :replan([plan_with(day, rider, position, :hub_call(swap))])
+    }
     :follow_advice(rider) => :replan((try advise(riders, rider, day.minute).first()).plans)
     :transfer(rider) => :ask_for_transfer(rider)
     else => none
@@ -83,12 +88,12 @@ pub fn arrange(edit day: Day, appointment: Appointment) {
   Appointment { rider, position, partner, partner_position, place, n1000, n100 } = appointment
   meeting = Meeting { place, partner, gives: Cash { n1000 }, gets: Cash { n100 } }
   _ = day.give(:replan([
-    plan_with(day, rider, position, meeting),
-    plan_with(day, partner, partner_position, meeting.mirrored(rider)),
+    plan_with(day, rider, position, :meeting(meeting)),
+    plan_with(day, partner, partner_position, :meeting(meeting.mirrored(rider))),
   ]))
 }
 
-fn plan_with(day: Day, rider: Size, position: Size, meeting: Meeting) -> Plan {
+fn plan_with(day: Day, rider: Size, position: Size, stop: Stop) -> Plan {
   route = day.riders[rider].route
-  Plan { rider, route: inserted(route, min(position, route.size), :meeting(meeting)) }
+  Plan { rider, route: inserted(route, min(position, route.size), stop) }
 }

@@ -1,10 +1,11 @@
 // New routes for riders, and which of those can be followed.
 import json { Json }
+import ./cash { Cash, Note }
 import ./city { Place, detour }
 import ./rider { Rider }
 import ./route { Stop }
 import ./safe { Swap }
-import ./soundness { are_sound }
+import ./soundness { are_sound, covers_calls, promised_to }
 
 // A parcel that's left off its rider's route goes back to the hub.
 pub data Plan { rider: Size, route: List<Stop> }
@@ -69,13 +70,38 @@ pub fn can_follow_routes(riders: [Rider]) -> Bool {
 // each other.
 fn can_follow_route(riders: [Rider], index: Size) -> Bool {
   rider = riders[index]
-  rider.route.count(stop => stop is :meeting(_)) <= 1 and rider.route.all(stop => match stop {
-    :door(parcel) => rider.load.is_aboard(parcel) and rider.route.count(it => it == stop) == 1
-    :bank(place) => city.banks.has(place)
-    :meeting(meeting) => meeting.partner != index
-      and meeting.partner < riders.size
-      and riders[meeting.partner].meeting() == meeting.mirrored(index)
-  })
+  rider.route.count(stop => stop is :meeting(_)) <= 1
+    and rider.route.count(stop => stop is :hub_call(_)) <= 1
+    and rider.route.all(stop => match stop {
+      :door(parcel) => rider.load.is_aboard(parcel) and rider.route.count(it => it == stop) == 1
+      :bank(place) => city.banks.has(place)
+      :meeting(meeting) => meeting.partner != index
+        and meeting.partner < riders.size
+        and riders[meeting.partner].meeting() == meeting.mirrored(index)
+      :hub_call(swap) => not swap.is_empty()
+    })
+}
+
+// What's left of the safe's notes once each call's are set aside, or none if there aren't enough.
+// Only the routes say what's set aside, so a call that leaves its route in any way frees its notes.
+pub fn left_after_calls(notes: Cash, riders: [Rider]) -> Cash? {
+  claim (result is not none) == covers_calls(notes, riders)
+  claim if result is some(free) {
+    every note: Note {
+      free.count(note) == notes.count(note) - promised_to(riders, note)
+    }
+  }
+
+  var free = notes
+  for rider in riders {
+    for stop in rider.route {
+      :hub_call(swap) = stop else continue
+      if not free.holds(swap.gets) { return none }
+      free = free.minus(swap.gets)
+    }
+  }
+
+  free
 }
 
 // Plans that take one stop off a route. A meeting comes off the partner's route too.

@@ -4,8 +4,11 @@ import ./cash { Cash, Note }
 // At a bank, a rider hands in everything above this many naira.
 pub const kept_after_deposit = 3000
 
-// A sale has its parcel's number, and an exchange has the other rider's.
-pub type Reason = sale(parcel: Size) | deposit | exchange(rider: Size)
+// Who is on the other side of an exchange.
+pub type Party = rider(Size) | safe
+
+// A sale has its parcel's number.
+pub type Reason = sale(parcel: Size) | deposit | exchange(Party)
 
 pub data Entry { minute: Int, reason: Reason, took: Cash = Cash {}, gave: Cash = Cash {} }
 
@@ -49,7 +52,7 @@ pub type Pouch {
   // What customers have paid in cash, after their change.
   pub readonly collected: Int = 0,
   pub readonly deposited: Int = 0,
-  // What other riders have handed over, less what they were handed.
+  // What other riders and the safe have handed over, less what they were handed.
   pub readonly exchanged: Int = 0,
 }
   // Opening cash plus collections, less deposits and adjusted for exchanges, is the cash in hand.
@@ -78,8 +81,8 @@ pub spec fn keeps_book(before: Pouch, after: Pouch) -> Bool {
     and before.entries.is_prefix_of(after.entries)
 }
 
-// How many of this note have come from other riders, less how many have gone to them.
-pub spec fn Pouch.gain_from_riders(self, note: Note) -> Int {
+// How many of this note have come from other riders and the safe, less how many have gone to them.
+pub spec fn Pouch.gain_from_exchanges(self, note: Note) -> Int {
   @entries.sum(entry => if entry.reason is :exchange(_) { entry.gain(note) } else { 0 })
 }
 
@@ -90,7 +93,7 @@ pub spec fn Pouch.gain_from_outside(self, note: Note) -> Int {
 
 pub proof fn gains_add_up(pouch: Pouch, note: Note) {
   claim pouch.notes.count(note)
-    == pouch.opening.count(note) + pouch.gain_from_riders(note) + pouch.gain_from_outside(note)
+    == pouch.opening.count(note) + pouch.gain_from_exchanges(note) + pouch.gain_from_outside(note)
 }
 
 pub fn Pouch.new(opening: Cash, limit: Int) -> Pouch {
@@ -112,7 +115,9 @@ pub fn Pouch.sell(edit self, minute: Int, parcel: Size, price: Int, tender: Cash
 
   claim @collected == old @collected + (if result is none { price } else { 0 })
   claim @exchanged == old @exchanged and @limit == old @limit
-  claim every note: Note { @gain_from_riders(note) == (old self).gain_from_riders(note) }
+  claim every note: Note {
+    @gain_from_exchanges(note) == (old self).gain_from_exchanges(note)
+  }
 
   match quote(@notes, @limit, price, tender) {
     :change(change) => @record(Entry { minute, reason: :sale(parcel), took: tender, gave: change })
@@ -125,24 +130,26 @@ pub fn Pouch.sell(edit self, minute: Int, parcel: Size, price: Int, tender: Cash
 pub fn Pouch.deposit(edit self, minute: Int) {
   claim @notes == (old @notes).smallest_within(kept_after_deposit)
   claim @collected == old @collected and @exchanged == old @exchanged
-  claim every note: Note { @gain_from_riders(note) == (old self).gain_from_riders(note) }
+  claim every note: Note {
+    @gain_from_exchanges(note) == (old self).gain_from_exchanges(note)
+  }
 
   gave = @notes.minus(@notes.smallest_within(kept_after_deposit))
   if gave.total() > 0 { @record(Entry { minute, reason: :deposit, gave }) }
 }
 
-pub fn Pouch.exchange(edit self, minute: Int, rider: Size, gives: Cash, gets: Cash) {
+pub fn Pouch.exchange(edit self, minute: Int, party: Party, gives: Cash, gets: Cash) {
   require can_exchange(@notes, @limit, gives, gets)
   claim @exchanged == old @exchanged + gets.total() - gives.total()
   claim @collected == old @collected
   claim @entries
-    == old @entries + [Entry { minute, reason: :exchange(rider), took: gets, gave: gives }]
+    == old @entries + [Entry { minute, reason: :exchange(party), took: gets, gave: gives }]
   claim every note: Note {
-    @gain_from_riders(note)
-      == (old self).gain_from_riders(note) + gets.count(note) - gives.count(note)
+    @gain_from_exchanges(note)
+      == (old self).gain_from_exchanges(note) + gets.count(note) - gives.count(note)
   }
 
-  @record(Entry { minute, reason: :exchange(rider), took: gets, gave: gives })
+  @record(Entry { minute, reason: :exchange(party), took: gets, gave: gives })
 }
 
 // This is the only code that changes the notes, and it can only give out those that were there.

@@ -2,6 +2,7 @@
 import ./city { Place }
 import ./pouch { Trouble }
 import ./route { Meeting }
+import ./safe { Swap }
 
 pub type News =
   | delivered(parcel: Size, was_surprise: Bool)
@@ -11,6 +12,8 @@ pub type News =
   | deposited(place: Place, amount: Int)
   | exchanged(Meeting)
   | exchange_failed(Meeting)
+  | called_at_hub(Swap)
+  | hub_call_failed
   | home
 
 pub data Report { minute: Int, rider: Size, news: News }

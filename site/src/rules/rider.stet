@@ -2,7 +2,8 @@
 import ./city { Place, hub }
 import ./load { Load }
 import ./pouch { Trouble }
-import ./route { Meeting, Stop, meeting_in }
+import ./route { Meeting, Stop, hub_call_in, meeting_in }
+import ./safe { Swap }
 
 pub type Activity =
   | at_hub
@@ -28,6 +29,7 @@ pub fn Rider.place_of(self, stop: Stop) -> Place {
     :door(index) => @load.parcels[index].place
     :bank(place) => place
     :meeting(meeting) => meeting.place
+    :hub_call(_) => hub
   }
 }
 
@@ -41,10 +43,13 @@ pub spec fn Rider.has_reached(self, stop: Stop) -> Bool {
       :door(index) => @load.parcels[index].place
       :bank(place) => place
       :meeting(meeting) => meeting.place
+      :hub_call(_) => Place.yaba
     }
 }
 
 pub fn Rider.meeting(self) -> Meeting? { meeting_in(@route) }
+
+pub fn Rider.hub_call(self) -> Swap? { hub_call_in(@route) }
 
 pub fn Rider.is_home(self) -> Bool { @activity == :at_hub and @route.is_empty() }
 

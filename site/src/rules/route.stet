@@ -2,10 +2,12 @@
 import json { Json }
 import ./cash { Cash }
 import ./city { Place }
+import ./safe { Swap }
 
 pub const minutes_at_door = 8
 pub const minutes_at_bank = 12
 pub const minutes_at_meeting = 4
+pub const minutes_at_hub_call = 4
 
 // One rider's side of a meeting. The partner's route has the same meeting, the other way round.
 pub data Meeting { place: Place, partner: Size, gives: Cash, gets: Cash }
@@ -16,7 +18,7 @@ pub fn Meeting.mirrored(self, rider: Size) -> Meeting {
 }
 
 // A door has the position of its parcel in the rider's load.
-pub type Stop = door(Size) | bank(Place) | meeting(Meeting)
+pub type Stop = door(Size) | bank(Place) | meeting(Meeting) | hub_call(Swap)
 pub Stop is Json
 
 pub fn Stop.minutes(self) -> Int {
@@ -24,12 +26,21 @@ pub fn Stop.minutes(self) -> Int {
     :door(_) => minutes_at_door
     :bank(_) => minutes_at_bank
     :meeting(_) => minutes_at_meeting
+    :hub_call(_) => minutes_at_hub_call
   }
 }
 
 pub fn meeting_in(route: [Stop]) -> Meeting? {
   for stop in route {
     if stop is :meeting(meeting) { return meeting }
+  }
+
+  none
+}
+
+pub fn hub_call_in(route: [Stop]) -> Swap? {
+  for stop in route {
+    if stop is :hub_call(swap) { return swap }
   }
 
   none

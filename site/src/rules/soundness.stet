@@ -1,5 +1,6 @@
 // What it takes for the riders' routes to make sense. This is only for claims, and shares no
 // helper with the code that lets a route in.
+import ./cash { Cash, Note }
 import ./city
 import ./rider { Rider }
 import ./route { Meeting, Stop }
@@ -11,17 +12,20 @@ pub spec fn are_sound(riders: [Rider]) -> Bool {
 }
 
 // Each door is for a parcel that's still aboard, and comes up once. Each deposit is at a bank, and
-// there's at most one meeting.
+// there's at most one meeting, and one call at the hub, which has some notes to move.
 pub spec fn has_sound_stops(rider: Rider) -> Bool {
-  rider.route.count(stop => stop is :meeting(_)) <= 1 and every stop in rider.route {
-    match stop {
-      :door(parcel) => parcel < rider.load.parcels.size
-        and rider.load.parcels[parcel].fate == :aboard
-        and rider.route.count(it => it == stop) == 1
-      :bank(place) => city.banks.has(place)
-      :meeting(_) => true
+  rider.route.count(stop => stop is :meeting(_)) <= 1
+    and rider.route.count(stop => stop is :hub_call(_)) <= 1
+    and every stop in rider.route {
+      match stop {
+        :door(parcel) => parcel < rider.load.parcels.size
+          and rider.load.parcels[parcel].fate == :aboard
+          and rider.route.count(it => it == stop) == 1
+        :bank(place) => city.banks.has(place)
+        :meeting(_) => true
+        :hub_call(swap) => swap.gives != Cash {} or swap.gets != Cash {}
+      }
     }
-  }
 }
 
 // If this rider is going to meet someone, that one is coming to the same place, to take the notes
@@ -37,6 +41,20 @@ pub spec fn is_expected(riders: [Rider], index: Size) -> Bool {
       }))
     }
   }
+}
+
+// How many of this note are set aside for the calls on a route.
+pub spec fn promised_on(route: [Stop], note: Note) -> Int {
+  route.sum(stop => if stop is :hub_call(swap) { swap.gets.count(note) } else { 0 })
+}
+
+pub spec fn promised_to(riders: [Rider], note: Note) -> Int {
+  riders.sum(rider => promised_on(rider.route, note))
+}
+
+// Whether a safe with these notes could serve every call, even if nothing were handed in.
+pub spec fn covers_calls(notes: Cash, riders: [Rider]) -> Bool {
+  every note: Note { promised_to(riders, note) <= notes.count(note) }
 }
 
 // A rider's stops stay sound when one is crossed off, if no other door's parcel has been settled.

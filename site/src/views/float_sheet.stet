@@ -31,7 +31,7 @@ pub view FloatSheet(index: Size, rider: Rider) {
         >
           <Icon name={icons.plus}/>
         </button>
-        <span class="spare">"{console.day.safe.notes.count(note)} free in the safe"</span>
+        <span class="spare">"{console.day.free_notes().count(note)} free in the safe"</span>
       </div>
     }
     // On a phone, the look-ahead is a long way up the page.

@@ -119,8 +119,7 @@ view PastDoor(parcel: Parcel) {
   </g>
 }
 
-// A door's pin is on its junction. A bank's or a meeting's is beside it, as a door may be there
-// too.
+// A door's pin is on its junction. Any other stop's is beside it, as a door may be there too.
 view Pin(index: Size, step: Step, number: Int) {
   <g
     class="pin"
@@ -144,6 +143,12 @@ view Pin(index: Size, step: Step, number: Int) {
         <rect x="-52" y="-12" width="38" height="24" rx="12"/>
         <Icon name={icons.handshake} x="-47" y="-8" width="16" height="16"/>
         <text x="-24" y="5">"{number}"</text>
+      </g>
+      // Every rider may have a call, so their pins make a row below the hub's name.
+      :hub_call(_) => <g class="hub-call" transform="translate({42 * index - 82} 37)">
+        <rect width="38" height="24" rx="12"/>
+        <Icon name={icons.vault} x="5" y="4" width="16" height="16"/>
+        <text x="28" y="17">"{number}"</text>
       </g>
     }
   </g>

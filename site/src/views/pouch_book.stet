@@ -32,7 +32,8 @@ fn lines_of(riders: [Rider], index: Size) -> List<Line> {
       what: match entry.reason {
         :sale(parcel) => riders[index].load.parcels[parcel].customer
         :deposit => "Deposit"
-        :exchange(partner) => "Meeting with {riders[partner].name}"
+        :exchange(:rider(partner)) => "Meeting with {riders[partner].name}"
+        :exchange(:safe) => "Call at the hub"
       },
       notes: movement_text(entry),
       amount: entry.net(),

@@ -20,7 +20,12 @@ pub view RadioLog() {
       for number, report in reverse @day.reports key number {
         <li
           class="rider-{report.rider}"
-          class.urgent={report.news is :stopped(_, _) | :exchange_failed(_) | :transfer_failed(_)}
+          class.urgent={
+            report.news is :stopped(_, _)
+              | :exchange_failed(_)
+              | :hub_call_failed
+              | :transfer_failed(_)
+          }
         >
           <span class="at">{clock(report.minute)}</span>
           <span class="said">
@@ -48,6 +53,9 @@ fn report_text(riders: [Rider], report: Report) -> Text {
     :exchanged(meeting) => "Met {riders[meeting.partner].name}. I gave {notes_text(meeting.gives)} and got {notes_text(meeting.gets)}."
     :exchange_failed(meeting) =>
       "Met {riders[meeting.partner].name}, but we couldn't make the exchange."
+    :called_at_hub(swap) =>
+      "Called at the hub. I handed in {notes_text(swap.gives)} and took {notes_text(swap.gets)}."
+    :hub_call_failed => "Called at the hub, but I couldn't make the exchange. No notes moved."
     :home => "I don reach the hub."
   }
 }

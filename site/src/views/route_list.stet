@@ -123,7 +123,8 @@ fn plan_text(rider: Rider, step: Step) -> Text {
       "{naira(parcel.price)}, pays {naira(tender.total())} cash"
     }
     :bank(_) => "Keeps {naira(step.notes.total())}"
-    :meeting(meeting) => exchange_text(meeting)
+    :meeting(meeting) => exchange_text(meeting.gives, meeting.gets)
+    :hub_call(swap) => exchange_text(swap.gives, swap.gets)
   }
 }
 
