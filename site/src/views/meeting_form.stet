@@ -1,15 +1,15 @@
 // A form for arranging a meeting by hand.
-import icons { Icon }
 import widgets/dialog
 import ../console
-import ../rules/cash { Cash, Note }
+import ../rules/cash { Cash }
 import ../rules/city { Place }
 import ../rules/day { cutoff_time }
 import ../rules/forecast { Step, forecast_for }
 import ../rules/meetings
 import ../rules/plan { Plan }
 import ../rules/route { Meeting }
-import ../wording { clock, naira }
+import ../wording { clock }
+import ./note_picker { NotePicker }
 
 // The riders that this one could meet now.
 pub fn free_partners(index: Size) -> List<Size> {
@@ -99,37 +99,4 @@ pub view MeetingForm(index: Size, on.close) {
       </footer>
     </form>
   </dialog.Dialog>
-}
-
-view NotePicker(owner: Str, available: Cash, edit picked: Cash) {
-  <fieldset>
-    <legend>"{owner} hands over {naira(@picked.total())}"</legend>
-    for note in Note.all {
-      count = @picked.count(note)
-      <div class="line note-{note.name}">
-        <span class="banknote">{naira(note.value)}</span>
-        <button
-          type="button"
-          class="icon small"
-          aria-label="One less {naira(note.value)} from {owner}"
-          disabled={count == 0}
-          on.click={@picked.set_count(note, count - 1)}
-        >
-          <Icon name={icons.minus}/>
-        </button>
-        <span class="picked" class.danger={count > available.count(note)}>
-          "{count} of {available.count(note)}"
-        </span>
-        <button
-          type="button"
-          class="icon small"
-          aria-label="One more {naira(note.value)} from {owner}"
-          disabled={count >= available.count(note)}
-          on.click={@picked.set_count(note, count + 1)}
-        >
-          <Icon name={icons.plus}/>
-        </button>
-      </div>
-    }
-  </fieldset>
 }

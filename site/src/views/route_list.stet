@@ -3,6 +3,7 @@ import icons { Icon }
 import extra/sortable { Sortable }
 import widgets/menus
 import ../console
+import ./hub_call_form { HubCallForm }
 import ./meeting_form { MeetingForm, free_partners }
 import ../rules/city
 import ../rules/day { cutoff_time }
@@ -22,13 +23,15 @@ fn rows_of(steps: [Step]) -> List<Row> {
   })
 }
 
+type Form = meeting | hub_call
+
 pub view RouteList(index: Size, rider: Rider) {
-  var is_arranging = false
+  var arranging: Form? = none
   live forecast = console.forecasts[index]
 
-  fn arrange_meeting() {
+  fn arrange(form: Form) {
     console.pause()
-    @is_arranging = true
+    @arranging = form
   }
 
   <Sortable
@@ -60,13 +63,23 @@ pub view RouteList(index: Size, rider: Rider) {
         </menus.MenuItem>
       }
     </menus.Menu>
-    <button class="small" disabled={free_partners(index).is_empty()} on.click={arrange_meeting()}>
+    <button class="small" disabled={free_partners(index).is_empty()} on.click={arrange(:meeting)}>
       <Icon name={icons.handshake}/>
       "Arrange a meeting"
     </button>
+    <button
+      class="small"
+      disabled={rider.hub_call() is not none or not console.day.takes_new_routes()}
+      on.click={arrange(:hub_call)}
+    >
+      <Icon name={icons.vault}/>
+      "Add a call at the hub"
+    </button>
   </div>
-  if @is_arranging {
-    <MeetingForm index={index} on.close={@is_arranging = false}/>
+  match @arranging {
+    some(:meeting) => <MeetingForm index={index} on.close={@arranging = none}/>
+    some(:hub_call) => <HubCallForm index={index} rider={rider} on.close={@arranging = none}/>
+    none => {}
   }
   <ul class="off-route">
     for number, parcel in rider.load.parcels key number {
