@@ -61,6 +61,7 @@ pub fn suggestion_title(riders: [Rider], index: Size, suggestion: Suggestion) ->
     }
     :meeting => stop_title(riders, index, :meeting(meeting_in(route) else panic("it has one")))
     :call_off_meeting => "Call off the meeting"
+    :top_up(notes) => "Top up the float with {notes_text(notes)}"
     :take_back(parcel) => "Take {rider.load.parcels[parcel].customer}'s parcel back"
   }
 }
@@ -76,6 +77,7 @@ pub fn suggestion_text(riders: [Rider], suggestion: Suggestion) -> Text {
       sentences.push("{riders[meeting.partner].name} {deal} {notes_text(meeting.gets)}.")
     }
     :reorder(_, _) => sentences.push("In this order, the pouch goes further.")
+    :top_up(_) => sentences.push("From the safe, before setting out.")
     :take_back(_) => sentences.push("The sale is lost, but the route goes on.")
     else => {}
   }

@@ -11,7 +11,7 @@ import ./rules/route { Stop }
 import ./rules/safe { Swap }
 import ./rules/shift { Logbook, Shift }
 
-// This day opens with a reorder, a meeting and a deposit all on offer.
+// This day opens with a top-up, a reorder, a meeting and a deposit all on offer.
 const first_day = Logbook { number: 269, level: :market }
 
 pub table Speed | title: Str | minutes_a_second: F64 {
@@ -44,19 +44,22 @@ pub var selected: Size = 0
 pub var fraction = 0.0
 
 pub live suggestions = if @day.takes_new_routes() {
-  advise(@day.riders, @selected, @day.minute)
+  advise(@day.riders, @selected, @day.minute, free: @day.free_notes())
 } else {
   []
 }
 
 // The position of the suggestion that's being pointed at, which the map then shows.
 var previewing: Size? = none
-pub live preview = @previewing.map(position => @suggestions.get(position)?.plans else []) else []
+live previewed = if @previewing is some(position) { @suggestions.get(position) } else { none }
+pub live preview = @previewed?.plans else []
 
-// The forecasts as they'd be if the suggestion in preview were taken.
+// The pouches and the forecasts as they'd be if the suggestion in preview were taken.
+pub live shown_riders = @previewed?.equipped(@day.riders) else @day.riders
+
 pub live shown_forecasts = List.filled_by(
   @day.riders.size,
-  index => forecast_for(@day.riders, index, @day.minute, plans: @preview),
+  index => forecast_for(@shown_riders, index, @day.minute, plans: @preview),
 )
 
 pub fn select(rider: Size) {

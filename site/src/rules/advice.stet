@@ -1,12 +1,15 @@
 // Suggests ways round the trouble on a route. Other code proposes them, and `advise` decides.
-import ./day { cutoff_time }
+import ./cash { Cash }
+import ./day { Order, cutoff_time, opening_time }
 import ./deposits { with_deposits }
+import ./draws
 import ./forecast { Forecast, forecast_for }
 import ./limit { first_breach, is_within_limit }
 import ./meetings
-import ./plan { Plan, moved, without_stop }
+import ./plan { Plan, moved, with_float, without_stop }
 import ./rider { Rider }
 import ./route { Stop }
+import ./safe { Swap }
 
 // When suggestions are ranked, a late parcel counts as this many minutes of riding.
 const minutes_for_late_parcel = 30
@@ -16,6 +19,7 @@ pub type Remedy =
   | reorder(from: Size, to: Size)
   | meeting
   | call_off_meeting
+  | top_up(Cash)
   | take_back(parcel: Size)
 
 // The figures compare the plans with the routes that riders have now, and cover all the riders,
@@ -33,35 +37,66 @@ pub data Suggestion {
   home_at: Int = 0,
 }
 
+// A top-up and its deposits are one order, so they're taken and undone together.
+pub fn Suggestion.order(self) -> Order {
+  match @remedy {
+    :top_up(gets) => :change_float(@plans[0], Swap { gets })
+    else => :replan(@plans)
+  }
+}
+
+// The riders with the pouches that they'd follow the plans with.
+pub fn Suggestion.equipped(self, riders: [Rider]) -> List<Rider> {
+  match @order() {
+    :change_float(plan, swap) => with_float(riders, plan.rider, swap)
+    else => riders
+  }
+}
+
 // A door that the call-in comes before is no better than one where the rider is stopped.
 fn Suggestion.shortfall(self) -> Int { @troubles_left + @undelivered }
 
 pub fn Suggestion.clears_route(self) -> Bool { @shortfall() == 0 }
 
+fn Suggestion.delay(self) -> Int { @extra_minutes + minutes_for_late_parcel * @extra_late }
+
 // Giving up a sale is quick, but it comes after anything else that gets the rider moving.
 fn Suggestion.rank(self) -> (Bool, Bool, Int, Int) {
-  minutes = @extra_minutes + minutes_for_late_parcel * @extra_late
-  (@leaves_stopped, @remedy is :take_back(_), @shortfall(), minutes)
+  (@leaves_stopped, @remedy is :take_back(_), @shortfall(), @delay())
 }
 
-// The best suggestion of each kind for one rider, with the best of all first.
-pub fn advise(riders: [Rider], index: Size, now: Int) -> List<Suggestion> {
-  // A suggested route never plans to exceed the carrying limit, for any rider that it changes.
-  claim every suggestion in result {
-    every plan in suggestion.plans { is_within_limit(riders[plan.rider].load, plan.route) }
+// Chooses among the ways of drawing on the safe.
+fn Suggestion.thrift(self) -> (Int, Bool, Int, Int, Int) {
+  notes = match @remedy {
+    :top_up(notes) => notes
+    else => panic("it takes nothing from the safe")
   }
 
-  var found = Desk(riders, index, now).suggestions()
+  (@shortfall(), @leaves_stopped, @delay(), notes.total(), notes.note_count())
+}
+
+// The best suggestion of each kind for one rider, with the best of all first. `free` is what the
+// safe has that isn't set aside.
+pub fn advise(riders: [Rider], index: Size, now: Int, free: Cash = Cash {}) -> List<Suggestion> {
+  // A suggested route never plans to exceed the carrying limit, for any rider that it changes.
+  claim every suggestion in result {
+    if suggestion.equipped(riders) returns equipped {
+      every plan in suggestion.plans { is_within_limit(equipped[plan.rider].load, plan.route) }
+    }
+  }
+
+  var found = Desk(riders, index, now).suggestions(free)
   found.sort_by(suggestion => suggestion.rank())
-  found.filter(suggestion => are_within_limits(riders, suggestion.plans))
+  found.filter(suggestion => are_within_limits(suggestion.equipped(riders), suggestion.plans))
 }
 
 // Nobody who takes a suggestion is then shown a stop over the limit on a route that it changed.
-pub proof fn advice_clears_the_limit(riders: [Rider], index: Size, now: Int) {
-  claim if advise(riders, index, now) returns suggestions {
+pub proof fn advice_clears_the_limit(riders: [Rider], index: Size, now: Int, free: Cash) {
+  claim if advise(riders, index, now, free: free) returns suggestions {
     every suggestion in suggestions {
       every plan in suggestion.plans {
-        if forecast_for(riders, plan.rider, now, plans: suggestion.plans) returns seen {
+        if suggestion.equipped(riders) returns equipped
+            and forecast_for(equipped, plan.rider, now, plans: suggestion.plans) returns seen {
           every step in seen.steps { step.outlook is not :trouble(:over_limit(_)) }
         }
       }
@@ -85,7 +120,7 @@ fn Desk.new(riders: [Rider], index: Size, now: Int) -> Desk {
   Desk { riders, index, now, outlooks }
 }
 
-fn Desk.suggestions(self) -> List<Suggestion> {
+fn Desk.suggestions(self, free: Cash) -> List<Suggestion> {
   rider = @riders[@index]
   steps = @outlooks[@index].steps
   var found = List<Suggestion>()
@@ -104,6 +139,10 @@ fn Desk.suggestions(self) -> List<Suggestion> {
     in_time = options.filter(option => option.home_at < cutoff_time)
     best = in_time.min_by(option => option.rank()) else continue
     if best.troubles_left < to_beat { found.push(best) }
+  }
+
+  if @draws(free).min_by(option => option.thrift()) is some(best) and best.troubles_left < to_beat {
+    found.push(best)
   }
 
   if steps.find_where(step => step.stop is :meeting(_) and step.is_trouble()) is some(position) {
@@ -154,6 +193,17 @@ fn Desk.meetings(self) -> List<Suggestion> {
   }
 
   options
+}
+
+fn Desk.draws(self, free: Cash) -> List<Suggestion> {
+  if @now != opening_time or draws.last_shortage(@riders, @index, @now) is none { return [] }
+
+  // A top-up does to the pouch just what a call would that came first, so that's how it's found.
+  draws.for_change(@riders, @index, @now, 0, free).filter_map(notes => {
+    if not @riders[@index].load.can_exchange(Cash {}, notes) { return none }
+    riders = with_float(@riders, @index, Swap { gets: notes })
+    Desk { ..self, riders }.weigh(:top_up(notes), @alone(@riders[@index].route))
+  })
 }
 
 // Adds the deposits that the plans need, and works out what they'd gain and cost. It's none if

@@ -1,11 +1,13 @@
 import ./cash { Cash }
 import ./day { Day, opening_time }
 import ./morning { DayNumber, Level, new_day }
-import ./moves { Appointment, Moves, Who, arrange, play }
+import ./moves { Appointment, Moves, Who, advice_for, arrange, play }
 import ./parcel { Parcel }
 import ./route { Meeting, meeting_in }
 import ./safe { Swap }
-import ./samples { cash_parcel, finish, honest_day, phone_parcel, rider_with, run_until }
+import ./samples {
+  cash_in_hand, cash_parcel, finish, honest_day, phone_parcel, rider_with, run_until,
+}
 
 test "a clear route needs no advice" {
   expect advise([rider_with(Cash {}, [cash_parcel(:ikeja, 3000)])], 0, opening_time).is_empty()
@@ -125,9 +127,9 @@ fn follow_advice(edit day: Day, check: fn(Day, Size, Suggestion)) {
     if day.reports.size > reports_heard and day.takes_new_routes() {
       reports_heard = day.reports.size
       for index in 0..day.riders.size {
-        found = advise(day.riders, index, day.minute)
+        found = advice_for(day, index)
         for suggestion in found { check(day, index, suggestion) }
-        if found.first() is some(best) { expect day.give(:replan(best.plans)) }
+        if found.first() is some(best) { expect day.give(best.order()) }
       }
     }
 
@@ -143,7 +145,7 @@ test "with honest customers, any suggestion can be followed, and does what it sa
   var day = honest_day(new_day(number, level).riders)
   follow_advice(edit day, (before, index, suggestion) => {
     var trial = copy before
-    expect trial.give(:replan(suggestion.plans))
+    expect trial.give(suggestion.order())
     finish(edit trial)
     for report in trial.reports[before.reports.size..] {
       :stopped(_, trouble) = report.news else continue
@@ -162,10 +164,10 @@ test "whatever customers do, following the advice gets everyone home with the bo
 ) {
   set_time_limit(120s)
   var day = new_day(number, level)
-  opening = day.riders.sum(rider => rider.load.pouch.notes.total())
+  opening = cash_in_hand(day)
   follow_advice(edit day, (_, _, _) => {})
   banked = day.reports.sum(it => if it.news is :deposited(_, amount) { amount } else { 0 })
-  expect day.riders.sum(rider => rider.load.pouch.notes.total())
+  expect cash_in_hand(day)
     == opening + day.riders.sum(rider => rider.load.value_with(:paid_cash)) - banked
   expect day.minute < cutoff_time
 }
@@ -210,9 +212,9 @@ test "after any orders, a suggestion can be followed, drops no parcel unsaid, an
   if not day.takes_new_routes() { return }
   before = List.filled_by(4, rider => forecast_for(day.riders, rider, day.minute))
   for index in 0..4 {
-    for suggestion in advise(day.riders, index, day.minute) {
+    for suggestion in advice_for(day, index) {
       var trial = copy day
-      expect trial.give(:replan(suggestion.plans))
+      expect trial.give(suggestion.order())
       after = List.filled_by(4, rider => forecast_for(trial.riders, rider, day.minute))
       expect suggestion.troubles_left == after[index].trouble_count()
       expect suggestion.extra_minutes == after.sum(it => it.home_at) - before.sum(it => it.home_at)
@@ -241,9 +243,9 @@ test "helping one rider never costs another a delivery, or spoils a meeting that
   var unhelped = copy day
   finish(edit unhelped)
   for index in 0..4 {
-    for suggestion in advise(day.riders, index, day.minute) {
+    for suggestion in advice_for(day, index) {
       var helped = copy day
-      expect helped.give(:replan(suggestion.plans))
+      expect helped.give(suggestion.order())
       finish(edit helped)
       expect has_exchanged(helped) or not has_exchanged(unhelped)
       for other in 0..4 {
@@ -266,9 +268,10 @@ test "a suggestion's time home and undelivered parcels are those of the riders t
   arrange(edit day, appointment)
   run_until(edit day, minute else opening_time)
   for index in 0..4 {
-    for suggestion in advise(day.riders, index, day.minute) {
+    for suggestion in advice_for(day, index) {
       changed = [0, 1, 2, 3].filter_map(rider => {
-        after = forecast_for(day.riders, rider, day.minute, plans: suggestion.plans)
+        riders = suggestion.equipped(day.riders)
+        after = forecast_for(riders, rider, day.minute, plans: suggestion.plans)
         if after == forecast_for(day.riders, rider, day.minute) { none } else { after }
       })
 
@@ -292,9 +295,9 @@ test "however late it's taken, a suggestion that clears the route gets its parce
   arrange(edit day, appointment)
   run_until(edit day, minute)
   for index in 0..4 {
-    for suggestion in advise(day.riders, index, day.minute).filter(it => it.clears_route()) {
+    for suggestion in advice_for(day, index).filter(it => it.clears_route()) {
       var helped = copy day
-      expect helped.give(:replan(suggestion.plans))
+      expect helped.give(suggestion.order())
       wanted = doors_in(helped.riders[index].route)
       finish(edit helped)
       expect wanted.all(parcel => helped.riders[index].load.parcels[parcel].is_delivered())
@@ -307,7 +310,7 @@ test "advice still comes at once for a route with a thousand deposits" {
   var day = new_day(269, :market)
   route = day.riders[0].route + List.filled(1000, Stop.bank(:ikeja))
   expect day.give(:replan([Plan { rider: 0, route }]))
-  expect advise(day.riders, 0, day.minute).is_empty()
+  expect advice_for(day, 0).map(it => it.remedy) == [:top_up(Cash { n200: 1 })]
 }
 
 type Deposits = Int where 0 <= it <= 1000
@@ -324,9 +327,9 @@ test "whoever has a long route, everyone's advice comes within the test's limits
   route = List.filled(deposits, Stop.bank(:yaba)) + day.riders[rider].route
   expect day.give(:replan([Plan { rider, route }]))
   for index in 0..4 {
-    for suggestion in advise(day.riders, index, day.minute) {
+    for suggestion in advice_for(day, index) {
       var trial = copy day
-      expect trial.give(:replan(suggestion.plans))
+      expect trial.give(suggestion.order())
     }
   }
 }
@@ -336,9 +339,9 @@ test "the first suggestion for a stopped rider gets them moving" (number: DayNum
   run_until(edit day, 12 * 60)
   for index, rider in day.riders {
     if not rider.is_stopped() { continue }
-    frees = advise(day.riders, index, day.minute).map(suggestion => {
+    frees = advice_for(day, index).map(suggestion => {
       var trial = copy day
-      expect trial.give(:replan(suggestion.plans))
+      expect trial.give(suggestion.order())
       trial.tick()
       not trial.riders[index].is_stopped()
     })

@@ -60,6 +60,8 @@ pub fn Cash.total(self) -> Int {
   1000 * @n1000 + 500 * @n500 + 200 * @n200 + 100 * @n100 + 50 * @n50
 }
 
+pub fn Cash.note_count(self) -> Int { @n1000 + @n500 + @n200 + @n100 + @n50 }
+
 // Whether every note of `part` is in this bundle.
 pub fn Cash.holds(self, part: Cash) -> Bool {
   claim result == every note: Note { part.count(note) <= @count(note) }
@@ -149,6 +151,26 @@ fn Cash.small_change_for(self, amount: Int) -> Cash? {
   n50 = min(@n50, (amount - 200 * n200 - 100 * n100) / 50)
   small = Cash { n200, n100, n50 }
   if small.total() == amount { small } else { none }
+}
+
+// Every way of making `amount` from the bundle, with the fewest notes first.
+pub fn Cash.parts_worth(self, amount: Size) -> List<Cash> {
+  var parts = List<Cash>()
+  for n1000 in 0..=min(@n1000, amount / 1000) {
+    for n500 in 0..=min(@n500, (amount - 1000 * n1000) / 500) {
+      small = amount - 1000 * n1000 - 500 * n500
+      for n200 in 0..=min(@n200, small / 200) {
+        for n100 in 0..=min(@n100, (small - 200 * n200) / 100) {
+          rest = small - 200 * n200 - 100 * n100
+          if rest % 50 == 0 and rest / 50 <= @n50 {
+            parts.push(Cash { n1000, n500, n200, n100, n50: rest / 50 })
+          }
+        }
+      }
+    }
+  }
+
+  parts.sorted_by(part => part.note_count())
 }
 
 // The most that fits within `amount` when the smallest notes are taken first, as they're the ones

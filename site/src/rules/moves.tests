@@ -1,5 +1,5 @@
 // What a dispatcher might do, for generated tests to share.
-import ./advice { advise }
+import ./advice { Suggestion, advise }
 import ./cash { Cash, Note }
 import ./city { Place }
 import ./day { Day, Order }
@@ -36,6 +36,11 @@ pub type Move =
 // This keeps the tests quick. Very long routes have a test of their own.
 pub type Moves = List<Move> where it.size <= 40
 
+// What the console would offer.
+pub fn advice_for(day: Day, rider: Size) -> List<Suggestion> {
+  advise(day.riders, rider, day.minute, free: day.free_notes())
+}
+
 // It's none if the move isn't an order, or has nothing to act on.
 pub fn order_for(day: Day, move: Move) -> Order? {
   riders = day.riders
@@ -57,7 +62,7 @@ pub fn order_for(day: Day, move: Move) -> Order? {
       swap = Swap { gives: cash_of(gives), gets: cash_of(gets) }
       :replan([plan_with(day, rider, position, :hub_call(swap))])
     }
-    :follow_advice(rider) => :replan((try advise(riders, rider, day.minute).first()).plans)
+    :follow_advice(rider) => (try advice_for(day, rider).first()).order()
     :transfer(rider) => :ask_for_transfer(rider)
     else => none
   }

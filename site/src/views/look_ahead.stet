@@ -82,6 +82,7 @@ fn icon_for(remedy: Remedy) -> Drawing {
     :reorder(_, _) => icons.arrow_up_down
     :meeting => icons.handshake
     :call_off_meeting => icons.ban
+    :top_up(_) => icons.banknote
     :take_back(_) => icons.undo_2
   }
 }
@@ -91,7 +92,7 @@ view Fix(index: Size, position: Size, suggestion: Suggestion) {
 
   // By the second half of a double click, this button may be showing the next suggestion.
   fn apply(event: PointerEvent) {
-    if event.click_count <= 1 { console.replan(suggestion.plans) }
+    if event.click_count <= 1 { console.give(suggestion.order()) }
   }
 
   <button

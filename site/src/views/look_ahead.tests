@@ -1,4 +1,4 @@
-import test_tabs { css }
+import test_tabs { BrowserTab, css }
 import ../rules/cash { Cash }
 import ../rules/plan { Plan }
 import ../rules/route { Meeting }
@@ -118,4 +118,63 @@ test "a suggestion that the call-in would cut short says so, and so does the loo
   expect tab.texts(css("{fix} .badge")) == ["2 undelivered at 17:00", "+36 min"]
   tab.click(css(fix))
   expect tab.texts(css(".cut-short")) == ["Amaka will be called in with 2 undelivered"]
+}
+
+const first_fix = ".fix:nth-child(1 of .fix)"
+
+fn take_both_top_ups(tab: BrowserTab) {
+  for (name, note) in [("Tunde", "₦200"), ("Efe", "₦50")] {
+    pick_rider(tab, name)
+    expect tab.texts(css("{first_fix} b")) == ["Top up the float with {note}"]
+    expect tab.texts(css("{first_fix} .badge")) == ["Clears the route", "No extra time"]
+    tab.click(css(first_fix))
+  }
+}
+
+test "top-ups come first in the morning, outlast a reload, and can be undone" {
+  tab = open_console(day: 269)
+  warnings: List<Text> = [
+    "No change in Ikeja",
+    "Too much cash in Ketu",
+    "No change in Victoria Island",
+  ]
+  expect tab.texts(css(".summary strong")) == warnings
+  take_both_top_ups(tab)
+  for _ in 0..2 {
+    expect tab.texts(css(".summary strong")) == ["Too much cash in Ketu"]
+    expect tab.texts(css(".carrying")) == ["₦3,150", "₦4,050", "₦2,400", "₦2,400"]
+    expect tab.texts(css(".safe .count")) == ["0 of", "2 of", "3 of", "4 of", "3 of"]
+    expect tab.texts(css(".safe .worth")) == ["₦2,150"]
+    tab.reload()
+  }
+
+  for _ in 0..2 { tab.click("Undo") }
+  expect tab.texts(css(".summary strong")) == warnings
+  expect tab.texts(css(".safe .worth")) == ["₦2,400"]
+}
+
+test "a top-up is previewed on the pouch chart, and moves no note until it's taken" {
+  tab = open_console(day: 269)
+  expect tab.texts(css(".chart .left.note-n200"))[0] == "2"
+    and tab.count(css(".chart .trouble")) == 1
+  tab.hover(css(first_fix))
+  expect tab.texts(css(".chart .left.note-n200"))[0] == "3"
+    and tab.count(css(".chart .trouble")) == 0
+  expect tab.is_visible("The pouch with this fix") and tab.count(css(".rider-0 .pin.trouble")) == 0
+  expect tab.texts(css(".safe .worth")) == ["₦2,400"]
+}
+
+test "topped-up floats are the opening cash of a day that's called in at 09:00" {
+  tab = open_console(day: 269)
+  take_both_top_ups(tab)
+  tab.click("More")
+  tab.click("Call everyone in…")
+  tab.click("Call them in")
+  expect tab.is_visible("Everyone was back by 09:00") and not tab.is_visible("Float")
+  for name in ["Tunde", "Amaka", "Musa", "Efe"] { tab.click("Count {name}'s pouch") }
+  expect tab.texts(css(".result .eyebrow")) == ["Day closed · 0 of 3 stars"]
+  tab.click("Download the books")
+  lines = tab.downloads()[0].text().lines()
+  expect lines[1] == "Tunde,3150,0,0,0,3150,3150,0,7,0,0,0,7"
+  expect lines.last() == "Hub safe,2150,0,0,0,2150,2150,0,0,0,0,0,0"
 }

@@ -29,7 +29,10 @@ pub view RiderPanel() {
         <p class="previewing">"The pouch with this fix"</p>
       }
     </header>
-    <PouchChart pouch={@rider.load.pouch} steps={console.shown_forecasts[@index].steps}/>
+    <PouchChart
+      pouch={console.shown_riders[@index].load.pouch}
+      steps={console.shown_forecasts[@index].steps}
+    />
     <tabs.Tabs
       id="sheets"
       aria-label="Details"

@@ -17,7 +17,9 @@ pub view SafePanel() {
       }
       for index, rider in console.day.riders key index {
         if rider.hub_call() is some(swap) and swap.gets.total() > 0 {
-          <p class="rider-{index}">"Set aside for "<b>{rider.name}</b>": {notes_text(swap.gets)}"</p>
+          <p class="rider-{index}">
+            "Set aside for "<b>{rider.name}</b>": {notes_text(swap.gets)}"
+          </p>
         }
       }
     </div>

@@ -1,0 +1,154 @@
+import ./advice { advise }
+import ./day { Day, Order, opening_time }
+import ./morning { DayNumber, Level, new_day }
+import ./moves { Appointment, Moves, advice_for, arrange, play }
+import ./plan { with_float }
+import ./safe { starting_notes }
+import ./samples { cash_parcel, rider_with }
+
+// The notes, the problems left and the route.
+fn top_up_for(rider: Rider, free: Cash) -> (Cash, Int, List<Stop>)? {
+  for suggestion in advise([rider], 0, opening_time, free: free) {
+    :top_up(notes) = suggestion.remedy else continue
+    return (notes, suggestion.troubles_left, suggestion.plans[0].route)
+  }
+
+  none
+}
+
+test "a top-up takes the fewest naira, and then the fewest notes, of those that are free" {
+  rider = rider_with(Cash { n200: 1, n50: 1 }, [cash_parcel(:mushin, 2550)])
+  expect top_up_for(rider, starting_notes)?.0 == Cash { n200: 1 }
+  expect top_up_for(rider, Cash { n100: 1, n50: 4 })?.0 == Cash { n100: 1, n50: 2 }
+  expect top_up_for(rider, Cash { n500: 2, n100: 1 }) is none
+}
+
+test "a top-up may mend a door by saving the small notes at an earlier one" {
+  rider = rider_with(Cash { n100: 2 }, [cash_parcel(:mushin, 1800), cash_parcel(:oshodi, 1900)])
+  expect top_up_for(rider, Cash { n200: 4 }) == (Cash { n200: 1 }, 0, rider.route)
+}
+
+// A third ₦200 would serve the first door, and leave nothing for the other two.
+test "a top-up mends as many doors as it can, even where more notes would mend fewer" {
+  parcels = [cash_parcel(:mushin, 1400), cash_parcel(:oshodi, 1800), cash_parcel(:ikeja, 1800)]
+  rider = rider_with(Cash {}, parcels)
+  expect top_up_for(rider, Cash { n200: 3 }) == (Cash { n200: 2 }, 1, rider.route)
+}
+
+// The two prices come to ₦9,950, and the limit is ₦10,000.
+test "a top-up brings the deposit that its own notes make necessary" {
+  parcels = [cash_parcel(:oshodi, 7000), cash_parcel(:ogba, 2950)]
+  expect top_up_for(rider_with(Cash {}, parcels), starting_notes)
+    == (Cash { n50: 1 }, 0, [:door(0), :door(1)])
+  dearer = [cash_parcel(:oshodi, 7000), cash_parcel(:ogba, 2900)]
+  expect top_up_for(rider_with(Cash { n50: 1 }, dearer), Cash { n100: 1 })
+    == (Cash { n100: 1 }, 0, [:door(0), :bank(:ikeja), :door(1)])
+}
+
+test "a full pouch is offered no top-up" {
+  expect top_up_for(rider_with(Cash { n1000: 10 }, [cash_parcel(:ogba, 2900)]), starting_notes)
+    is none
+}
+
+// What follows is a slow model, which gives every order that it could on a copy of the day.
+
+// `left` is the stops that still have a warning.
+data Trial { left: List<Stop>, delay: Int, notes: Cash }
+
+fn Trial.cost(self) -> (Int, Int, Int, Int) {
+  (@left.size, @delay, @notes.total(), Note.all.sum(note => @notes.count(note)))
+}
+
+// It's none if the order is refused, breaks the limit, or makes trouble for someone else.
+fn trial_of(day: Day, index: Size, order: Order, notes: Cash) -> Trial? {
+  var tried = copy day
+  if not tried.give(order) { return none }
+  if first_breach(tried.riders[index].load, tried.riders[index].route) is not none { return none }
+  var trial = Trial { left: [], delay: 0, notes }
+  for rider in 0..4 {
+    if rider != index and day.riders[rider].meeting() is none { continue }
+    before = forecast_for(day.riders, rider, day.minute)
+    after = forecast_for(tried.riders, rider, day.minute)
+    if rider == index {
+      trial.left = after.steps.filter(it => it.is_trouble()).map(it => it.stop)
+    }
+
+    if rider != index and after.has_new_trouble(before) { return none }
+    trial.delay += after.home_at - before.home_at + 30 * (after.late_count() - before.late_count())
+  }
+
+  trial
+}
+
+fn every_part(free: Cash) -> List<Cash> {
+  var parts: List<Cash> = [Cash {}]
+  for note in Note.all {
+    for part in copy parts {
+      for count in 1..=free.count(note) {
+        var more = part
+        more.set_count(note, count)
+        parts.push(more)
+      }
+    }
+  }
+
+  parts[1..]
+}
+
+// Spare notes mend nothing, but their weight can lead to other deposits, which may be quicker.
+fn without_spare_notes(trials: [Trial]) -> List<Trial> {
+  trials.filter(trial => {
+    not trials.any(other => other.notes.total() < trial.notes.total() and other.left == trial.left)
+  })
+}
+
+fn every_top_up(day: Day, index: Size) -> List<Trial> {
+  without_spare_notes(every_part(day.free_notes()).filter_map(gets => {
+    rider = with_float(day.riders, index, Swap { gets })[index]
+    route = with_deposits(rider, rider.route)
+    trial_of(day, index, :change_float(Plan { rider: index, route }, Swap { gets }), gets)
+  }))
+}
+
+// Nothing need be offered without a shortage, or unless it mends more than deposits alone.
+fn expect_best(day: Day, index: Size, offered: Trial?, trials: [Trial]) {
+  rider = day.riders[index]
+  steps = steps_on(day.riders, index, day.minute, with_deposits(rider, rider.route))
+  warnings = forecast_for(day.riders, index, day.minute).trouble_count()
+  to_beat = min(warnings, steps.count(step => step.is_trouble()))
+  is_short = steps.any(step => step.outlook is :trouble(:no_change(_)))
+  if offered is not none or (is_short and trials.any(it => it.left.size < to_beat)) {
+    expect offered?.cost() == trials.map(it => it.cost()).min()
+  }
+}
+
+fn expect_best_top_ups(day: Day) {
+  for index in 0..4 {
+    offered = advice_for(day, index).filter_map(it => {
+      :top_up(notes) = it.remedy else return none
+      trial_of(day, index, it.order(), notes) else panic("it can be followed")
+    })
+
+    expect_best(day, index, offered.first(), every_top_up(day, index))
+  }
+}
+
+test "the suggested top-up is as good as the best of every bundle in the safe" (
+  number: DayNumber,
+  level: Level,
+  appointment: Appointment,
+  moves: Moves,
+) {
+  set_time_limit(120s)
+  var day = new_day(number, level)
+  arrange(edit day, appointment)
+  play(edit day, moves.filter(move => move is not :wait(_)))
+  if day.takes_new_floats() { expect_best_top_ups(day) }
+}
+
+// With ₦2,750 in place of ₦250, Musa would be sent to other banks, and be 15 minutes better off.
+test "a top-up doesn't empty the safe for the sake of other deposits" {
+  var day = new_day(19, :month_end)
+  play(edit day, [:reorder(2, 0, 6), :float(0, [:n500], [])])
+  expect advice_for(day, 2).any(it => it.remedy == :top_up(Cash { n200: 1, n50: 1 }))
+}
