@@ -12,6 +12,14 @@ only been tried in Chromium.
     stet prove
     stet release        # writes the site to site/dist
 
+## Questions for the owner
+
+- **Is Tunde's receipt in case 6 of the safe's ticket a slip?** It has ₦21,650 collected and ₦24,800
+  at the close, which is right only if Chinedu pays the exact ₦2,800 that he promised. On day 269 he
+  has always paid with 3×₦1,000, and Mama Tobi's change has taken Tunde's last small note. So Tunde is
+  stopped in Ilupeju, and closes with ₦18,850 collected and ₦22,000. Matching the case would take
+  another customer, or change that isn't in the pouch. The rest of the case holds.
+
 ## Using it
 
 1. **Read the look-ahead.** It names the next door on each route where the change or the limit will

@@ -62,6 +62,11 @@ pub fn suggestion_title(riders: [Rider], index: Size, suggestion: Suggestion) ->
     :meeting => stop_title(riders, index, :meeting(meeting_in(route) else panic("it has one")))
     :call_off_meeting => "Call off the meeting"
     :top_up(notes) => "Top up the float with {notes_text(notes)}"
+    :hub_call(_) => {
+      position = route.find_where(stop => stop is :hub_call(_)) else panic("it has one")
+      "Call at the hub before {short_name(rider, route[position + 1])}"
+    }
+    :cancel_hub_call => "Cancel the call at the hub"
     :take_back(parcel) => "Take {rider.load.parcels[parcel].customer}'s parcel back"
   }
 }
@@ -78,6 +83,7 @@ pub fn suggestion_text(riders: [Rider], suggestion: Suggestion) -> Text {
     }
     :reorder(_, _) => sentences.push("In this order, the pouch goes further.")
     :top_up(_) => sentences.push("From the safe, before setting out.")
+    :hub_call(notes) => sentences.push("Takes {notes_text(notes)} from the safe.")
     :take_back(_) => sentences.push("The sale is lost, but the route goes on.")
     else => {}
   }

@@ -6,7 +6,7 @@ import ./draws
 import ./forecast { Forecast, forecast_for }
 import ./limit { first_breach, is_within_limit }
 import ./meetings
-import ./plan { Plan, moved, with_float, without_stop }
+import ./plan { Plan, inserted, moved, with_float, without_stop }
 import ./rider { Rider }
 import ./route { Stop }
 import ./safe { Swap }
@@ -20,6 +20,8 @@ pub type Remedy =
   | meeting
   | call_off_meeting
   | top_up(Cash)
+  | hub_call(Cash)
+  | cancel_hub_call
   | take_back(parcel: Size)
 
 // The figures compare the plans with the routes that riders have now, and cover all the riders,
@@ -68,7 +70,7 @@ fn Suggestion.rank(self) -> (Bool, Bool, Int, Int) {
 // Chooses among the ways of drawing on the safe.
 fn Suggestion.thrift(self) -> (Int, Bool, Int, Int, Int) {
   notes = match @remedy {
-    :top_up(notes) => notes
+    :top_up(notes) | :hub_call(notes) => notes
     else => panic("it takes nothing from the safe")
   }
 
@@ -151,6 +153,12 @@ fn Desk.suggestions(self, free: Cash) -> List<Suggestion> {
     }
   }
 
+  if steps.find_where(step => step.stop is :hub_call(_) and step.is_trouble()) is some(position) {
+    if @weigh(:cancel_hub_call, without_stop(@riders, @index, position)) is some(cancel) {
+      found.push(cancel)
+    }
+  }
+
   if rider.is_stopped() and rider.route[0] is :door(parcel) {
     if @weigh(:take_back(parcel), @alone(rider.route[1..])) is some(take_back) {
       found.push(take_back)
@@ -163,7 +171,7 @@ fn Desk.suggestions(self, free: Cash) -> List<Suggestion> {
 fn Desk.alone(self, route: [Stop]) -> List<Plan> { [Plan { rider: @index, route }] }
 
 // Whether the rider's stops alone, without any riding, would end before the cutoff. If not, no
-// reordering or meeting could be in time, so there's no need to search a route of any length.
+// reordering, meeting or call could be in time, so there's no need to search a route of any length.
 fn Desk.has_time(self, rider: Size) -> Bool {
   @now + @riders[rider].route.sum(stop => stop.minutes()) < cutoff_time
 }
@@ -195,15 +203,35 @@ fn Desk.meetings(self) -> List<Suggestion> {
   options
 }
 
+// The safe helps by a top-up until the clock moves, and by a call at the hub after that.
 fn Desk.draws(self, free: Cash) -> List<Suggestion> {
-  if @now != opening_time or draws.last_shortage(@riders, @index, @now) is none { return [] }
+  if @now > opening_time and (@riders[@index].hub_call() is not none or not @has_time(@index)) {
+    return []
+  }
 
-  // A top-up does to the pouch just what a call would that came first, so that's how it's found.
+  shortage = draws.last_shortage(@riders, @index, @now) else return []
+  if @now == opening_time { @top_ups(free) } else { @hub_calls(free, shortage) }
+}
+
+// A top-up does to the pouch just what a call would that came first, so that's how it's found.
+fn Desk.top_ups(self, free: Cash) -> List<Suggestion> {
   draws.for_change(@riders, @index, @now, 0, free).filter_map(notes => {
     if not @riders[@index].load.can_exchange(Cash {}, notes) { return none }
     riders = with_float(@riders, @index, Swap { gets: notes })
     Desk { ..self, riders }.weigh(:top_up(notes), @alone(@riders[@index].route))
   })
+}
+
+fn Desk.hub_calls(self, free: Cash, last_position: Size) -> List<Suggestion> {
+  var options = List<Suggestion>()
+  for position in 0..=last_position {
+    for notes in draws.for_change(@riders, @index, @now, position, free) {
+      route = inserted(@riders[@index].route, position, :hub_call(Swap { gets: notes }))
+      options.push(@weigh(:hub_call(notes), @alone(route)) else continue)
+    }
+  }
+
+  options.filter(option => option.home_at < cutoff_time)
 }
 
 // Adds the deposits that the plans need, and works out what they'd gain and cost. It's none if
@@ -219,7 +247,7 @@ fn Desk.weigh(self, remedy: Remedy, proposed: [Plan]) -> Suggestion? {
     if each == @index {
       suggestion.troubles_left = after.trouble_count()
       suggestion.leaves_stopped =
-        @riders[each].is_stopped() and after.steps.first()?.stop == before.steps.first()?.stop
+        @riders[each].is_stopped() and stays_at(before.steps[0].stop, remedy, after)
     } else if after == before {
       continue
     } else if after.has_new_trouble(before) {
@@ -233,4 +261,10 @@ fn Desk.weigh(self, remedy: Remedy, proposed: [Plan]) -> Suggestion? {
   }
 
   suggestion
+}
+
+// Whether a rider who's stopped at `door` is no better off. A call at the hub takes them away from
+// it, but that's no use if they come straight back to the same trouble.
+fn stays_at(door: Stop, remedy: Remedy, after: Forecast) -> Bool {
+  after.steps.first()?.stop == door or (remedy is :hub_call(_) and after.fails_at(door))
 }

@@ -82,6 +82,13 @@ test "a meeting that can't work is called off, for both riders" {
   expect only.plans == [Plan { rider: 0, route: [] }, Plan { rider: 1, route: [] }]
 }
 
+test "a call that can't work is cancelled" {
+  var rider = rider_with(Cash {}, [])
+  rider.route.push(:hub_call(Swap { gives: Cash { n500: 1 } }))
+  expect advise([rider], 0, opening_time).map(it => (it.remedy, it.plans))
+    == [(:cancel_hub_call, [Plan { rider: 0, route: [] }])]
+}
+
 // Serving both doors before the meeting would spend the ₦200 notes that are promised to the
 // partner.
 test "no reordering is suggested that would let another rider down" {

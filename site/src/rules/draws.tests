@@ -1,10 +1,11 @@
-import ./advice { advise }
-import ./day { Day, Order, opening_time }
+import ./advice { Suggestion, advise }
+import ./books { as_csv }
+import ./day { Day, Order, cutoff_time, opening_time }
 import ./morning { DayNumber, Level, new_day }
-import ./moves { Appointment, Moves, advice_for, arrange, play }
+import ./moves { Appointment, Moves, Who, advice_for, arrange, play }
 import ./plan { with_float }
 import ./safe { starting_notes }
-import ./samples { cash_parcel, rider_with }
+import ./samples { cash_parcel, finish, honest_day, phone_parcel, rider_with, run_until }
 
 // The notes, the problems left and the route.
 fn top_up_for(rider: Rider, free: Cash) -> (Cash, Int, List<Stop>)? {
@@ -50,13 +51,58 @@ test "a full pouch is offered no top-up" {
     is none
 }
 
+fn call_for(rider: Rider, now: Int, free: Cash = starting_notes) -> Suggestion? {
+  advise([rider], 0, now, free: free).first_where(it => it.remedy is :hub_call(_))
+}
+
+test "the safe offers a top-up at 09:00, and a call after that, if it's home by the cutoff" {
+  rider = rider_with(Cash {}, [cash_parcel(:surulere, 2500)])
+  remedies = [opening_time, opening_time + 1, cutoff_time - 42, cutoff_time - 41].map(
+    now => advise([rider], 0, now, free: starting_notes).map(it => it.remedy)
+  )
+  notes = Cash { n500: 1 }
+  expect remedies == [[:top_up(notes)], [:hub_call(notes)], [:hub_call(notes)], []]
+}
+
+// The hub is on the way from Surulere to Ebute Metta, near enough, and this rider has left it.
+test "a call goes where it's least out of the way" {
+  parcels = [phone_parcel(:surulere, 900), cash_parcel(:ebute_metta, 2800)]
+  rider = Rider { ..rider_with(Cash {}, parcels), place: :mile_2 }
+  expect call_for(rider, 10 * 60)?.plans
+    == [Plan { rider: 0, route: [:door(0), :hub_call(Swap { gets: Cash { n200: 1 } }), :door(1)] }]
+}
+
+test "a rider who has a call ahead isn't offered a second" {
+  var rider = rider_with(Cash {}, [cash_parcel(:surulere, 2500)])
+  rider.route.push(:hub_call(Swap { gets: Cash { n50: 1 } }))
+  expect call_for(rider, 10 * 60) is none
+}
+
+test "a call that can't mend a stopped rider's own door comes after taking the parcel back" {
+  var day =
+    honest_day([rider_with(Cash {}, [cash_parcel(:surulere, 2950), cash_parcel(:mushin, 1800)])])
+  run_until(edit day, 10 * 60)
+  expect advise(day.riders, 0, day.minute, free: Cash { n200: 1 }).map(it => it.remedy)
+    == [:take_back(0), :hub_call(Cash { n200: 1 })]
+}
+
+test "on market day 269, one ₦200 gets Tunde to the end of his route if Chinedu pays as he said" {
+  var day = honest_day(new_day(269, :market).riders)
+  run_until(edit day, 11 * 60 + 3)
+  call = advice_for(day, 0).first_where(it => it.remedy == :hub_call(Cash { n200: 1 }))
+  expect day.give(call?.order() else panic("it's offered"))
+  finish(edit day)
+  expect as_csv(day).lines()[1].starts_with("Tunde,2950,21650,0,200,24800,24800,")
+  expect as_csv(day).lines().last() == "Hub safe,2400,0,0,-200,2200,2200,0,0,0,0,0,0"
+}
+
 // What follows is a slow model, which gives every order that it could on a copy of the day.
 
 // `left` is the stops that still have a warning.
-data Trial { left: List<Stop>, delay: Int, notes: Cash }
+data Trial { left: List<Stop>, is_stuck: Bool = false, delay: Int, home_at: Int = 0, notes: Cash }
 
-fn Trial.cost(self) -> (Int, Int, Int, Int) {
-  (@left.size, @delay, @notes.total(), Note.all.sum(note => @notes.count(note)))
+fn Trial.cost(self) -> (Int, Bool, Int, Int, Int) {
+  (@left.size, @is_stuck, @delay, @notes.total(), Note.all.sum(note => @notes.count(note)))
 }
 
 // It's none if the order is refused, breaks the limit, or makes trouble for someone else.
@@ -75,7 +121,10 @@ fn trial_of(day: Day, index: Size, order: Order, notes: Cash) -> Trial? {
 
     if rider != index and after.has_new_trouble(before) { return none }
     trial.delay += after.home_at - before.home_at + 30 * (after.late_count() - before.late_count())
+    if after != before { trial.home_at = max(trial.home_at, after.home_at) }
   }
+
+  trial.is_stuck = day.riders[index].is_stopped() and trial.left.has(day.riders[index].route[0])
 
   trial
 }
@@ -108,6 +157,19 @@ fn every_top_up(day: Day, index: Size) -> List<Trial> {
     route = with_deposits(rider, rider.route)
     trial_of(day, index, :change_float(Plan { rider: index, route }, Swap { gets }), gets)
   }))
+}
+
+fn every_call(day: Day, index: Size) -> List<Trial> {
+  rider = day.riders[index]
+  var trials = List<Trial>()
+  for position in 0..=rider.route.size {
+    trials += without_spare_notes(every_part(day.free_notes()).filter_map(gets => {
+      route = with_deposits(rider, inserted(rider.route, position, :hub_call(Swap { gets })))
+      trial_of(day, index, :replan([Plan { rider: index, route }]), gets)
+    }))
+  }
+
+  trials.filter(trial => trial.home_at < cutoff_time)
 }
 
 // Nothing need be offered without a shortage, or unless it mends more than deposits alone.
@@ -151,4 +213,29 @@ test "a top-up doesn't empty the safe for the sake of other deposits" {
   var day = new_day(19, :month_end)
   play(edit day, [:reorder(2, 0, 6), :float(0, [:n500], [])])
   expect advice_for(day, 2).any(it => it.remedy == :top_up(Cash { n200: 1, n50: 1 }))
+}
+
+type Minute = Int where 9 * 60 < it < 17 * 60
+
+fn expect_best_call(day: Day, index: Size) {
+  offered = advice_for(day, index).filter_map(it => {
+    :hub_call(notes) = it.remedy else return none
+    trial_of(day, index, it.order(), notes) else panic("it can be followed")
+  })
+
+  expect_best(day, index, offered.first(), every_call(day, index))
+}
+
+test "the suggested call is as good as the best of every bundle, in every place on the route" (
+  number: DayNumber,
+  level: Level,
+  appointment: Appointment,
+  minute: Minute,
+  index: Who,
+) {
+  set_time_limit(120s)
+  var day = new_day(number, level)
+  arrange(edit day, appointment)
+  run_until(edit day, minute)
+  expect_best_call(day, index)
 }

@@ -56,7 +56,7 @@ pub fn Forecast.has_new_trouble(self, before: Forecast) -> Bool {
     or @steps.any(step => @fails_at(step.stop) and not before.fails_at(step.stop))
 }
 
-fn Forecast.fails_at(self, stop: Stop) -> Bool {
+pub fn Forecast.fails_at(self, stop: Stop) -> Bool {
   @steps.any(step => step.stop == stop and step.outlook is not :fine(_))
 }
 

@@ -71,6 +71,7 @@ test "a refusal that spoils a call pauses the clock, and at the hub nothing move
   expect tab.texts(css(".rider-2 .count"))[1] == "1 of"
   expect tab.texts(css(".rider-2 .summary strong")) == ["Call at the hub won't work"]
   expect tab.texts(css(".why"))[0] == "Musa won't have 3×₦500 to hand in, so no notes will move."
+  expect tab.texts(css(".fix b")).has("Cancel the call at the hub")
   expect tab.texts(css(".stop.trouble b")) == ["Call at the hub"]
   expect tab.texts(css(".safe p")) == ["Set aside for Musa: ₦200"]
 

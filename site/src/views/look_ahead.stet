@@ -81,8 +81,9 @@ fn icon_for(remedy: Remedy) -> Drawing {
     :deposit => icons.landmark
     :reorder(_, _) => icons.arrow_up_down
     :meeting => icons.handshake
-    :call_off_meeting => icons.ban
+    :call_off_meeting | :cancel_hub_call => icons.ban
     :top_up(_) => icons.banknote
+    :hub_call(_) => icons.vault
     :take_back(_) => icons.undo_2
   }
 }

@@ -178,3 +178,31 @@ test "topped-up floats are the opening cash of a day that's called in at 09:00" 
   expect lines[1] == "Tunde,3150,0,0,0,3150,3150,0,7,0,0,0,7"
   expect lines.last() == "Hub safe,2150,0,0,0,2150,2150,0,0,0,0,0,0"
 }
+
+test "a stopped rider is offered a call at the hub, which is an exchange in both books" {
+  set_time_limit(120s)
+  tab = open_console(day: 269)
+  while not tab.is_visible("Paused: Tunde is stopped at a door.") { run_until_halt(tab) }
+  expect tab.texts(css("time")) == ["11:03"]
+    and tab.texts(css(".rider-0 .doing")) == ["Stopped in Ikeja"]
+  call = css(".fix", showing: "Call at the hub before Mama Tobi")
+  expect tab.has_text(call, "Takes ₦200 from the safe.") and tab.has_text(call, "Clears the route")
+  tab.hover(call)
+  expect tab.count(css(".proposal")) == 1 and tab.texts(css(".hub-call text")) == ["1"]
+  expect tab.texts(css(".safe p")) == ["Nothing is set aside."]
+  tab.click(call)
+  expect tab.texts(css(".stop .how"))[0] == "Gets ₦200"
+  expect tab.texts(css(".safe p")) == ["Set aside for Tunde: ₦200"]
+
+  while tab.count(css(".play")) > 0 { run_until_halt(tab) }
+  for name in ["Tunde", "Amaka", "Musa", "Efe"] { tab.click("Count {name}'s pouch") }
+
+  // Chinedu had promised the exact ₦2,800, but pays in thousands, and no small note is left by
+  // then.
+  expect tab.texts(css(".rider-0 .money dd")) == ["₦2,950", "+₦18,850", "₦0", "+₦200", "₦22,000"]
+  expect tab.texts(css(".rider-0 .parcels dd")) == ["4", "2", "0", "1", "7"]
+  expect tab.texts(css(".safe .money dd")) == ["₦2,400", "−₦200", "₦2,200"]
+  expect tab.texts(css(".safe .count")) == ["0 of", "2 of", "3 of", "4 of", "4 of"]
+  tab.click("Download the books")
+  expect tab.downloads()[0].text().lines().last() == "Hub safe,2400,0,0,-200,2200,2200,0,0,0,0,0,0"
+}
