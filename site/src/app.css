@@ -7,9 +7,19 @@
 /* Below a desktop's width, the map comes first and the page scrolls. */
 .middle { order: -1; container-type: inline-size }
 
+/* On a phone, the look-ahead comes straight after the map, so that it starts on the first screen. */
 @media (max-width: 759px) {
-  .side { display: contents }
+  .console { container-type: inline-size }
+  .middle, .side { display: contents }
+  .middle > :global(:first-child) { order: -2 }
+  .side > :global(:first-child) { order: -1 }
   .side > :global(:last-child) { order: 1 }
+}
+
+/* On its side, a phone has no room for both, so the look-ahead comes before the map. */
+@media (max-height: 520px) {
+  .middle { order: 1 }
+  .side > :global(:first-child) { order: -3 }
 }
 
 /* The clock's controls are fixed along the bottom of a phone's screen. */

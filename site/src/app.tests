@@ -116,6 +116,18 @@ test "the console fits a phone and a small laptop" {
   }
 }
 
+test "on a phone, either way up, the first warning shows without scrolling" {
+  tab = open_console()
+  for (width, height) in [(360, 640), (390, 800), (667, 375), (844, 390)] {
+    tab.resize(width, height)
+    warning = tab.bounding_box(css(".rider-0 .summary"))
+    expect warning.y + warning.height <= F64(height)
+
+    // On a narrow screen, the banner floats over the page.
+    expect warning.y + warning.height <= tab.bounding_box(css(".banner")).y
+  }
+}
+
 test "on each screen, whatever has a tooltip can take the keyboard's focus" {
   tab = open_at(each(9 * 60, 11 * 60, 24 * 60))
   expect tab.count(css("[data-tip]:not(button, a[href], input, select, [tabindex='0'])")) == 0

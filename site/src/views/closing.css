@@ -2,14 +2,14 @@
   display: grid;
   grid-template-columns: minmax(0, 1fr);
   gap: 16px;
-  width: min(100%, 1280px);
+  width: min(100%, 1400px);
   margin-inline: auto;
   padding: 20px 16px;
 }
 
 h2 { margin: 0; font-size: 1.7rem; font-weight: 800; outline: none }
 
-.receipts { display: grid; grid-template-columns: repeat(auto-fit, minmax(240px, 1fr)); gap: 12px }
+.receipts { display: grid; grid-template-columns: repeat(auto-fit, minmax(255px, 1fr)); gap: 12px }
 
 .manifest { display: grid; grid-template-columns: minmax(0, 1fr); gap: 10px; padding: 16px }
 h3 { margin: 0; font-size: 1.2rem }

@@ -7,7 +7,7 @@ import ../rules/forecast { Step }
 import ../rules/parcel { Parcel }
 import ../rules/rider { Rider }
 import ../rules/route { Stop }
-import ./scenery { Landmarks, Scenery, line_through }
+import ./scenery { HubSign, Landmarks, Scenery, line_through }
 
 // Clicking a rider here is a shortcut for the pointer. Their card does the same for the keyboard.
 pub view CityMap() {
@@ -32,6 +32,8 @@ pub view CityMap() {
         <Landmarks/>
         for index, rider in @riders key index { <Doors index={index} rider={rider}/> }
         for index, rider in @riders key index { <Marker index={index} rider={rider}/> }
+        // This comes last, so that no rider or stop can hide it.
+        <HubSign/>
       </svg>
     </Zoomable>
     <Banner/>
@@ -144,8 +146,11 @@ view Pin(index: Size, step: Step, number: Int) {
         <Icon name={icons.handshake} x="-47" y="-8" width="16" height="16"/>
         <text x="-24" y="5">"{number}"</text>
       </g>
-      // Every rider may have a call, so their pins make a row below the hub's name.
-      :hub_call(_) => <g class="hub-call" transform="translate({42 * index - 82} 37)">
+      // Every rider may have a call, so their pins make two rows below the hub's name.
+      :hub_call(_) => <g
+        class="hub-call"
+        transform="translate({42 * (index % 2) - 56} {37 + 26 * (index / 2)})"
+      >
         <rect width="38" height="24" rx="12"/>
         <Icon name={icons.vault} x="5" y="4" width="16" height="16"/>
         <text x="28" y="17">"{number}"</text>
@@ -159,6 +164,9 @@ view Marker(index: Size, rider: Rider) {
   live here = position(rider)
   live lean = [-24, 24, -72, 72][index % 4]
 
+  // A rider who's standing at the hub is drawn on top of its sign.
+  live lift = if rider.place == city.hub and rider.activity is not :riding(_, _) { 13 } else { 0 }
+
   <g
     class="marker rider-{index}"
     class.stopped={rider.is_stopped()}
@@ -166,7 +174,7 @@ view Marker(index: Size, rider: Rider) {
     role="presentation"
     on.click={console.select(index)}
   >
-    <g transform="rotate({@lean}) translate(0 -40)">
+    <g transform="translate(0 {-@lift}) rotate({@lean}) translate(0 -40)">
       <path d="M 0 34 L -13 12 A 17.5 17.5 0 1 1 13 12 Z"/>
       <g transform="rotate({-@lean})">
         <Icon

@@ -24,3 +24,13 @@ test "the map ticks off doors, marks who's stopped, and selects a rider who's cl
   tab.click(css(".marker.rider-2"))
   expect tab.texts(css(".rider-panel h2")) == ["Musa"]
 }
+
+test "the hub's sign is drawn over everything, and the waiting riders' bikes are clear of it" {
+  tab = open_console()
+  expect tab.texts(css(".city > :last-child")) == ["HUB"]
+  sign = tab.bounding_box(css(".hub"))
+  for rider in 0..4 {
+    bike = tab.bounding_box(css(".marker.rider-{rider} svg"))
+    expect bike.y + bike.height <= sign.y
+  }
+}

@@ -41,18 +41,20 @@ pub view Landmarks() {
   for place in Place.all {
     if place == :third_mainland { continue }
     <g transform="translate({place.x} {place.y})">
-      if place == city.hub {
-        <rect class="hub" x="-19" y="-12" width="38" height="24" rx="6"/>
-        <text class="hub-name" y="4.5">"HUB"</text>
-      } else {
-        <circle class="junction" r="4"/>
-      }
+      <circle class="junction" r="4"/>
       <text class="name" y="29">{place.title}</text>
       if city.banks.has(place) {
         <g transform="translate({if place == city.hub { 34 } else { 28 }} 0)"><Bank/></g>
       }
     </g>
   }
+}
+
+pub view HubSign() {
+  <g class="sign" transform="translate({city.hub.x} {city.hub.y})">
+    <rect class="hub" x="-19" y="-12" width="38" height="24" rx="6"/>
+    <text class="hub-name" y="4.5">"HUB"</text>
+  </g>
 }
 
 view Bank() {
