@@ -205,12 +205,8 @@ fn Desk.meetings(self) -> List<Suggestion> {
 
 // The safe helps by a top-up until the clock moves, and by a call at the hub after that.
 fn Desk.draws(self, free: Cash) -> List<Suggestion> {
-  if @now > opening_time and (@riders[@index].hub_call() is not none or not @has_time(@index)) {
-    return []
-  }
-
-  shortage = draws.last_shortage(@riders, @index, @now) else return []
-  if @now == opening_time { @top_ups(free) } else { @hub_calls(free, shortage) }
+  if not draws.is_short(@riders, @index, @now) { return [] }
+  if @now == opening_time { @top_ups(free) } else { @hub_calls(free) }
 }
 
 // A top-up does to the pouch just what a call would that came first, so that's how it's found.
@@ -218,15 +214,18 @@ fn Desk.top_ups(self, free: Cash) -> List<Suggestion> {
   draws.for_change(@riders, @index, @now, 0, free).filter_map(notes => {
     if not @riders[@index].load.can_exchange(Cash {}, notes) { return none }
     riders = with_float(@riders, @index, Swap { gets: notes })
-    Desk { ..self, riders }.weigh(:top_up(notes), @alone(@riders[@index].route))
+    topped_up = Desk { riders, index: @index, now: @now, outlooks: copy @outlooks }
+    topped_up.weigh(:top_up(notes), @alone(@riders[@index].route))
   })
 }
 
-fn Desk.hub_calls(self, free: Cash, last_position: Size) -> List<Suggestion> {
+fn Desk.hub_calls(self, free: Cash) -> List<Suggestion> {
+  rider = @riders[@index]
   var options = List<Suggestion>()
-  for position in 0..=last_position {
+  if rider.hub_call() is not none or not @has_time(@index) { return options }
+  for position in 0..rider.route.size {
     for notes in draws.for_change(@riders, @index, @now, position, free) {
-      route = inserted(@riders[@index].route, position, :hub_call(Swap { gets: notes }))
+      route = inserted(rider.route, position, :hub_call(Swap { gets: notes }))
       options.push(@weigh(:hub_call(notes), @alone(route)) else continue)
     }
   }

@@ -172,11 +172,27 @@ test "whatever customers do, following the advice gets everyone home with the bo
   set_time_limit(120s)
   var day = new_day(number, level)
   opening = cash_in_hand(day)
-  follow_advice(edit day, (_, _, _) => {})
+  var deposits_end = List<Int>()
+  follow_advice(edit day, (_, _, suggestion) => {
+    if suggestion.remedy == :deposit and suggestion.clears_route() {
+      deposits_end.push(suggestion.home_at)
+    }
+  })
+
   banked = day.reports.sum(it => if it.news is :deposited(_, amount) { amount } else { 0 })
   expect cash_in_hand(day)
     == opening + day.riders.sum(rider => rider.load.value_with(:paid_cash)) - banked
-  expect day.minute < cutoff_time
+
+  // A deposit is offered even if its rider would still be riding home at the cutoff.
+  expect day.minute < cutoff_time or deposits_end.has(day.minute)
+}
+
+// At 14:43 a surprise takes Musa near the limit, and only a deposit saves his last sale.
+test "a late deposit may bring its rider home after the cutoff, with every stop made" {
+  var day = new_day(312, :month_end)
+  follow_advice(edit day, (_, _, _) => {})
+  musa = day.reports.filter(it => it.rider == 2)
+  expect day.minute == cutoff_time + 3 and musa[musa.size - 2].news is :delivered(_, _)
 }
 
 test "no meeting is suggested that would keep a rider out past the cutoff" {

@@ -11,14 +11,13 @@ import ./rider { Rider }
 import ./route { Stop }
 import ./safe { Swap }
 
-// The last door on the rider's route that would have no change, even with the limit kept.
-pub fn last_shortage(riders: [Rider], index: Size, now: Int) -> Size? {
-  route = riders[index].route
-  steps = steps_on(riders, index, now, with_deposits(riders[index], route))
-  route.find((try steps.last_where(step => step.outlook is :trouble(:no_change(_)))).stop)
+// Whether some door on the rider's route would have no change, even with the limit kept.
+pub fn is_short(riders: [Rider], index: Size, now: Int) -> Bool {
+  steps = steps_on(riders, index, now, with_deposits(riders[index], riders[index].route))
+  steps.any(step => step.outlook is :trouble(:no_change(_)))
 }
 
-// What a call at `position` could take out of `free`. For each set of problems that could be left,
+// What a call at `position` could take out of `free`. For each set of stops that could still fail,
 // there's just the bundle with the fewest naira, and then the fewest notes.
 pub fn for_change(
   riders: [Rider],
@@ -31,7 +30,7 @@ pub fn for_change(
   (usable, most) = of_use(rider, rider.route[position..], free)
   var draws = List<Cash>(), outcomes = Set<List<Stop>>()
   var route = List<Stop>(), at = 0
-  for amount in 50..=most by 50 {
+  for amount in 0..=most by 50 {
     for notes in usable.parts_worth(amount) {
       // Deposits go by naira alone, so they're planned again only when the last ones won't do.
       call = Stop.hub_call(Swap { gets: notes })
@@ -43,11 +42,13 @@ pub fn for_change(
       }
 
       steps = steps_on(riders, index, now, route)
-      troubles = steps.filter(step => step.is_trouble()).map(step => step.stop)
-      if outcomes.has(troubles) { continue }
-      draws.push(notes)
-      if not steps[at..].any(step => step.is_trouble()) { return draws }
-      outcomes.add(troubles)
+      failures = steps.filter(step => step.outlook is not :fine(_)).map(step => step.stop)
+      if outcomes.has(failures) { continue }
+      outcomes.add(failures)
+
+      // The empty bundle is only there for the others to differ from.
+      if amount > 0 { draws.push(notes) }
+      if failures.is_empty() { return draws }
     }
   }
 

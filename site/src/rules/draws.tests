@@ -1,9 +1,11 @@
 import ./advice { Suggestion, advise }
 import ./books { as_csv }
+import ./cash { one }
 import ./day { Day, Order, cutoff_time, opening_time }
 import ./morning { DayNumber, Level, new_day }
 import ./moves { Appointment, Moves, Who, advice_for, arrange, play }
 import ./plan { with_float }
+import ./route { Meeting }
 import ./safe { starting_notes }
 import ./samples { cash_parcel, finish, honest_day, phone_parcel, rider_with, run_until }
 
@@ -96,13 +98,32 @@ test "on market day 269, one ₦200 gets Tunde to the end of his route if Chined
   expect as_csv(day).lines().last() == "Hub safe,2400,0,0,-200,2200,2200,0,0,0,0,0,0"
 }
 
+// With one ₦100, the door would take the note that the partner has been promised.
+test "a top-up is found though the meeting already has a warning for the partner's sake" {
+  meeting = Meeting { place: :ikeja, partner: 1, gives: Cash { n100: 1 }, gets: Cash {} }
+  var asker = rider_with(Cash { n100: 1 }, [cash_parcel(:mushin, 1800)])
+  var partner = rider_with(Cash {}, [cash_parcel(:surulere, 1500)])
+  asker.route.push(:meeting(meeting))
+  partner.route.push(:meeting(meeting.mirrored(0)))
+  found = advise([asker, partner], 0, opening_time, free: Cash { n100: 4 })
+  expect found.any(it => it.remedy == :top_up(Cash { n100: 2 }))
+}
+
 // What follows is a slow model, which gives every order that it could on a copy of the day.
 
-// `left` is the stops that still have a warning.
-data Trial { left: List<Stop>, is_stuck: Bool = false, delay: Int, home_at: Int = 0, notes: Cash }
+// `left` is the stops that still fail. A partner who's stuck makes one more problem than that.
+data Trial {
+  notes: Cash,
+  route: List<Stop>,
+  left: List<Stop>,
+  is_stuck: Bool,
+  problems: Int = 0,
+  delay: Int = 0,
+  home_at: Int = 0,
+}
 
 fn Trial.cost(self) -> (Int, Bool, Int, Int, Int) {
-  (@left.size, @is_stuck, @delay, @notes.total(), Note.all.sum(note => @notes.count(note)))
+  (@problems, @is_stuck, @delay, @notes.total(), Note.all.sum(note => @notes.count(note)))
 }
 
 // It's none if the order is refused, breaks the limit, or makes trouble for someone else.
@@ -110,21 +131,19 @@ fn trial_of(day: Day, index: Size, order: Order, notes: Cash) -> Trial? {
   var tried = copy day
   if not tried.give(order) { return none }
   if first_breach(tried.riders[index].load, tried.riders[index].route) is not none { return none }
-  var trial = Trial { left: [], delay: 0, notes }
+  route = tried.riders[index].route
+  left = failing_stops(tried.riders, index, day.minute, route)
+  is_stuck = day.riders[index].is_stopped() and left.has(day.riders[index].route[0])
+  var trial = Trial { notes, route, left, is_stuck }
   for rider in 0..4 {
     if rider != index and day.riders[rider].meeting() is none { continue }
     before = forecast_for(day.riders, rider, day.minute)
     after = forecast_for(tried.riders, rider, day.minute)
-    if rider == index {
-      trial.left = after.steps.filter(it => it.is_trouble()).map(it => it.stop)
-    }
-
+    if rider == index { trial.problems = after.trouble_count() }
     if rider != index and after.has_new_trouble(before) { return none }
     trial.delay += after.home_at - before.home_at + 30 * (after.late_count() - before.late_count())
     if after != before { trial.home_at = max(trial.home_at, after.home_at) }
   }
-
-  trial.is_stuck = day.riders[index].is_stopped() and trial.left.has(day.riders[index].route[0])
 
   trial
 }
@@ -144,32 +163,53 @@ fn every_part(free: Cash) -> List<Cash> {
   parts[1..]
 }
 
-// Spare notes mend nothing, but their weight can lead to other deposits, which may be quicker.
-fn without_spare_notes(trials: [Trial]) -> List<Trial> {
+fn failing_stops(riders: [Rider], index: Size, now: Int, route: [Stop]) -> List<Stop> {
+  seen = forecast_for(riders, index, now, plans: [Plan { rider: index, route }])
+  seen.steps.filter(it => it.outlook is not :fine(_)).map(it => it.stop)
+}
+
+// Spare notes mend nothing, but their weight can lead to other deposits, which may be better.
+// `left_with` gives the stops that would fail on a trial's own route, if it took other notes.
+fn without_spare_notes(trials: [Trial], left_with: fn(Trial, Cash) -> List<Stop>) -> List<Trial> {
   trials.filter(trial => {
-    not trials.any(other => other.notes.total() < trial.notes.total() and other.left == trial.left)
+    notes = trial.notes
+    not trials.any(other => other.notes.total() < notes.total() and other.left == trial.left)
+      and left_with(trial, Cash {}) != trial.left
+      and Note.all.all(
+        note => notes.count(note) == 0 or left_with(trial, notes.minus(one(note))) != trial.left
+      )
   })
 }
 
 fn every_top_up(day: Day, index: Size) -> List<Trial> {
-  without_spare_notes(every_part(day.free_notes()).filter_map(gets => {
+  trials = every_part(day.free_notes()).filter_map(gets => {
     rider = with_float(day.riders, index, Swap { gets })[index]
     route = with_deposits(rider, rider.route)
     trial_of(day, index, :change_float(Plan { rider: index, route }, Swap { gets }), gets)
-  }))
+  })
+
+  without_spare_notes(trials, (trial, gets) => {
+    failing_stops(with_float(day.riders, index, Swap { gets }), index, day.minute, trial.route)
+  })
 }
 
 fn every_call(day: Day, index: Size) -> List<Trial> {
   rider = day.riders[index]
-  var trials = List<Trial>()
+  var found = List<Trial>()
   for position in 0..=rider.route.size {
-    trials += without_spare_notes(every_part(day.free_notes()).filter_map(gets => {
+    trials = every_part(day.free_notes()).filter_map(gets => {
       route = with_deposits(rider, inserted(rider.route, position, :hub_call(Swap { gets })))
       trial_of(day, index, :replan([Plan { rider: index, route }]), gets)
-    }))
+    })
+
+    found += without_spare_notes(trials, (trial, gets) => {
+      route =
+        trial.route.map(it => if it is :hub_call(_) { Stop.hub_call(Swap { gets }) } else { it })
+      failing_stops(day.riders, index, day.minute, route)
+    })
   }
 
-  trials.filter(trial => trial.home_at < cutoff_time)
+  found.filter(trial => trial.home_at < cutoff_time)
 }
 
 // Nothing need be offered without a shortage, or unless it mends more than deposits alone.
@@ -179,8 +219,10 @@ fn expect_best(day: Day, index: Size, offered: Trial?, trials: [Trial]) {
   warnings = forecast_for(day.riders, index, day.minute).trouble_count()
   to_beat = min(warnings, steps.count(step => step.is_trouble()))
   is_short = steps.any(step => step.outlook is :trouble(:no_change(_)))
-  if offered is not none or (is_short and trials.any(it => it.left.size < to_beat)) {
-    expect offered?.cost() == trials.map(it => it.cost()).min()
+  match offered {
+    some(best) =>
+      expect is_short and best.problems < warnings and trials.all(it => best.cost() <= it.cost())
+    none => expect not (is_short and trials.any(it => it.problems < to_beat))
   }
 }
 
