@@ -60,3 +60,13 @@ test "the keys do what the help says, and the clock waits while it's open" {
   tab.press("ctrl+z")
   expect stops(tab).size == 7
 }
+
+test "the help explains the safe" {
+  tab = open_console()
+  tab.press("?")
+  expect tab.has_text(
+    css(".help"),
+    "The hub's safe starts with ₦2,400. At 09:00, a rider's Float tab",
+  )
+  expect tab.has_text(css(".help"), "or takes some, in 4 minutes.")
+}

@@ -4,8 +4,10 @@ import widgets/dialog
 import widgets/shortcuts
 import ../commands
 import ../rules/books { Goal }
-import ../rules/day { cutoff_time }
+import ../rules/day { cutoff_time, opening_time }
 import ../rules/pouch { kept_after_deposit }
+import ../rules/route { minutes_at_hub_call }
+import ../rules/safe { starting_notes }
 import ../wording { clock, naira }
 
 pub view Help(on.close) {
@@ -17,6 +19,14 @@ pub view Help(on.close) {
       "The look-ahead warns you of both, going by what customers have said they'll do."
     </p>
     <ul>
+      <Tip icon={icons.banknote} title="Set the floats.">
+        "The hub's safe starts with {naira(starting_notes.total())}. At {clock(opening_time)}, a rider's Float tab "
+        "moves notes between it and their pouch, in no time."
+      </Tip>
+      <Tip icon={icons.vault} title="Call at the hub.">
+        "A rider hands notes in to the safe, or takes some, in {minutes_at_hub_call} minutes. "
+        "Those to be taken are set aside. If the rider lacks their side by then, or the room, nothing moves."
+      </Tip>
       <Tip icon={icons.arrow_up_down} title="Reorder.">
         "A customer with the exact money restocks the pouch, so go there first."
       </Tip>
