@@ -49,6 +49,14 @@ pub fn Suggestion.order(self) -> Order {
 
 // The riders with the pouches that they'd follow the plans with.
 pub fn Suggestion.equipped(self, riders: [Rider]) -> List<Rider> {
+  // The limit is checked against these, so they have to carry all that the order would give them.
+  claim result.size == riders.size and every i in 0..riders.size {
+    added = if @remedy is :top_up(notes) and @plans[0].rider == i { notes.total() } else { 0 }
+    result[i].load.pouch.notes.total() == riders[i].load.pouch.notes.total() + added
+      and result[i].load.pouch.limit == riders[i].load.pouch.limit
+      and result[i].load.parcels == riders[i].load.parcels
+  }
+
   match @order() {
     :change_float(plan, swap) => with_float(riders, plan.rider, swap)
     else => riders

@@ -9,7 +9,7 @@ import ./radio { News, Report }
 import ./rider { Rider }
 import ./route { Meeting, Stop }
 import ./safe { Safe, Swap, starting_notes }
-import ./soundness { are_sound, covers_calls, cross_off, promised_to }
+import ./soundness { are_sound, covers_calls, cross_off, frees_notes, promised_to }
 
 pub const opening_time = 9 * 60
 
@@ -136,6 +136,17 @@ pub fn Day.free_notes(self) -> Cash {
 }
 
 pub fn Day.can_change_float(self, index: Size, swap: Swap) -> Bool {
+  // Any notes can move, if they're in the pouch or free in the safe, and the pouch has room.
+  claim result
+    == (@takes_new_floats()
+      and @riders.get(index) is some(rider)
+      and rider.load.pouch.notes.holds(swap.gives)
+      and rider.load.pouch.notes.total() - swap.gives.total() + swap.gets.total()
+        <= rider.load.pouch.limit
+      and every note: Note {
+        swap.gets.count(note) + promised_to(@riders, note) <= @safe.notes.count(note)
+      })
+
   @takes_new_floats()
     and index < @riders.size
     and @free_notes().holds(swap.gets)
@@ -208,14 +219,22 @@ pub fn Day.give(edit self, order: Order) -> Bool {
       or identical(@riders[i].load.pouch, old @riders[i].load.pouch)
   }
 
-  // A float changes only at 09:00, in no time, and by just the notes that the safe gives and takes.
+  // A float changes only when it may, in no time, and by just the notes that the safe gives and
+  // takes.
   claim if result and order is :change_float(plan, swap) {
-    old @takes_new_floats() and @minute == old @minute and every note: Note {
+    (old self).can_change_float(plan.rider, swap) and @minute == old @minute and every note: Note {
       gain = swap.gets.count(note) - swap.gives.count(note)
       @riders[plan.rider].load.pouch.notes.count(note)
           == old @riders[plan.rider].load.pouch.notes.count(note) + gain
         and @safe.notes.count(note) == old @safe.notes.count(note) - gain
     }
+  }
+
+  // One that may be made is never refused, if it leaves the route alone.
+  claim if order is :change_float(plan, swap)
+      and (old self).can_change_float(plan.rider, swap)
+      and plan.route == old @riders[plan.rider].route {
+    result
   }
 
   // New routes are taken whenever they're sound, the safe has their notes and the day is still
@@ -301,6 +320,7 @@ fn Day.call_in(edit self) {
 }
 
 fn Day.act(edit self, index: Size) {
+  proved require @minute > opening_time
   claim @minute == old @minute and pays_only_at_stops(old @riders, @riders)
 
   if @riders[index].activity is :awaiting_transfer(parcel) { @finish_transfer(index, parcel) }
@@ -319,7 +339,7 @@ fn Day.act(edit self, index: Size) {
 }
 
 fn Day.knock(edit self, index: Size, parcel: Size) {
-  proved require @riders[index].has_reached(:door(parcel))
+  proved require @minute > opening_time and @riders[index].has_reached(:door(parcel))
 
   spec load = old @riders[index].load
   spec fate = fate_at_door(load.pouch, load.parcels[parcel].price, old @customers[index][parcel])
@@ -377,7 +397,7 @@ fn Day.finish_transfer(edit self, index: Size, parcel: Size) {
 }
 
 fn Day.deposit(edit self, index: Size) {
-  proved require @riders[index].has_reached(:bank(@riders[index].place))
+  proved require @minute > opening_time and @riders[index].has_reached(:bank(@riders[index].place))
   claim @riders[index].load.pouch.notes
     == (old @riders[index].load.pouch.notes).smallest_within(kept_after_deposit)
 
@@ -390,7 +410,7 @@ fn Day.deposit(edit self, index: Size) {
 
 // The first to arrive waits. If the agreed notes have gone by then, neither hands anything over.
 fn Day.meet(edit self, index: Size, meeting: Meeting) {
-  proved require @riders[index].has_reached(:meeting(meeting))
+  proved require @minute > opening_time and @riders[index].has_reached(:meeting(meeting))
 
   // The agreed notes change hands just when both riders are there, and both can do their side.
   spec own = old @riders[index].load
@@ -453,7 +473,7 @@ spec fn has_kept(before: Load, after: Load, meeting: Meeting, minute: Int) -> Bo
 
 // The safe always has its side ready, as that was set aside.
 fn Day.call_at_hub(edit self, index: Size, swap: Swap) {
-  proved require @riders[index].has_reached(:hub_call(swap))
+  proved require @minute > opening_time and @riders[index].has_reached(:hub_call(swap))
 
   // The notes move, with one line in the book, just when the rider has theirs and room for the
   // rest.
@@ -477,10 +497,14 @@ fn Day.call_at_hub(edit self, index: Size, swap: Swap) {
   claim @riders[index].route == (old @riders[index].route).without(0)
   claim every i in 0..@riders.size { i == index or identical(@riders[i], old @riders[i]) }
 
-  edit rider = @riders[index]
-  rider.finish_stop(@minute)
-  if rider.load.can_exchange(swap.gives, swap.gets) {
-    rider.load.exchange(@minute, :safe, swap.gives, swap.gets)
+  spec before = @riders
+  @riders[index].finish_stop(@minute)
+  proof cross_off(before[index], @riders[index], :hub_call(swap))
+  proof frees_notes(before, @riders, index, swap)
+  prove covers_calls(@safe.notes, @riders)
+  if @riders[index].load.can_exchange(swap.gives, swap.gets) {
+    @riders[index].load.exchange(@minute, :safe, swap.gives, swap.gets)
+    proof frees_notes(before, @riders, index, swap)
     @safe.exchange(swap)
     @report(index, :called_at_hub(swap))
   } else {

@@ -4,6 +4,7 @@ import ./cash { Cash, Note }
 import ./city
 import ./rider { Rider }
 import ./route { Meeting, Stop }
+import ./safe { Swap }
 
 pub spec fn are_sound(riders: [Rider]) -> Bool {
   every index in 0..riders.size {
@@ -72,5 +73,17 @@ pub proof fn cross_off(before: Rider, after: Rider, stop: Stop) {
   claim every it in before.route { it == stop or after.route.has(it) }
   claim if stop is :meeting(_) and before.route.has(stop) {
     every it in after.route { it is not :meeting(_) }
+  }
+}
+
+// When a call is crossed off, just its own notes stop being set aside.
+pub proof fn frees_notes(before: [Rider], after: [Rider], index: Size, swap: Swap) {
+  require index < before.size and after.size == before.size
+  require before[index].route.first() == Stop.hub_call(swap)
+  require after[index].route == before[index].route.without(0)
+  require every i in 0..before.size { i == index or after[i].route == before[i].route }
+
+  claim every note: Note {
+    0 <= promised_to(after, note) == promised_to(before, note) - swap.gets.count(note)
   }
 }
