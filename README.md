@@ -16,16 +16,18 @@ only been tried in Chromium.
 
 - **Is Tunde's receipt in case 6 of the safe's ticket a slip?** It has ₦21,650 collected and ₦24,800
   at the close, which is right only if Chinedu pays the exact ₦2,800 that he promised. On day 269 he
-  has always paid with 3×₦1,000, and Mama Tobi's change has taken Tunde's last small note. So Tunde is
-  stopped in Ilupeju, and closes with ₦18,850 collected and ₦22,000. Matching the case would take
+  has always paid with 3×₦1,000, and Mama Tobi's change has taken Tunde's last small note. So Tunde
+  is stopped in Ilupeju, and closes with ₦18,850 collected and ₦22,000. Matching the case would take
   another customer, or change that isn't in the pouch. The rest of the case holds.
 
 ## Using it
 
 1. **Read the look-ahead.** It names the next door on each route where the change or the limit will
-   fail. Point at a suggested reordering, meeting or deposit to preview it, and click to take it.
-2. **Or plan by hand.** Drag stops, add a deposit, take a parcel off a route, or arrange a meeting
-   note by note. An order can be undone until the clock moves.
+   fail. Point at a suggested top-up, reordering, meeting, call at the hub or deposit to preview it,
+   and click to take it.
+2. **Or plan by hand.** Change a float, drag stops, add a deposit, take a parcel off a route, or
+   arrange a meeting or a call at the hub note by note. An order can be undone until the clock
+   moves.
 3. **Send the riders out.** Some customers pay another way than they said, or refuse the parcel. The
    clock pauses when that puts a warning on a stop that had none, and when a rider is stopped.
 4. **Close the day.** Count each pouch against its book, see what became of every parcel, and
@@ -39,16 +41,17 @@ customers, so you can try one again, or set it for a friend.
 The hub's safe starts each day with 2×₦500, 4×₦200, 4×₦100 and 4×₦50, and has no limit. The console
 always shows its notes, and which are set aside for whom.
 
-- **Floats.** At 09:00, while the day is open, notes move one by one between the safe and any pouch.
-  That takes no time, and can be undone. What each holds when the clock first moves is its opening
-  cash.
+- **Floats.** At 09:00, while the day is open, notes move one by one between the safe and any pouch,
+  in the rider's Float tab. That takes no time, and can be undone. What each holds when the clock
+  first moves is its opening cash.
 - **A call at the hub** is a stop of 4 minutes in Yaba, where a rider hands notes in, takes notes,
-  or both. A route has one ahead at most. The notes to be taken must be free, and are set aside until
-  the call is made, fails, is removed or is cancelled by a call-in. Notes to be handed in aren't free
-  until they arrive. If the rider lacks them by then, or would go over the limit, nothing moves.
+  or both. A route has one ahead at most. The notes to be taken must be free, and are set aside
+  until the call is made, fails, is removed or is cancelled by a call-in. Notes to be handed in
+  aren't free until they arrive. If the rider lacks them by then, or would go over the limit,
+  nothing moves.
 - **Suggestions.** A change shortage brings a top-up of the float at 09:00, and a call after that.
-  Each uses only free notes, and mends as many of the route's problems as it can. Of those that do so
-  equally quickly, it takes the fewest naira, and then the fewest notes.
+  Each uses only free notes, and mends as many of the route's problems as it can. Of those that do
+  so equally quickly, it takes the fewest naira, and then the fewest notes.
 - **Closing.** A call counts as an exchange. The safe has its own receipt, and the last line of the
   downloaded books.
 
@@ -63,23 +66,30 @@ one ends.
   A rider is stopped at a door just when there's no such combination, or the price would break the
   limit. Change prefers large notes.
 - **Opening cash plus collections, less deposits and adjusted for exchanges, equals closing cash.**
-  That holds for each pouch at every moment. Each kind of note is accounted for too, and each figure
-  in a closing statement is the one that the pouch or the parcels give. No order and no minute of
-  the day rewrites a book's past.
-- **Exchanges cancel across the riders, note by note.** When two riders meet, the agreed notes move
-  both ways if both can do their side, and otherwise none move.
-- **A pouch never holds more than its limit.** It changes only as a stop is crossed off its rider's
-  route, and a bank never adds a note to it.
+  That holds for each pouch and the safe at every moment. Each kind of note is accounted for too,
+  and each sum of money or count of parcels in a rider's statement is the one that the pouch or the
+  parcels give. So are the safe's opening cash, exchanges and closing cash. Once the clock has
+  moved, nothing rewrites a book's past or its opening cash.
+- **Exchanges cancel across the riders and the safe, note by note.** When two riders meet, the
+  agreed notes move both ways if both can do their side, and otherwise none move. At a call, they
+  move, with one line in the pouch book, just when the rider has theirs and room for the rest.
+- **The safe never gives or promises a note that it doesn't have.** It holds all that the calls on
+  the routes will take, without counting on any that are to be handed in. The rest are free.
+- **A float changes only at 09:00, while the day is open,** and by just the notes that the safe
+  gives and takes. Any notes can move that are in the pouch or free in the safe, if the pouch has
+  room.
+- **A pouch never holds more than its limit.** Apart from its float, it changes only as a stop is
+  crossed off its rider's route, and a bank never adds a note to it.
 - **Parcels reconcile.** Each one that's delivered for cash has one line in the book, with its price
   and the notes that its own customer handed over, and there are no other sales. A rider's load
   never gains or loses a parcel, and one that's been settled stays as it is.
 - **Routes make sense all day.** None has a settled parcel, the same door twice, a deposit where
-  there's no bank, or two meetings. Both sides of a meeting agree on who, where and which notes. New
-  routes that keep those rules are always taken, until 17:00 or until everyone is home. From 17:00
-  nobody has a stop left.
-- **The look-ahead is right about each door,** given what its customer has said and the notes that
-  the stops before it would leave. Its times, and whether a partner will get to a meeting and can do
-  their side of it, are only tested.
+  there's no bank, two meetings, two calls, or a call with no notes. Both sides of a meeting agree
+  on who, where and which notes. New routes that keep those rules are always taken if the safe has
+  their notes, until 17:00 or until everyone is home. From 17:00 nobody has a stop left.
+- **The look-ahead is right about each door and each call at the hub,** given what customers have
+  said and the notes that the stops before it would leave. Its times, and whether a partner will get
+  to a meeting and can do their side of it, are only tested.
 
 The proofs stop at the values in site/src/rules. That the page shows those values, and sends the
 order that was clicked, is only tested.
@@ -88,9 +98,10 @@ order that was clicked, is only tested.
 
 - **A suggested route never plans to exceed the carrying limit.** The search isn't proved, but it's
   proved that only routes that pass the check are offered, and that the check is right. It assumes
-  the worst: everyone who said cash pays cash, and a meeting never lightens the pouch. It's also
-  proved that the look-ahead shows no stop over the limit on a route that a suggestion gives. A
-  customer who said "phone" and then pays cash can still stop a rider.
+  the worst: everyone who said cash pays cash, a top-up is carried from the start, and a meeting or
+  a call never lightens the pouch. It's also proved that the look-ahead shows no door over the limit
+  on a route that a suggestion gives. A customer who said "phone" and then pays cash can still stop
+  a rider.
 - **A day starts in order,** with empty books, floats within the limit, every parcel aboard, a
   customer for each, and routes that make sense. The proofs above start from there.
 
@@ -98,16 +109,18 @@ order that was clicked, is only tested.
 
 - Riders take the quickest roads, stops take the time that they should, and every day ends.
 - With honest customers, the day goes as forecast up to the first trouble, to the minute and the
-  note. That's tried in mid-route, and through deposits and meetings.
+  note. That's tried in mid-route, and through deposits, meetings and calls.
 - Suggestions are found, can be followed, cost what they say, and drop no parcel without saying so.
   With honest customers, one that "clears the route" does, however late it's taken, and none stops
   another rider at a door or leaves them waiting. A stopped rider's first suggestion gets them
   moving, if any does. The search tries each move of one stop and a few meetings, so it can miss a
   fix, or a better one.
+- A suggested top-up or call uses only free notes, and is as good as the best that a slow model
+  finds by trying every bundle in every place.
 - A stopped rider's customer can be asked for a transfer, and a pouch can be counted at the close.
 - Saving, resuming, undoing, and two tabs on one day. A saved day is replayed from its number and
   orders, so two tests pin how some days turn out.
-- The downloaded books have a header, and a line for each rider's statement.
+- The downloaded books have a header, and a line for each rider's statement and the safe's.
 - All that the page draws and says, including the score, the radio and when the clock pauses.
 
 ## Decisions
@@ -119,13 +132,19 @@ The brief left these open.
 - A rider who can't take a payment waits at the door until told otherwise. The customer can be asked
   once for a transfer, which may fail.
 - A deposit keeps up to ₦3,000, smallest notes first. Banks give no change.
-- A rider has at most one meeting ahead, so that nobody waits in a circle. If either rider can't make
-  the agreed exchange by then, nothing changes hands. Parcels stay with their rider.
+- A rider has at most one meeting ahead, so that nobody waits in a circle. If either rider can't
+  make the agreed exchange by then, nothing changes hands. Parcels stay with their rider.
 - A rider waits at a meeting for a partner who's stuck at a door. The look-ahead warns of that on
   both routes.
 - Anyone who's still out at 17:00 is called in. A reordering, a meeting or a call at the hub is
   suggested only if it gets its riders home by then. Any other suggestion says how many parcels it
   leaves undelivered.
+- A suggested top-up or call only takes notes, and hands none in. It takes no spare notes just
+  because their weight would lead to quicker deposits.
+- A rider who has a call ahead isn't offered another. If that call won't work, cancelling it is
+  offered.
+- Of the calls that mend equally many problems, one that frees a stopped rider comes before a
+  quicker one. A call that would bring them back to the same trouble is ranked last.
 - The star for at most one stoppage also needs at least half of the wanted parcels delivered.
 - The map is a sketch, and there's no traffic.
 
@@ -139,8 +158,9 @@ The owner settled these.
 
 ## The code
 
-- site/src/rules/ has the rules, with no vars or views. Start at cash.stet, and go on to pouch, load,
-  day, forecast, limit and advice. soundness.stet says, for the claims, which routes make sense.
+- site/src/rules/ has the rules, with no vars or views. Start at cash.stet, and go on to pouch,
+  load, safe, day, forecast, limit and advice. soundness.stet says, for the claims, which routes
+  make sense and what they set aside.
 - site/src/console.stet has the state and the clock, and site/src/views/ draws it.
 
 The page uses Stet's look, icons, data table, sortable list, zoomable frame, dialogs, menus, tabs,

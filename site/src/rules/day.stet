@@ -171,6 +171,7 @@ pub proof fn fleet_balances(day: Day) {
       + day.riders.sum(rider => rider.load.pouch.collected)
       - day.riders.sum(rider => rider.load.pouch.deposited)
 
+  // Adding up the pouches' own balances leaves the exchanges, which the safe's cancel.
   each_pouch_balances(day.riders)
 }
 
