@@ -12,19 +12,11 @@ only been tried in Chromium.
     stet prove
     stet release        # writes the site to site/dist
 
-## Questions for the owner
-
-- **Is Tunde's receipt in case 6 of the safe's ticket a slip?** It has ₦21,650 collected and ₦24,800
-  at the close, which is right only if Chinedu pays the exact ₦2,800 that he promised. On day 269 he
-  has always paid with 3×₦1,000, and Mama Tobi's change has taken Tunde's last small note. So Tunde
-  is stopped in Ilupeju, and closes with ₦18,850 collected and ₦22,000. Matching the case would take
-  another customer, or change that isn't in the pouch. The rest of the case holds.
-
 ## Using it
 
 1. **Read the look-ahead.** It names the next door on each route where the change or the limit will
    fail. Point at a suggested top-up, reordering, meeting, call at the hub or deposit to preview it,
-   and click to take it.
+   and click to take it. It also says when a deposit can be skipped.
 2. **Or plan by hand.** Change a float, drag stops, add a deposit, take a parcel off a route, or
    arrange a meeting or a call at the hub note by note. An order can be undone until the clock
    moves.
@@ -54,6 +46,21 @@ always shows its notes, and which are set aside for whom.
   so equally quickly, it takes the fewest naira, and then the fewest notes.
 - **Closing.** A call counts as an exchange. The safe has its own receipt, and the last line of the
   downloaded books.
+
+## Skipping a deposit
+
+When a customer refuses or pays by phone, a planned deposit often loses its point.
+
+- **When.** The look-ahead suggests skipping a deposit, whoever added it, if it would show nobody a
+  new warning without it, and the riders would be home sooner in total. Like any suggested route,
+  the one that's left has to plan within the limit.
+- **Which.** A rider gets one skip at most: the one that saves the most minutes, and of equals the
+  first on the route.
+- **Where.** On a route with no warning, it's under the rider's line, whoever is selected. On one
+  with a warning, it comes after the fixes. It isn't a fix, so "No fix has been found" still shows
+  where there's none.
+- **Taking it.** It's previewed, taken and undone like other suggestions, and takes off just that
+  deposit. It never pauses the clock, and nothing is skipped until you click.
 
 ## The rules it keeps
 
