@@ -206,3 +206,19 @@ test "a stopped rider is offered a call at the hub, which is an exchange in both
   tab.click("Download the books")
   expect tab.downloads()[0].text().lines().last() == "Hub safe,2400,0,0,-200,2200,2200,0,0,0,0,0,0"
 }
+
+test "notes that are set aside for a call aren't suggested to anyone else" {
+  tab = open_console(day: 269)
+  pick_rider(tab, "Musa")
+  tab.click("Add a call at the hub")
+  tab.type("When", "First")
+  for _ in 0..4 { tab.click("One more ₦50 from The safe") }
+  tab.click("Arrange it")
+  pick_rider(tab, "Efe")
+  expect tab.texts(css(".fix b")) == ["Meet Tunde in Yaba"]
+
+  pick_rider(tab, "Musa")
+  tab.click("Remove Call at the hub")
+  pick_rider(tab, "Efe")
+  expect tab.texts(css("{first_fix} b")) == ["Top up the float with ₦50"]
+}
