@@ -68,6 +68,7 @@ pub fn suggestion_title(riders: [Rider], index: Size, suggestion: Suggestion) ->
     }
     :cancel_hub_call => "Cancel the call at the hub"
     :take_back(parcel) => "Take {rider.load.parcels[parcel].customer}'s parcel back"
+    :skip_deposit(position) => "Skip the deposit in {rider.place_of(rider.route[position]).title}"
   }
 }
 

@@ -1,7 +1,8 @@
-// Suggests ways round the trouble on a route. Other code proposes them, and `advise` decides.
+// Suggests ways round the trouble on a route, and deposits to skip. Other code proposes them, and
+// `advise` and `best_skip` decide.
 import ./cash { Cash }
 import ./day { Order, cutoff_time, opening_time }
-import ./deposits { with_deposits }
+import ./deposits { costliest_deposits, with_deposits }
 import ./draws
 import ./forecast { Forecast, forecast_for }
 import ./limit { first_breach, is_within_limit }
@@ -23,6 +24,7 @@ pub type Remedy =
   | hub_call(Cash)
   | cancel_hub_call
   | take_back(parcel: Size)
+  | skip_deposit(position: Size)
 
 // The figures compare the plans with the routes that riders have now, and cover all the riders,
 // apart from `troubles_left` and `leaves_stopped`, which are only for the one who needs help.
@@ -98,6 +100,15 @@ pub fn advise(riders: [Rider], index: Size, now: Int, free: Cash = Cash {}) -> L
   var found = Desk(riders, index, now).suggestions(free)
   found.sort_by(suggestion => suggestion.rank())
   found.filter(suggestion => are_within_limits(suggestion.equipped(riders), suggestion.plans))
+}
+
+// Of the deposits that the rider can do without, the one that saves the most minutes, and of equals
+// the first on the route. It isn't a fix, so it's no part of `advise`.
+pub fn best_skip(riders: [Rider], index: Size, now: Int) -> Suggestion? {
+  positions = costliest_deposits(riders[index])
+  if positions.is_empty() { return none }
+  desk = Desk(riders, index, now)
+  positions.filter_map(position => desk.skip(position)).min_by(skip => skip.extra_minutes)
 }
 
 // Nobody who takes a suggestion is then shown a stop over the limit on a route that it changed.
@@ -241,10 +252,22 @@ fn Desk.hub_calls(self, free: Cash) -> List<Suggestion> {
   options.filter(option => option.home_at < cutoff_time)
 }
 
-// Adds the deposits that the plans need, and works out what they'd gain and cost. It's none if
-// they'd break the limit even so, or make trouble for another rider.
+fn Desk.skip(self, position: Size) -> Suggestion? {
+  plans = without_stop(@riders, @index, position)
+  skip = try @compare(:skip_deposit(position), plans)
+  after = forecast_for(@riders, @index, @now, plans: plans)
+  if skip.extra_minutes < 0 and not after.has_new_trouble(@outlooks[@index]) { skip } else { none }
+}
+
+// Adds the deposits that the plans need, before they're compared.
 fn Desk.weigh(self, remedy: Remedy, proposed: [Plan]) -> Suggestion? {
   plans = proposed.map(it => Plan { ..it, route: with_deposits(@riders[it.rider], it.route) })
+  @compare(remedy, plans)
+}
+
+// Works out what the plans would gain and cost. It's none if they'd break the limit, or make
+// trouble for another rider.
+fn Desk.compare(self, remedy: Remedy, take plans: List<Plan>) -> Suggestion? {
   if not are_within_limits(@riders, plans) { return none }
 
   var suggestion = Suggestion { remedy, plans }

@@ -1,4 +1,4 @@
-// Finds where a route needs to call at a bank.
+// Finds where a route needs to call at a bank, and which of its deposits cost the most time.
 import ./city { detour }
 import ./limit { first_breach }
 import ./plan { inserted, leg }
@@ -28,4 +28,26 @@ fn with_deposit_before(rider: Rider, route: [Stop], breach: Size) -> List<Stop>?
   }
 
   options.min_by(((_, reach, minutes)) => (-reach, minutes))?.0
+}
+
+// The positions of the deposits that might be the best to skip. Any one of several in a row leaves
+// the same notes when it goes, so a later one counts only if it's further out of the way. That keeps
+// the search short on a route of any length.
+pub fn costliest_deposits(rider: Rider) -> List<Size> {
+  var positions = List<Size>(), furthest: Int? = none
+  for position, stop in rider.route {
+    :bank(bank) = stop else {
+      furthest = none
+      continue
+    }
+
+    (from, _) = leg(rider, rider.route, position)
+    (_, to) = leg(rider, rider.route, position + 1)
+    minutes = detour(from, bank, to)
+    if furthest is some(most) and minutes <= most { continue }
+    furthest = minutes
+    positions.push(position)
+  }
+
+  positions
 }

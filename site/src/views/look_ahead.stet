@@ -85,6 +85,7 @@ fn icon_for(remedy: Remedy) -> Drawing {
     :top_up(_) => icons.banknote
     :hub_call(_) => icons.vault
     :take_back(_) => icons.undo_2
+    :skip_deposit(_) => icons.skip_forward
   }
 }
 
