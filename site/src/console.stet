@@ -1,7 +1,7 @@
 // The console's state: the day being worked, its clock, and the rider in focus.
 import storage
 import widgets/toasts
-import ./rules/advice { advise }
+import ./rules/advice { advise, best_skip }
 import ./rules/alert { Alert, alert_between }
 import ./rules/day { Order, opening_time }
 import ./rules/forecast { forecast_for }
@@ -49,10 +49,27 @@ pub live suggestions = if @day.takes_new_routes() {
   []
 }
 
-// The position of the suggestion that's being pointed at, which the map then shows.
-var previewing: Size? = none
-live previewed = if @previewing is some(position) { @suggestions.get(position) } else { none }
+// Each rider's skip. On a route with a warning it follows the fixes, so it's offered only with
+// them.
+pub live skips = List.filled_by(@day.riders.size, index => {
+  is_open = index == @selected or @forecasts[index].trouble_count() == 0
+  if is_open { best_skip(@day.riders, index, @day.minute) } else { none }
+})
+
+// One of the selected rider's fixes, or any rider's skip.
+pub type Offer = fix(position: Size) | skip(rider: Size)
+
+// The suggestion that's being pointed at, which the map then shows.
+var previewing: Offer? = none
+
+live previewed = match @previewing {
+  some(:fix(position)) => @suggestions.get(position)
+  some(:skip(rider)) => @skips[rider]
+  none => none
+}
+
 pub live preview = @previewed?.plans else []
+pub live is_previewing_skip = @previewed?.remedy is some(:skip_deposit(_))
 
 // The pouches and the forecasts as they'd be if the suggestion in preview were taken.
 pub live shown_riders = @previewed?.equipped(@day.riders) else @day.riders
@@ -67,7 +84,12 @@ pub fn select(rider: Size) {
   @previewing = none
 }
 
-pub fn show_preview(position: Size?) { @previewing = position }
+pub fn show_preview(offer: Offer?) { @previewing = offer }
+
+// A suggestion that lapses under the pointer never hears the pointer leave.
+fn drop_lapsed_preview() {
+  if @preview.is_empty() { @previewing = none }
+}
 
 pub fn set_speed(chosen: Speed) { @speed = chosen }
 
@@ -82,6 +104,7 @@ pub fn toggle_clock() {
 fn follow_other_tab() {
   halt()
   @shift = Shift(@saved.value)
+  drop_lapsed_preview()
 }
 
 pub fn start_day(number: DayNumber, level: Level) {
@@ -109,6 +132,7 @@ pub fn change_float(rider: Size, swap: Swap) {
 pub fn undo() {
   @shift.undo()
   @saved.set(@logbook)
+  drop_lapsed_preview()
 }
 
 task run_clock {
@@ -133,9 +157,7 @@ fn tick() {
   @shift.tick()
   @saved.set(@logbook)
   if @day.is_over() { halt() }
-
-  // A suggestion that lapses under the pointer never hears the pointer leave.
-  if @preview.is_empty() { @previewing = none }
+  drop_lapsed_preview()
 
   // The clock stops for anything that needs the dispatcher, so that there's time to think.
   if alert_between(before, @day) is some(alert) {

@@ -31,8 +31,8 @@ fn with_deposit_before(rider: Rider, route: [Stop], breach: Size) -> List<Stop>?
 }
 
 // The positions of the deposits that might be the best to skip. Any one of several in a row leaves
-// the same notes when it goes, so a later one counts only if it's further out of the way. That keeps
-// the search short on a route of any length.
+// the same notes when it goes, so a later one counts only if it's further out of the way. That
+// keeps the search short on a route of any length.
 pub fn costliest_deposits(rider: Rider) -> List<Size> {
   var positions = List<Size>(), furthest: Int? = none
   for position, stop in rider.route {

@@ -20,6 +20,10 @@ h2 { order: -2 }
 .why { margin: 0 2px 2px; font-size: 0.88rem; line-height: 1.4 }
 .no-fix { font-style: italic }
 
+/* A skip stays under its rider, who comes first if they're stopped. */
+.skip { display: grid; margin-top: -3px; padding: 0 8px 3px }
+.skip.stopped { order: -1 }
+
 .fix {
   display: grid;
   grid-template-columns: auto minmax(0, 1fr);

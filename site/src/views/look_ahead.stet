@@ -1,9 +1,10 @@
-// The next trouble on each route, and what could be done about the selected rider's.
+// The next trouble on each route, what could be done about the selected rider's, and the deposits
+// that could be skipped.
 import icons { Drawing, Icon }
 import ../advice_wording {
   minutes_text, suggestion_text, suggestion_title, warning_text, warning_title,
 }
-import ../console
+import ../console { Offer }
 import ../rules/advice { Remedy, Suggestion }
 import ../rules/day { cutoff_time, minutes_for_transfer }
 import ../rules/forecast { Step }
@@ -30,6 +31,11 @@ pub view LookAhead() {
           <b>{rider.name}</b>
           if rider.route.is_empty() { " has no more stops" } else { " has a clear route" }
         </p>
+      }
+      if console.skips[index] is some(skip) {
+        <div class="skip rider-{index}" class.stopped={rider.is_stopped()}>
+          <Choice index={index} offer={:skip(index)} suggestion={skip}/>
+        </div>
       }
     }
   </section>
@@ -65,7 +71,7 @@ view Fixes(index: Size, rider: Rider, step: Step) {
       </button>
     }
     for position, suggestion in console.suggestions key position {
-      <Fix index={index} position={position} suggestion={suggestion}/>
+      <Choice index={index} offer={:fix(position)} suggestion={suggestion}/>
     }
     if console.suggestions.is_empty() and step.partner_stuck_in is none {
       <p class="why no-fix">
@@ -89,7 +95,7 @@ fn icon_for(remedy: Remedy) -> Drawing {
   }
 }
 
-view Fix(index: Size, position: Size, suggestion: Suggestion) {
+view Choice(index: Size, offer: Offer, suggestion: Suggestion) {
   live detail = suggestion_text(console.day.riders, suggestion)
 
   // By the second half of a double click, this button may be showing the next suggestion.
@@ -100,21 +106,23 @@ view Fix(index: Size, position: Size, suggestion: Suggestion) {
   <button
     class="plain fix"
     on.click={apply(event)}
-    on.pointerenter={console.show_preview(position)}
+    on.pointerenter={console.show_preview(offer)}
     on.pointerleave={console.show_preview(none)}
-    on.focus={console.show_preview(position)}
+    on.focus={console.show_preview(offer)}
     on.blur={console.show_preview(none)}
   >
     <Icon name={icon_for(suggestion.remedy)}/>
     <b>{suggestion_title(console.day.riders, index, suggestion)}</b>
     if not @detail.is_empty() { <span class="detail">{@detail}</span> }
     <span class="effects">
-      if suggestion.clears_route() {
-        <span class="badge success">"Clears the route"</span>
-      } else if suggestion.troubles_left > 0 {
-        <span class="badge warning">
-          "{suggestion.troubles_left.with_noun("problem", "problems")} left"
-        </span>
+      if offer is :fix(_) {
+        if suggestion.clears_route() {
+          <span class="badge success">"Clears the route"</span>
+        } else if suggestion.troubles_left > 0 {
+          <span class="badge warning">
+            "{suggestion.troubles_left.with_noun("problem", "problems")} left"
+          </span>
+        }
       }
       if suggestion.undelivered > 0 {
         <span class="badge danger">

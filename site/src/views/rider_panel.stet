@@ -20,11 +20,16 @@ pub view RiderPanel() {
   live index = console.selected
   live rider = console.day.riders[@index]
 
+  // The skip in preview may be another rider's, and leave this chart as it is.
+  live is_changed = console.shown_forecasts[@index] != console.forecasts[@index]
+
   <section class="rider-panel panel rider-{@index}" aria-label="{@rider.name}'s route and pouch">
     <header>
       <h2>{@rider.name}</h2>
-      if console.preview.is_empty() {
+      if not @is_changed {
         <p>"Carrying {naira(@rider.load.pouch.notes.total())}"</p>
+      } else if console.is_previewing_skip {
+        <p class="previewing">"The pouch with this skip"</p>
       } else {
         <p class="previewing">"The pouch with this fix"</p>
       }
