@@ -70,3 +70,9 @@ test "the help explains the safe" {
   )
   expect tab.has_text(css(".help"), "or takes some, in 4 minutes.")
 }
+
+test "the help explains skipping a deposit" {
+  tab = open_console()
+  tab.press("?")
+  expect tab.has_text(css(".help"), "Skip a deposit. A refusal or a payment by phone can make one")
+}

@@ -36,6 +36,10 @@ pub view Help(on.close) {
       <Tip icon={icons.landmark} title="Deposit.">
         "A rider banks the large notes and keeps up to {naira(kept_after_deposit)}. Banks give no change."
       </Tip>
+      <Tip icon={icons.skip_forward} title="Skip a deposit.">
+        "A refusal or a payment by phone can make one needless. The look-ahead offers to skip it if "
+        "that saves time, keeps to the limit and brings no new warning. It stays until you click."
+      </Tip>
       <Tip icon={icons.star} title="Earn three stars.">
         "{Goal.all.map(goal => goal.title).join(". ")}. Anyone still out at {clock(cutoff_time)} is called in."
       </Tip>
