@@ -121,6 +121,13 @@ view PastDoor(parcel: Parcel) {
   </g>
 }
 
+// Every rider may have a call. Their pins gather under the hub's sign, and take the nearest spots.
+fn call_spot(index: Size) -> Str {
+  earlier = console.shown_forecasts[..index]
+  taken = earlier.count(forecast => forecast.steps.any(step => step.stop is :hub_call(_)))
+  ["-25 15", "-66 15", "16 15", "-45 41"][taken]
+}
+
 // A door's pin is on its junction. Any other stop's is beside it, as a door may be there too.
 view Pin(index: Size, step: Step, number: Int) {
   <g
@@ -146,11 +153,7 @@ view Pin(index: Size, step: Step, number: Int) {
         <Icon name={icons.handshake} x="-47" y="-8" width="16" height="16"/>
         <text x="-24" y="5">"{number}"</text>
       </g>
-      // Every rider may have a call, so their pins make two rows below the hub's name.
-      :hub_call(_) => <g
-        class="hub-call"
-        transform="translate({42 * (index % 2) - 56} {37 + 26 * (index / 2)})"
-      >
+      :hub_call(_) => <g class="hub-call" transform="translate({call_spot(index)})">
         <rect width="38" height="24" rx="12"/>
         <Icon name={icons.vault} x="5" y="4" width="16" height="16"/>
         <text x="28" y="17">"{number}"</text>

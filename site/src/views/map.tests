@@ -1,5 +1,10 @@
-import test_tabs { css }
-import ../steps { open_console, run_for, run_until_halt }
+import test_tabs { BrowserTab, css }
+import ../rules/cash { Cash }
+import ../rules/city { Place }
+import ../rules/plan { Plan }
+import ../rules/safe { Swap }
+import ../rules/shift { Given }
+import ../steps { open_at, open_console, run_for, run_until_halt }
 
 with test_tabs
 
@@ -32,5 +37,45 @@ test "the hub's sign is drawn over everything, and the waiting riders' bikes are
   for rider in 0..4 {
     bike = tab.bounding_box(css(".marker.rider-{rider} svg"))
     expect bike.y + bike.height <= sign.y
+  }
+}
+
+fn overlap(tab: BrowserTab, one: Str, other: Str) -> Bool {
+  (a, b) = (tab.bounding_box(one), tab.bounding_box(other))
+  a.x < b.x + b.width and b.x < a.x + a.width and a.y < b.y + b.height and b.y < a.y + a.height
+}
+
+test "riders who wait at the hub don't cover the names around it" {
+  tab = open_console()
+  for name in ["Shomolu", "Mushin", "Bariga"] {
+    for rider in 0..4 {
+      expect not overlap(tab, css(".marker.rider-{rider}"), css(".name", text: name))
+    }
+  }
+}
+
+// The middle of something on the map, in the map's own units. The hub's sign is 38 of them wide.
+fn middle_of(tab: BrowserTab, target: Str) -> (F64, F64) {
+  (box, sign) = (tab.bounding_box(target), tab.bounding_box(css(".hub")))
+  scale = sign.width / 38.0
+  (
+    F64(city.hub.x) + (box.x + box.width / 2.0 - sign.x - sign.width / 2.0) / scale,
+    F64(city.hub.y) + (box.y + box.height / 2.0 - sign.y - sign.height / 2.0) / scale,
+  )
+}
+
+test "each call's pin is nearer to the hub than to any other place, and hides no other" {
+  callers: List<Size> = each([3], [1, 3], [0, 1, 2, 3])
+  call = Swap { gets: Cash { n50: 1 } }
+  plans = callers.map(rider => Plan { rider, route: [:hub_call(call)] })
+  tab = open_at(9 * 60, orders: [Given { minute: 9 * 60, order: :replan(plans) }])
+  for rider in callers {
+    pin = css(".rider-{rider} .hub-call > rect")
+    (x, y) = middle_of(tab, pin)
+    expect Place.all.min_by(it => (F64(it.x) - x).hypot(F64(it.y) - y)) == city.hub
+    expect not overlap(tab, pin, css(".hub")) and not overlap(tab, pin, css(".name", text: "Yaba"))
+    for other in callers {
+      expect other == rider or not overlap(tab, pin, css(".rider-{other} .hub-call > rect"))
+    }
   }
 }

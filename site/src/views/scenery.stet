@@ -37,12 +37,20 @@ pub view Scenery() {
   for i, street in city.streets key i { <polyline class="road" points={line_through(street)}/> }
 }
 
+// A name goes under its junction, unless the calls' pins or the riders at the hub would cover it.
+table name_offset(place: Place) -> (Int, Int) {
+  :yaba    => (66, 5)
+  :shomolu => (8, -19)
+  else     => (0, 29)
+}
+
 pub view Landmarks() {
   for place in Place.all {
     if place == :third_mainland { continue }
+    (x, y) = name_offset(place)
     <g transform="translate({place.x} {place.y})">
       <circle class="junction" r="4"/>
-      <text class="name" y="29">{place.title}</text>
+      <text class="name" x="{x}" y="{y}">{place.title}</text>
       if city.banks.has(place) {
         <g transform="translate({if place == city.hub { 34 } else { 28 }} 0)"><Bank/></g>
       }
