@@ -4,7 +4,7 @@ import widgets/toasts
 import ./rules/advice { advise, best_skip }
 import ./rules/alert { Alert, alert_between }
 import ./rules/day { Order, opening_time }
-import ./rules/forecast { forecast_for }
+import ./rules/forecast { forecasts_for }
 import ./rules/morning { DayNumber, Level }
 import ./rules/plan { Plan }
 import ./rules/route { Stop }
@@ -29,8 +29,7 @@ pub live logbook = @shift.logbook
 pub live is_untouched = @day.minute == opening_time and @logbook.orders.is_empty()
 pub live can_undo = @shift.can_undo()
 
-pub live forecasts =
-  List.filled_by(@day.riders.size, index => forecast_for(@day.riders, index, @day.minute))
+pub live forecasts = forecasts_for(@day.riders, @day.minute)
 
 pub var is_running = false
 
@@ -74,10 +73,7 @@ pub live is_previewing_skip = @previewed?.remedy is some(:skip_deposit(_))
 // The pouches and the forecasts as they'd be if the suggestion in preview were taken.
 pub live shown_riders = @previewed?.equipped(@day.riders) else @day.riders
 
-pub live shown_forecasts = List.filled_by(
-  @day.riders.size,
-  index => forecast_for(@shown_riders, index, @day.minute, plans: @preview),
-)
+pub live shown_forecasts = forecasts_for(@shown_riders, @day.minute, plans: @preview)
 
 pub fn select(rider: Size) {
   @selected = rider

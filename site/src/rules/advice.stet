@@ -4,7 +4,7 @@ import ./cash { Cash }
 import ./day { Order, cutoff_time, opening_time }
 import ./deposits { costliest_deposits, with_deposits }
 import ./draws
-import ./forecast { Forecast, forecast_for }
+import ./forecast { Forecast, forecast_for, forecasts_for }
 import ./limit { first_breach, is_within_limit }
 import ./meetings
 import ./plan { Plan, inserted, moved, with_float, without_stop }
@@ -105,10 +105,53 @@ pub fn advise(riders: [Rider], index: Size, now: Int, free: Cash = Cash {}) -> L
 // Of the deposits that the rider can do without, the one that saves the most minutes, and of equals
 // the first on the route. It isn't a fix, so it's no part of `advise`.
 pub fn best_skip(riders: [Rider], index: Size, now: Int) -> Suggestion? {
+  // Like any suggested route, what's left never plans to exceed the limit.
+  claim if result is some(skip) {
+    drops_one_deposit(riders, index, skip)
+      and is_within_limit(riders[index].load, skip.plans[0].route)
+  }
+
+  claim if result is some(skip)
+      and forecasts_for(riders, now) returns before
+      and forecasts_for(riders, now, plans: skip.plans) returns after {
+    only_saves_time(before, after, skip)
+  }
+
   positions = costliest_deposits(riders[index])
   if positions.is_empty() { return none }
   desk = Desk(riders, index, now)
-  positions.filter_map(position => desk.skip(position)).min_by(skip => skip.extra_minutes)
+  var skips = List<Suggestion>()
+  for position in positions { skips.push(desk.skip(position) else continue) }
+
+  skips.min_by(skip => skip.extra_minutes)
+}
+
+// The skip's only plan is the rider's own route, less the deposit that it names.
+spec fn drops_one_deposit(riders: [Rider], index: Size, skip: Suggestion) -> Bool {
+  skip.remedy is :skip_deposit(position)
+    and riders[index].route.get(position) is some(:bank(_))
+    and skip.order() == :replan(skip.plans)
+    and skip.plans.size == 1
+    and skip.plans[0].rider == index
+    and skip.plans[0].route == riders[index].route.without(position)
+}
+
+// The riders are home sooner in total, by just the minutes that it says, and none has a new
+// warning.
+spec fn only_saves_time(before: [Forecast], after: [Forecast], skip: Suggestion) -> Bool {
+  skip.extra_minutes < 0
+    and skip.extra_minutes == after.sum(it => it.home_at) - before.sum(it => it.home_at)
+    and after.size == before.size
+    and every each in 0..before.size { warns_no_more(before[each], after[each]) }
+}
+
+spec fn warns_no_more(before: Forecast, after: Forecast) -> Bool {
+  every step in after.steps {
+    (step.outlook is :fine(_)
+        or any was in before.steps { was.stop == step.stop and was.outlook is not :fine(_) })
+      and (step.partner_stuck_in is none
+        or any was in before.steps { was.partner_stuck_in is not none })
+  }
 }
 
 // Nobody who takes a suggestion is then shown a stop over the limit on a route that it changed.
@@ -137,8 +180,7 @@ fn are_within_limits(riders: [Rider], plans: [Plan]) -> Bool {
 type Desk { riders: [Rider], index: Size, now: Int, outlooks: List<Forecast> }
 
 fn Desk.new(riders: [Rider], index: Size, now: Int) -> Desk {
-  outlooks = List.filled_by(riders.size, each => forecast_for(riders, each, now))
-  Desk { riders, index, now, outlooks }
+  Desk { riders, index, now, outlooks: forecasts_for(riders, now) }
 }
 
 fn Desk.suggestions(self, free: Cash) -> List<Suggestion> {
@@ -253,6 +295,19 @@ fn Desk.hub_calls(self, free: Cash) -> List<Suggestion> {
 }
 
 fn Desk.skip(self, position: Size) -> Suggestion? {
+  proved require @riders[@index].route.get(position) is some(:bank(_))
+  claim if result is some(skip) {
+    drops_one_deposit(@riders, @index, skip)
+      and is_within_limit(@riders[@index].load, skip.plans[0].route)
+  }
+
+  claim if result is some(skip)
+      and forecasts_for(@riders, @now) returns before
+      and identical(before, @outlooks)
+      and forecasts_for(@riders, @now, plans: skip.plans) returns after {
+    only_saves_time(before, after, skip)
+  }
+
   plans = without_stop(@riders, @index, position)
   skip = try @compare(:skip_deposit(position), plans)
   after = forecast_for(@riders, @index, @now, plans: plans)
@@ -268,10 +323,35 @@ fn Desk.weigh(self, remedy: Remedy, proposed: [Plan]) -> Suggestion? {
 // Works out what the plans would gain and cost. It's none if they'd break the limit, or make
 // trouble for another rider.
 fn Desk.compare(self, remedy: Remedy, take plans: List<Plan>) -> Suggestion? {
+  claim if result is some(suggestion) {
+    identical(suggestion.remedy, remedy)
+      and identical(suggestion.plans, plans)
+      and every plan in plans { is_within_limit(@riders[plan.rider].load, plan.route) }
+  }
+
+  // The outlooks are those of these very riders, except while a top-up is weighed.
+  claim if result is some(suggestion)
+      and forecasts_for(@riders, @now) returns before
+      and identical(before, @outlooks)
+      and forecasts_for(@riders, @now, plans: plans) returns after {
+    suggestion.extra_minutes == after.sum(it => it.home_at) - before.sum(it => it.home_at)
+      and every each in 0..before.size {
+        each == @index or warns_no_more(before[each], after[each])
+      }
+  }
+
   if not are_within_limits(@riders, plans) { return none }
 
   var suggestion = Suggestion { remedy, plans }
   for each, before in @outlooks {
+    invariant if forecasts_for(@riders, @now) returns seen
+        and identical(seen, @outlooks)
+        and forecasts_for(@riders, @now, plans: plans) returns planned {
+      suggestion.extra_minutes
+          == planned[..each].sum(it => it.home_at) - seen[..each].sum(it => it.home_at)
+        and every done in 0..each { done == @index or warns_no_more(seen[done], planned[done]) }
+    }
+
     if not plans.any(plan => plan.rider == each) and @riders[each].meeting() is none { continue }
     after = forecast_for(@riders, each, @now, plans: plans)
     if each == @index {

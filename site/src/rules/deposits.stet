@@ -34,6 +34,8 @@ fn with_deposit_before(rider: Rider, route: [Stop], breach: Size) -> List<Stop>?
 // the same notes when it goes, so a later one counts only if it's further out of the way. That
 // keeps the search short on a route of any length.
 pub fn costliest_deposits(rider: Rider) -> List<Size> {
+  claim every position in result { rider.route.get(position) is some(:bank(_)) }
+
   var positions = List<Size>(), furthest: Int? = none
   for position, stop in rider.route {
     :bank(bank) = stop else {

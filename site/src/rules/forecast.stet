@@ -86,6 +86,10 @@ pub fn forecast_for(riders: [Rider], index: Size, now: Int, plans: [Plan] = []) 
   walk(riders[index], route, now, partner)
 }
 
+pub fn forecasts_for(riders: [Rider], now: Int, plans: [Plan] = []) -> List<Forecast> {
+  List.filled_by(riders.size, index => forecast_for(riders, index, now, plans: plans))
+}
+
 // There's a step for each stop, and each step starts with the notes that the last one left.
 pub spec fn is_forecast_of(load: Load, route: [Stop], steps: [Step]) -> Bool {
   steps.size == route.size and every i in 0..steps.size {
