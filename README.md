@@ -12,6 +12,16 @@ only been tried in Chromium.
     stet prove
     stet release        # writes the site to site/dist
 
+## Questions for the owner
+
+- **Should a skip be offered on a route that would plan to exceed the limit?** It isn't, even if it
+  would bring no new warning, because a suggested route never plans to exceed the limit. So a rider
+  with a "Too much cash" warning gets no skip until that's mended. Nor does one whose deposit makes
+  room for a payment that there's no change for yet.
+- **Should a skip's minutes allow for the 17:00 call-in?** They're the look-ahead's, as for other
+  suggestions, and its times assume that every stop is made. A rider who's called in, or stays
+  stopped at a door, may be home no sooner.
+
 ## Using it
 
 1. **Read the look-ahead.** It names the next door on each route where the change or the limit will
@@ -97,6 +107,10 @@ one ends.
 - **The look-ahead is right about each door and each call at the hub,** given what customers have
   said and the notes that the stops before it would leave. Its times, and whether a partner will get
   to a meeting and can do their side of it, are only tested.
+- **A skip takes just the deposit that it names off one route, and saves the minutes that it says.**
+  Those are more than none, and are the riders' total by the look-ahead's times. It puts no warning
+  on a stop that had none, and leaves nobody newly waiting. That a skip is found whenever there is
+  one, and is the best, is only tested.
 
 The proofs stop at the values in site/src/rules. That the page shows those values, and sends the
 order that was clicked, is only tested.
@@ -104,11 +118,11 @@ order that was clicked, is only tested.
 ### Checked on every call
 
 - **A suggested route never plans to exceed the carrying limit.** The search isn't proved, but it's
-  proved that only routes that pass the check are offered, and that the check is right. It assumes
-  the worst: everyone who said cash pays cash, a top-up is carried from the start, and a meeting or
-  a call never lightens the pouch. It's also proved that the look-ahead shows no door over the limit
-  on a route that a suggestion gives. A customer who said "phone" and then pays cash can still stop
-  a rider.
+  proved that only routes that pass the check are offered, as fixes or as skips, and that the check
+  is right. It assumes the worst: everyone who said cash pays cash, a top-up is carried from the
+  start, and a meeting or a call never lightens the pouch. It's also proved that the look-ahead
+  shows no door over the limit on a route that passes. A customer who said "phone" and then pays
+  cash can still stop a rider.
 - **A day starts in order,** with empty books, floats within the limit, every parcel aboard, a
   customer for each, and routes that make sense. The proofs above start from there.
 
@@ -124,6 +138,9 @@ order that was clicked, is only tested.
   fix, or a better one.
 - A suggested top-up or call uses only free notes, and is as good as the best that a slow model
   finds by trying every bundle in every place.
+- A rider's skip is the one that a slow model finds by taking off each deposit in turn. With honest
+  customers it loses no delivery, and if everyone would be home before 17:00, its minutes are really
+  saved.
 - A stopped rider's customer can be asked for a transfer, and a pouch can be counted at the close.
 - Saving, resuming, undoing, and two tabs on one day. A saved day is replayed from its number and
   orders, so two tests pin how some days turn out.
@@ -152,6 +169,8 @@ The brief left these open.
   offered.
 - Of the calls that mend equally many problems, one that frees a stopped rider comes before a
   quicker one. A call that would bring them back to the same trouble is ranked last.
+- A skip's warning counts as new if it's on a stop that had none, or is a new wait for a partner,
+  just as for pausing the clock. A skip never says that it clears the route.
 - The star for at most one stoppage also needs at least half of the wanted parcels delivered.
 - The map is a sketch, and there's no traffic.
 
