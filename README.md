@@ -76,22 +76,28 @@ When a customer refuses or pays by phone, a planned deposit often loses its poin
 
 ### Proved
 
-These hold for all inputs, for calls that return. It isn't proved that no call panics, or that each
-one ends.
+These hold for all inputs. Some things that they all rest on are only tested:
+
+- that the program never crashes or hangs;
+- that a rider gets to each stop and makes it, since the proofs say what happens when they do;
+- that Undo and a reload, which replay the day, bring back the same books;
+- that the page shows what the rules worked out, and sends the order that was clicked.
+
+The rules are these.
 
 - **Change comes only from notes in the pouch, and is found whenever an exact combination exists.**
   A rider is stopped at a door just when there's no such combination, or the price would break the
-  limit. Change prefers large notes.
+  limit.
 - **Opening cash plus collections, less deposits and adjusted for exchanges, equals closing cash.**
-  That holds for each pouch and the safe at every moment. Each kind of note is accounted for too,
-  and each sum of money or count of parcels in a rider's statement is the one that the pouch or the
-  parcels give. So are the safe's opening cash, exchanges and closing cash. Once the clock has
-  moved, nothing rewrites a book's past or its opening cash.
+  That holds for each pouch and the safe at every moment, and each kind of note is accounted for.
+  The figures on a rider's receipt match their pouch and parcels, and the safe's match the safe.
+  Once the clock has moved, no order or stop rewrites a book's past or its opening cash.
 - **Exchanges cancel across the riders and the safe, note by note.** When two riders meet, the
-  agreed notes move both ways if both can do their side, and otherwise none move. At a call, they
-  move, with one line in the pouch book, just when the rider has theirs and room for the rest.
+  agreed notes move both ways if both can do their side, and otherwise none move. At a call at the
+  hub, notes move just when the rider has those to hand in and room for those to take. That makes
+  one line in the pouch book.
 - **The safe never gives or promises a note that it doesn't have.** It holds all that the calls on
-  the routes will take, without counting on any that are to be handed in. The rest are free.
+  the routes will take, without counting on any that are to be handed in. Its other notes are free.
 - **A float changes only at 09:00, while the day is open,** and by just the notes that the safe
   gives and takes. Any notes can move that are in the pouch or free in the safe, if the pouch has
   room.
@@ -104,31 +110,34 @@ one ends.
   there's no bank, two meetings, two calls, or a call with no notes. Both sides of a meeting agree
   on who, where and which notes. New routes that keep those rules are always taken if the safe has
   their notes, until 17:00 or until everyone is home. From 17:00 nobody has a stop left.
-- **The look-ahead is right about each door and each call at the hub,** given what customers have
-  said and the notes that the stops before it would leave. Its times, and whether a partner will get
-  to a meeting and can do their side of it, are only tested.
-- **A skip takes just the deposit that it names off one route, and saves the minutes that it says.**
-  Those are more than none, and are the riders' total by the look-ahead's times. It puts no warning
-  on a stop that had none, and leaves nobody newly waiting. That a skip is found whenever there is
-  one, and is the best, is only tested.
-
-The proofs stop at the values in site/src/rules. That the page shows those values, and sends the
-order that was clicked, is only tested.
+- **The look-ahead warns of a door or a call at the hub just when it would fail with the notes that
+  the look-ahead expects in the pouch.** It goes by what customers have said, and counts no money
+  from a door that it warns of. That it picks the same change as the rider will, and so expects the
+  right notes further on, is only tested. So are its times, and its warnings about meetings.
+- **A skip takes just the deposit that it names off one route.**
 
 ### Checked on every call
 
-- **A suggested route never plans to exceed the carrying limit.** The search isn't proved, but it's
-  proved that only routes that pass the check are offered, as fixes or as skips, and that the check
-  is right. It assumes the worst: everyone who said cash pays cash, a top-up is carried from the
-  start, and a meeting or a call never lightens the pouch. It's also proved that the look-ahead
-  shows no door over the limit on a route that passes. A customer who said "phone" and then pays
-  cash can still stop a rider.
-- **A day starts in order,** with empty books, floats within the limit, every parcel aboard, a
-  customer for each, and routes that make sense. The proofs above start from there.
+The search for suggestions isn't proved, and can miss one. It's proved that whatever it offers has
+passed these checks.
+
+- **A suggested route never plans to exceed the carrying limit.** That covers fixes and skips, and
+  the look-ahead then shows no door over the limit on that route. The check assumes the worst:
+  everyone who said cash pays cash, a top-up is carried from the start, a deposit leaves a full
+  ₦3,000, and a meeting or a call never lightens the pouch. So it turns down some routes that would
+  keep to the limit, which is an open bug for skips (see REVIEWS.md). A customer who said "phone"
+  and then pays cash can still stop a rider.
+- **A skip brings no new warning, and saves the minutes that it says, as the look-ahead sees it.**
+  The minutes are the total for all the riders, and assume that every stop is made. A rider who
+  stays stopped, or is called in at 17:00, may be home no sooner.
+
+Each day is also checked as it starts, for empty books, floats within the limit, every parcel
+aboard, a customer for each, and routes that make sense. The proofs above start from there.
 
 ### Only tested
 
 - Riders take the quickest roads, stops take the time that they should, and every day ends.
+- The change given at a door prefers large notes.
 - With honest customers, the day goes as forecast up to the first trouble, to the minute and the
   note. That's tried in mid-route, and through deposits, meetings and calls.
 - Suggestions are found, can be followed, cost what they say, and drop no parcel without saying so.
@@ -138,9 +147,9 @@ order that was clicked, is only tested.
   fix, or a better one.
 - A suggested top-up or call uses only free notes, and is as good as the best that a slow model
   finds by trying every bundle in every place.
-- A rider's skip is the one that a slow model finds by taking off each deposit in turn. With honest
-  customers it loses no delivery, and if everyone would be home before 17:00, its minutes are really
-  saved.
+- A rider's skip is the best of those that pass the checks above, as a slow model finds by taking
+  off each deposit in turn. With honest customers it loses no delivery, and if everyone would be
+  home before 17:00, its minutes are really saved.
 - A stopped rider's customer can be asked for a transfer, and a pouch can be counted at the close.
 - Saving, resuming, undoing, and two tabs on one day. A saved day is replayed from its number and
   orders, so two tests pin how some days turn out.
