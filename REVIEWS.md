@@ -64,3 +64,64 @@ The first three are gaps that README.md names.
 - **"Call everyone in" can hit a day that it wasn't opened on.** Leave its question open in one tab.
   In another, start a new day and run it for 20 minutes. Confirming in the first tab then empties
   the new day's routes and starts the clock, so Undo is gone at once.
+
+## 2027-01-09, at 3360b62
+
+This second review looked where the first didn't: mostly at the built page in Chromium, with real
+timing. It found one lost order and two small flaws, and nothing wrong with the money. The two bugs
+above are still open, as no code has changed.
+
+### What was tried
+
+- **The page.** Two windows at once, a frozen tab, and coming Back to a page that another tab had
+  overtaken. Double clicks, a held key, dragging in a scrolled panel, and moving a stop by touch.
+  Odd day numbers, a route of 22 stops, dark mode, touch screens from 320 px, and searching and
+  sorting the closing table.
+- **The page against the rules.** For 120 days with orders by hand, the page's receipts matched the
+  books that the rules gave outside a browser.
+- **The rules.** All 29,997 days start. Over 4,500 days of suggestions and transfers, no suggestion
+  was refused, and taking them never went in a circle. Over 3,000 days with orders by hand, every
+  stoppage paused the clock, and every pause had a cause. On a clear route, the time home moved only
+  for a surprise, a stoppage, an order or the call-in.
+- **Speed.** With every small note in the safe, a rider's suggestions took 154 ms at worst, over 40
+  month ends.
+
+### Bugs
+
+**1. An order given in a second window can vanish while the first one runs the clock.**
+
+- **Input.** Open day 269, Market day, in two windows that are both in view. In the first, choose 8×
+  and send the riders out. Within a second, in the other, remove "Chinedu, Ilupeju" from Tunde's
+  route. It depends on timing, so repeat it.
+- **Right answer.** The stop stays off the route and the clock pauses, or else the dispatcher is
+  told that the order wasn't taken. README.md says that the day is shared by the tabs, and a test is
+  named "an order from another tab pauses the clock, and isn't overwritten".
+- **What it did.** The second window showed the parcel as taken off. A moment later the stop was
+  back in both windows, the saved day had no order, and the clock ran on. There was no message.
+- **How often.** In at least 5 of 100 tries at 8×, and in none of 60 at 1×.
+
+**2. Searching "Every parcel" misses what the table shows.**
+
+- **Input.** On day 269, Market day, move Pastor Eze to the end of Musa's route, and run the day
+  out. Search the closing table for `late`, and then for `₦5,700`.
+- **Right answer.** Pastor Eze's row, which reads "11:37, late", and then Ifeoma's, which reads
+  "₦5,700".
+- **What it did.** It found nothing for either, so a dispatcher could conclude that nothing was
+  late. `5,700` does find Ifeoma.
+
+**3. On a small phone, the label of "Send riders out" spills out of its button.**
+
+- **Input.** Open the page at 09:00 on a touch screen that's 360 px wide.
+- **Right answer.** The whole label can be read. The tests count 360 px as a width that fits.
+- **What it did.** It reads "Send riders ou". At 320 px it reads "Send riders", and the icon is over
+  the clock's last digit. The button still works, and the label fits at 390 px.
+
+### For the owner to decide
+
+- **The first fix under a warning may not mend that warning, and can use up the way to mend it.** On
+  day 2831, Market day, take Amaka's deposit and Efe's top-up, and run to 09:29. Under "No change in
+  Ikoyi", the first fix is "Call at the hub before Ngozi", with "1 problem left". It mends Obalende,
+  and nothing says that the problem left is Ikoyi itself. Once it's taken, Efe is told "No fix has
+  been found". Taking the second fix, the meeting, mends Ikoyi, and a call then clears the route.
+  This follows the ranking that you settled. With the first fix always taken, a call left its own
+  warning 46 times in 9,000 days, and 5 of those lost a fix that had been on offer.
