@@ -1,5 +1,5 @@
-import test_tabs { css, wait }
-import ./steps { open_console, run_for, run_until_halt, stops }
+import test_tabs { BrowserTab, css, open_tab, wait }
+import ./steps { open_console, run_for, run_until_halt, start_day, stops }
 
 with test_tabs
 
@@ -45,6 +45,39 @@ test "calling everyone in ends the day, with a handover on both riders' receipts
   for name in ["Tunde", "Amaka", "Musa", "Efe"] { tab.click("Count {name}'s pouch") }
   expect tab.texts(css(".goals li:not(.met) small"))
     == ["0 of 28 delivered", "0 of 28 on time", "0 stoppages, under half delivered"]
+}
+
+fn ask_to_call_in(tab: BrowserTab) {
+  tab.click("More")
+  tab.click("Call everyone in…")
+  expect tab.is_visible("Call them in")
+}
+
+test "the question goes, with nobody called in, when another tab starts a day" {
+  (number, has_order) = each((12, false), (269, true))
+  first = open_console(day: 269)
+  if has_order { first.click("Remove Chinedu, Ilupeju") }
+  ask_to_call_in(first)
+  start_day(open_tab("/"), number)
+  expect not first.is_visible("Call them in")
+  wait(5s)
+  expect first.is_visible("Day {number} · Market day")
+  expect first.texts(css("time")) == ["09:00"] and first.is_visible("Send riders out")
+  for _ in 0..4 {
+    expect stops(first).size == 7
+    first.press("n")
+  }
+}
+
+test "the question goes when another tab only removes a stop, and can be asked again" {
+  first = open_console(day: 269)
+  ask_to_call_in(first)
+  open_tab("/").click("Remove Chinedu, Ilupeju")
+  expect not first.is_visible("Call them in") and stops(first).size == 6
+
+  ask_to_call_in(first)
+  first.click("Call them in")
+  expect first.texts(css(".closing h2")) == ["Everyone was back by 09:00"]
 }
 
 test "the keys do what the help says, and the clock waits while it's open" {

@@ -22,6 +22,14 @@ fn open_saved(logbook: Str) -> BrowserTab {
   tab
 }
 
+// The new day is of the same kind as the one that it replaces.
+pub fn start_day(tab: BrowserTab, number: Int) {
+  tab.click("More")
+  tab.click("Start a new day…")
+  tab.type(css("input[inputmode]"), "{number}")
+  tab.click("Start")
+}
+
 pub fn pick_rider(tab: BrowserTab, name: Str) { tab.click(css(".rider-name", text: name)) }
 
 pub fn stops(tab: BrowserTab) -> List<Text> { tab.texts(css(".stop b")) }
