@@ -1,0 +1,72 @@
+// How tabs share one day.
+import test_tabs { BrowserTab, css, open_tab, wait }
+import ./steps { open_console, run_for, start_day }
+
+with test_tabs
+
+fn save_of(tab: BrowserTab) -> Text? { tab.stored(:local, "logbook") }
+
+// Each order that takes more than one step, so that the day can change while it's being given.
+type Draft = call_in | meeting | hub_call | deposit | move
+
+// Takes all but the last step, and returns what the last one presses.
+fn begin(tab: BrowserTab, draft: Draft) -> Text {
+  match draft {
+    :call_in => {
+      tab.click("More")
+      tab.click("Call everyone in…")
+      "Call them in"
+    }
+    :meeting => {
+      tab.click("Arrange a meeting")
+      tab.click("One more ₦100 from Tunde")
+      "Arrange it"
+    }
+    :hub_call => {
+      tab.click("Add a call at the hub")
+      tab.click("One more ₦100 from The safe")
+      "Arrange it"
+    }
+    :deposit => {
+      tab.click("Add a deposit")
+      "Bank in Ikeja"
+    }
+    :move => {
+      tab.press_in("Move Kelechi, Egbeda", "space")
+      tab.press("down")
+      css(".stops :focus")
+    }
+  }
+}
+
+fn finish_if_shown(tab: BrowserTab, last_step: Str) {
+  if tab.is_visible(last_step) { tab.press_in(last_step, "space") }
+  wait(1s)
+}
+
+test "an order that takes several steps is taken, if no other tab changes the day" {
+  set_time_limit(120s)
+  tab = open_console(day: 269)
+  before = save_of(tab)
+  finish_if_shown(tab, begin(tab, each(Draft.all)))
+  expect save_of(tab) != before
+}
+
+// The other tab is in a browser of its own, so that the test can choose whether this one hears of
+// its save. A tab that's frozen doesn't.
+test "an order that was begun on one day never acts on the day that replaces it" {
+  set_time_limit(120s)
+  (number, minutes, is_heard) = each((12, 0, true), (12, 5, false), (269, 0, true), (269, 1, true))
+  other = open_tab("/", browser: "other")
+  other.set_frame_rate(4)
+  start_day(other, number)
+  if minutes > 0 { run_for(other, minutes) }
+
+  tab = open_console(day: 269)
+  run_for(tab, 3)
+  last_step = begin(tab, each(Draft.all))
+  tab.store(:local, "logbook", save_of(other), is_heard: is_heard)
+  finish_if_shown(tab, last_step)
+  expect save_of(tab) == save_of(other)
+  expect tab.texts(css(".top-bar hgroup, time")) == other.texts(css(".top-bar hgroup, time"))
+}
