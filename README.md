@@ -38,6 +38,13 @@ only been tried in Chromium.
 The day is saved in the browser, and shared by its tabs. A day's number and kind decide all of its
 customers, so you can try one again, or set it for a friend.
 
+## Several tabs
+
+- **An order acts only on the day that it was given for.** The question "Call everyone in?" closes,
+  with nothing done, as soon as another tab changes the day in any way. A form, the menu of banks or
+  a stop that's being moved follows another tab's orders, but goes when that tab starts a day, even
+  the same one again. Undoing a morning's only order counts as starting again.
+
 ## The safe
 
 The hub's safe starts each day with 2×₦500, 4×₦200, 4×₦100 and 4×₦50, and has no limit. The console

@@ -41,7 +41,14 @@ pub action call_everyone_in() {
   console.pause()
   detail = "They'll ride back to the hub with any parcels that they haven't delivered."
   if await dialog.confirm("Call everyone in?", detail: detail, accept: "Call them in") {
-    console.replan(List.filled_by(console.day.riders.size, rider => Plan { rider, route: [] }))
-    console.toggle_clock()
+    plans = List.filled_by(console.day.riders.size, rider => Plan { rider, route: [] })
+    if console.replan(plans) { console.toggle_clock() }
   }
+}
+
+// The question is about the day as it stood when it was asked.
+task withdraw_question {
+  restart on console.outside_changes
+
+  call_everyone_in.stop()
 }

@@ -3,12 +3,13 @@ import storage
 import widgets/toasts
 import ./rules/advice { advise, best_skip }
 import ./rules/alert { Alert, alert_between }
-import ./rules/day { Order, opening_time }
+import ./rules/day { Order }
 import ./rules/forecast { forecasts_for }
 import ./rules/morning { DayNumber, Level }
 import ./rules/plan { Plan }
 import ./rules/route { Stop }
 import ./rules/safe { Swap }
+import ./rules/sharing { is_new_day }
 import ./rules/shift { Logbook, Shift }
 
 // This day opens with a top-up, a reorder, a meeting and a deposit all on offer.
@@ -23,10 +24,15 @@ pub table Speed | title: Str | minutes_a_second: F64 {
 live saved = storage.slot("logbook", first_day, on.outside_change: follow_other_tab())
 var shift = Shift(@saved.value)
 
+// How often another tab has changed the day, and how often that was to start a new one. An order
+// that's half given watches these, so that it doesn't outlast the day that it's for.
+pub var outside_changes = 0
+pub var outside_starts = 0
+
 pub live day = @shift.day
 pub live logbook = @shift.logbook
 
-pub live is_untouched = @day.minute == opening_time and @logbook.orders.is_empty()
+pub live is_untouched = @logbook.is_untouched()
 pub live can_undo = @shift.can_undo()
 
 pub live forecasts = forecasts_for(@day.riders, @day.minute)
@@ -98,9 +104,22 @@ pub fn toggle_clock() {
 
 // There's one day for all of a browser's tabs, so that a forgotten tab can't overwrite it.
 fn follow_other_tab() {
+  @outside_changes += 1
+  if is_new_day(@logbook, @saved.value) { @outside_starts += 1 }
   halt()
   @shift = Shift(@saved.value)
   drop_lapsed_preview()
+}
+
+// Follows any save of another tab's that this one has yet to hear of, and says if there was one.
+fn catch_up() -> Bool {
+  known = @outside_changes
+  @saved.read_again()
+  @outside_changes != known
+}
+
+fn say_not_taken() {
+  toasts.show("Another window changed the day, so your order wasn't taken.", kind: :warning)
 }
 
 pub fn start_day(number: DayNumber, level: Level) {
@@ -110,14 +129,25 @@ pub fn start_day(number: DayNumber, level: Level) {
   select(@forecasts.find_where(it => it.trouble_count() > 0) else 0)
 }
 
-pub fn give(order: Order) {
+// Returns false if the order isn't taken, which the dispatcher is then told.
+pub fn give(order: Order) -> ignorable Bool {
   @alert = none
   @previewing = none
-  if not @shift.give(order) { toasts.show("It's too late for that order.", kind: :warning) }
+  if catch_up() {
+    say_not_taken()
+    return false
+  }
+
+  if not @shift.give(order) {
+    toasts.show("It's too late for that order.", kind: :warning)
+    return false
+  }
+
   @saved.set(@logbook)
+  true
 }
 
-pub fn replan(plans: [Plan]) { give(:replan(plans)) }
+pub fn replan(plans: [Plan]) -> ignorable Bool { give(:replan(plans)) }
 
 pub fn set_route(rider: Size, route: [Stop]) { replan([Plan { rider, route }]) }
 
@@ -126,6 +156,12 @@ pub fn change_float(rider: Size, swap: Swap) {
 }
 
 pub fn undo() {
+  if not @can_undo { return }
+  if catch_up() {
+    say_not_taken()
+    return
+  }
+
   @shift.undo()
   @saved.set(@logbook)
   drop_lapsed_preview()

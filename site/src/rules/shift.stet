@@ -16,6 +16,8 @@ pub data Logbook {
 
 pub Logbook is Json
 
+pub fn Logbook.is_untouched(self) -> Bool { @minute == opening_time and @orders.is_empty() }
+
 pub type Shift { pub readonly logbook: Logbook, pub readonly day: Day }
 
 // A logbook may have been edited by hand, so any order that can't be followed is left out.

@@ -49,7 +49,8 @@ pub view RiderPanel() {
     </tabs.Tabs>
     <tabs.Panel id="sheets" class="sheet">
       match @sheet {
-        :route => <RouteList key={@index} index={@index} rider={@rider}/>
+        // A form, a menu or a drag in the list ends with the day that it was begun on.
+        :route => <RouteList key={(@index, console.outside_starts)} index={@index} rider={@rider}/>
         :float => <FloatSheet key={@index} index={@index} rider={@rider}/>
         :book => <PouchBook key={@index} index={@index}/>
       }
