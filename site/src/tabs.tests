@@ -1,6 +1,6 @@
 // How tabs share one day.
 import test_tabs { BrowserTab, css, open_tab, wait }
-import ./steps { open_console, run_for, start_day }
+import ./steps { open_console, run_for, start_day, stops }
 
 with test_tabs
 
@@ -69,4 +69,43 @@ test "an order that was begun on one day never acts on the day that replaces it"
   finish_if_shown(tab, last_step)
   expect save_of(tab) == save_of(other)
   expect tab.texts(css(".top-bar hgroup, time")) == other.texts(css(".top-bar hgroup, time"))
+}
+
+const not_taken = "Another window changed the day, so your order wasn't taken."
+
+// Two windows on day 269 that don't hear of each other's saves until the test passes them on.
+fn unheard_pair() -> (BrowserTab, BrowserTab) {
+  second = open_tab("/", browser: "second")
+  second.set_frame_rate(4)
+  (open_console(day: 269), second)
+}
+
+test "an order isn't overwritten by a clock that has yet to hear of it" {
+  (first, second) = unheard_pair()
+  first.click("8×")
+  first.click("Send riders out")
+  wait(500ms)
+  second.store(:local, "logbook", save_of(first))
+  second.click("Remove Chinedu, Ilupeju")
+  first.store(:local, "logbook", save_of(second), is_heard: false)
+  wait(500ms)
+  expect save_of(first) == save_of(second)
+  expect first.texts(css("time")) == second.texts(css("time")) and first.is_visible("Resume")
+  expect stops(first).size == 6 and not second.is_visible(not_taken)
+}
+
+test "if the clock's save lands just after an order's, the order's window says so" {
+  (first, second) = unheard_pair()
+  first.click("8×")
+  first.click("Send riders out")
+  second.click("Remove Chinedu, Ilupeju")
+  wait(500ms)
+  first.click("Pause")
+  second.store(:local, "logbook", save_of(first))
+  expect second.is_visible(not_taken)
+  for _ in 0..2 {
+    expect second.texts(css("time")) == first.texts(css("time"))
+    expect stops(second) == stops(first) and stops(second).size == 7
+    second.reload()
+  }
 }
