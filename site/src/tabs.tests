@@ -109,3 +109,50 @@ test "if the clock's save lands just after an order's, the order's window says s
     second.reload()
   }
 }
+
+// All that a window can do to the saved day.
+type Change = run | order | undo | start_another | start_again
+
+fn make(tab: BrowserTab, change: Change, stop: Str) {
+  match change {
+    :run => run_for(tab, 1)
+    :order => tab.click("Remove {stop}")
+    :undo => tab.click("Undo")
+    :start_another => start_day(tab, 12)
+    :start_again => start_day(tab, 269)
+  }
+}
+
+// Two windows on one day, with orders in it that could be undone.
+fn pair_with_orders() -> (BrowserTab, BrowserTab) {
+  (first, second) = unheard_pair()
+  first.click("Float")
+  for note in ["₦50", "₦100", "₦200"] { first.click("Add {note} to Tunde's float") }
+  first.click("Route")
+  second.store(:local, "logbook", save_of(first))
+  (first, second)
+}
+
+// A new day would have replaced the change anyway, so that's left to the next test.
+test "when two windows save at once, the one whose change is overwritten says so" {
+  set_time_limit(120s)
+  (lost, kept) = (each(Change.all), each(Change.run, Change.order, Change.undo))
+  (first, second) = pair_with_orders()
+  make(first, kept, "Temi, Maryland")
+  make(second, lost, "Chinedu, Ilupeju")
+  is_lost = lost != :run and save_of(second) != save_of(first)
+  second.store(:local, "logbook", save_of(first))
+  expect second.is_visible(not_taken) == is_lost
+  expect second.texts(css(".top-bar hgroup, time")) == first.texts(css(".top-bar hgroup, time"))
+  expect stops(second) == stops(first) and save_of(second) == save_of(first)
+}
+
+test "no window complains of a change that the other made after hearing of its order" {
+  set_time_limit(120s)
+  (first, second) = pair_with_orders()
+  make(second, :order, "Chinedu, Ilupeju")
+  first.store(:local, "logbook", save_of(second))
+  make(first, each(Change.all), "Temi, Maryland")
+  second.store(:local, "logbook", save_of(first))
+  expect not first.is_visible(not_taken) and not second.is_visible(not_taken)
+}
