@@ -44,6 +44,10 @@ customers, so you can try one again, or set it for a friend.
   with nothing done, as soon as another tab changes the day in any way. A form, the menu of banks or
   a stop that's being moved follows another tab's orders, but goes when that tab starts a day, even
   the same one again. Undoing a morning's only order counts as starting again.
+- **An order is never lost without a word.** One that's given while another window runs the clock
+  stays, and pauses it. But if two windows save at the same moment, only one save is kept, and both
+  then show that day. The window whose order, Undo or new day was overwritten says that it wasn't
+  taken, until that's dismissed.
 
 ## The safe
 
@@ -198,12 +202,24 @@ The owner settled these.
 - A saved day has no version, and is replayed from its number and orders. So the customers, the
   starting floats, the map and the timings have to stay as they are.
 
+## Limits
+
+A browser has no lock on its storage, so a window learns that its order was overwritten from the
+other's save, a few milliseconds later. That leaves these gaps.
+
+- A window that's closed or reloaded in those milliseconds says nothing.
+- Nor does one that's overwritten by a save that could have been made on purpose, as when the other
+  window starts a day at that very moment. That takes clicks or running clocks in both at once.
+- A tab that sleeps through several changes may wrongly say that its last order wasn't taken, if
+  another tab undid that order, or started the same day again, and then played on.
+
 ## The code
 
 - site/src/rules/ has the rules, with no vars or views. Start at cash.stet, and go on to pouch,
   load, safe, day, forecast, limit and advice. soundness.stet says, for the claims, which routes
   make sense and what they set aside.
-- site/src/console.stet has the state and the clock, and site/src/views/ draws it.
+- site/src/console.stet has the state and the clock, and site/src/views/ draws it. What it makes of
+  another tab's save is in rules/sharing.stet.
 
 The page uses Stet's look, icons, data table, sortable list, zoomable frame, dialogs, menus, tabs,
 toasts, tooltips and shortcuts. It leaves out extra/panes, since the columns have to stack on a

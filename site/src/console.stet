@@ -9,7 +9,7 @@ import ./rules/morning { DayNumber, Level }
 import ./rules/plan { Plan }
 import ./rules/route { Stop }
 import ./rules/safe { Swap }
-import ./rules/sharing { is_new_day }
+import ./rules/sharing { Changes, is_new_day }
 import ./rules/shift { Logbook, Shift }
 
 // This day opens with a top-up, a reorder, a meeting and a deposit all on offer.
@@ -23,6 +23,7 @@ pub table Speed | title: Str | minutes_a_second: F64 {
 
 live saved = storage.slot("logbook", first_day, on.outside_change: follow_other_tab())
 var shift = Shift(@saved.value)
+var own_changes = Changes.since(@saved.value)
 
 // How often another tab has changed the day, and how often that was to start a new one. An order
 // that's half given watches these, so that it doesn't outlast the day that it's for.
@@ -106,6 +107,8 @@ pub fn toggle_clock() {
 fn follow_other_tab() {
   @outside_changes += 1
   if is_new_day(@logbook, @saved.value) { @outside_starts += 1 }
+  if @own_changes.are_lost(@logbook, @saved.value) { say_not_taken() }
+  @own_changes = Changes.since(@saved.value)
   halt()
   @shift = Shift(@saved.value)
   drop_lapsed_preview()
@@ -118,14 +121,24 @@ fn catch_up() -> Bool {
   @outside_changes != known
 }
 
+// This stays until it's dismissed, since the dispatcher may be watching the other window.
 fn say_not_taken() {
-  toasts.show("Another window changed the day, so your order wasn't taken.", kind: :warning)
+  text = "Another window changed the day, so your order wasn't taken."
+  toasts.show(text, kind: :warning, duration: 0s)
+}
+
+// Saves what the dispatcher has just done to `before`.
+fn save_change(before: Logbook) {
+  @own_changes.note(before, @logbook)
+  @saved.set(@logbook)
 }
 
 pub fn start_day(number: DayNumber, level: Level) {
+  _ = catch_up()
   halt()
+  before = copy @logbook
   @shift = Shift(Logbook { number, level })
-  @saved.set(@logbook)
+  save_change(before)
   select(@forecasts.find_where(it => it.trouble_count() > 0) else 0)
 }
 
@@ -138,12 +151,13 @@ pub fn give(order: Order) -> ignorable Bool {
     return false
   }
 
+  before = copy @logbook
   if not @shift.give(order) {
     toasts.show("It's too late for that order.", kind: :warning)
     return false
   }
 
-  @saved.set(@logbook)
+  save_change(before)
   true
 }
 
@@ -162,8 +176,9 @@ pub fn undo() {
     return
   }
 
+  before = copy @logbook
   @shift.undo()
-  @saved.set(@logbook)
+  save_change(before)
   drop_lapsed_preview()
 }
 
@@ -185,6 +200,7 @@ task run_clock {
 }
 
 fn tick() {
+  if catch_up() { return }
   before = copy @day
   @shift.tick()
   @saved.set(@logbook)

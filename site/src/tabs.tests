@@ -156,3 +156,13 @@ test "no window complains of a change that the other made after hearing of its o
   second.store(:local, "logbook", save_of(first))
   expect not first.is_visible(not_taken) and not second.is_visible(not_taken)
 }
+
+test "a save that fails isn't taken for another window's change" {
+  tab = open_console(day: 269)
+  tab.set_storage_full(true)
+  tab.click("Remove Chinedu, Ilupeju")
+  run_for(tab, 3)
+  tab.click("Remove Temi, Maryland")
+  expect tab.texts(css("time")) == ["09:03"] and stops(tab).size == 5
+  expect not tab.is_visible(not_taken)
+}

@@ -7,6 +7,41 @@ pub fn is_new_day(mine: Logbook, theirs: Logbook) -> Bool {
   theirs.is_untouched() or not (leads_to(mine, theirs) or is_undo(mine, theirs))
 }
 
+// A browser has no lock on its storage, so a tab that hasn't yet heard of a save can overwrite it.
+// This is what a tab keeps so as to notice that, from one save of another tab's to the next.
+pub type Changes {
+  // The logbook that the tabs last shared, and each one that Undo or a new day has left behind.
+  earlier: List<Logbook>,
+  is_empty: Bool = true,
+}
+
+pub fn Changes.since(shared: Logbook) -> Changes { Changes { earlier: [shared] } }
+
+// Notes an order, an Undo or a new day. The clock's minutes aren't noted, as they can be run again.
+pub fn Changes.note(edit self, before: Logbook, after: Logbook) {
+  @is_empty = false
+  if not leads_to(before, after) { @earlier.push(before) }
+}
+
+// Whether `theirs` was made without knowing of these changes, which led to `mine`.
+pub fn Changes.are_lost(self, mine: Logbook, theirs: Logbook) -> Bool {
+  if @is_empty or is_one_step(mine, theirs) { return false }
+  if is_same_day(mine, theirs) and not keeps_orders(mine, theirs) { return true }
+
+  // Otherwise it's lost if they've carried on with something that this tab had left behind.
+  @earlier.any(left => {
+    not leads_to(left, mine) and (leads_to(left, theirs) or is_undo(left, theirs))
+  })
+}
+
+// Whether one new day, Undo, order or minute could have made `after` out of `before`.
+fn is_one_step(before: Logbook, after: Logbook) -> Bool {
+  after.is_untouched()
+    or is_undo(before, after)
+    or (leads_to(before, after)
+      and after.orders.size - before.orders.size + after.minute - before.minute <= 1)
+}
+
 fn is_same_day(one: Logbook, other: Logbook) -> Bool {
   one.number == other.number and one.level == other.level
 }
