@@ -1,13 +1,14 @@
 // Which deposit the look-ahead suggests skipping.
 import ./advice { best_skip }
+import ./books { as_csv }
 import ./cash { Cash }
 import ./city
 import ./day { Day, cutoff_time, opening_time }
 import ./forecast { Forecast, forecast_for }
 import ./limit { first_breach }
 import ./morning { DayNumber, Level, new_day }
-import ./moves { Appointment, Few, Moves, Who, arrange, play }
-import ./plan { Plan, inserted }
+import ./moves { Appointment, Few, Moves, Who, advice_for, arrange, play }
+import ./plan { Plan, inserted, with_stop }
 import ./rider { Rider }
 import ./route { Meeting, Stop }
 import ./samples { cash_parcel, finish, honest_day, phone_parcel, rider_with, run_until }
@@ -44,6 +45,79 @@ test "no skip plans to exceed the limit, even if it would bring no new warning" 
 
   over = rider_with(Cash {}, [cash_parcel(:surulere, 7000), cash_parcel(:mushin, 4000)])
   expect skip_for([on_route(over, [:bank(:yaba), :door(0), :door(1)])]) is none
+}
+
+// A market day on which the rider has taken the suggested deposits at 09:00.
+fn with_suggested_deposits(number: DayNumber, rider: Size) -> Day {
+  var day = new_day(number, :market)
+  deposits =
+    advice_for(day, rider).first_where(it => it.remedy == :deposit) else panic("it's offered")
+  expect day.give(deposits.order())
+  day
+}
+
+// Each stop's customer, or "bank".
+fn stop_names(rider: Rider) -> List<Text> {
+  rider.route.map(it => if it is :door(parcel) {
+    rider.load.parcels[parcel].customer
+  } else {
+    "bank"
+  })
+}
+
+fn peak(day: Day, rider: Size) -> Int? {
+  forecast_for(day.riders, rider, day.minute).steps.map(step => step.notes.total()).max()
+}
+
+// Runs the day out, in which the rider is never stopped or offered a skip. It gives when they're
+// home.
+fn finish_without_skips(edit day: Day, rider: Size) -> Int? {
+  while not day.is_over() {
+    expect best_skip(day.riders, rider, day.minute) is none and not day.riders[rider].is_stopped()
+    day.tick()
+  }
+
+  day.reports.last_where(it => it.rider == rider and it.news == :home)?.minute
+}
+
+test "on day 21, a refusal lets Amaka skip her second deposit, and fill her pouch to the limit" {
+  var day = with_suggested_deposits(21, 1)
+  run_until(edit day, 9 * 60 + 28)
+  expect best_skip(day.riders, 1, day.minute) is none
+  day.tick()
+  skip = best_skip(day.riders, 1, day.minute)
+  expect skip?.extra_minutes == -36
+  expect day.give(skip?.order() else panic("it's offered"))
+  names = stop_names(day.riders[1])
+  expect names.count(it => it == "bank") == 1 and names.join(", ").contains("bank, Aisha")
+  expect peak(day, 1) == 25_000
+  expect finish_without_skips(edit day, 1) == 12 * 60 + 13
+  expect as_csv(day).lines()[2] == "Amaka,2900,28000,6000,0,24900,24900,10150,7,4,2,1,0"
+}
+
+test "on day 82, Tunde can skip one of his two suggested deposits at once" {
+  var day = with_suggested_deposits(82, 0)
+  skip = best_skip(day.riders, 0, day.minute)
+  expect skip?.extra_minutes == -12
+  expect day.give(skip?.order() else panic("it's offered"))
+  expect peak(day, 0) == 24_950
+  expect finish_without_skips(edit day, 0) == 12 * 60 + 20
+  expect as_csv(day).lines()[1] == "Tunde,3950,36000,15000,0,24950,24950,7400,7,6,1,0,0"
+}
+
+test "on day 25, Amaka has a warning either way, so her skip is judged by the worst case" {
+  var day = new_day(25, :market)
+  (rider, without) = (copy day.riders[1], forecast_for(day.riders, 1, day.minute))
+  expect day.give(:replan([Plan { rider: 1, route: with_stop(rider, :bank(:gbagada)) }]))
+  for forecast in [without, forecast_for(day.riders, 1, day.minute)] {
+    [warning] = forecast.steps.filter(step => step.is_trouble()) else panic("there's one")
+    expect warning.place == :magodo and warning.outlook is :trouble(:no_change(_))
+  }
+
+  // The look-ahead shows no door over the limit, but only as it leaves out Pastor Eze's payment.
+  eze = rider.load.parcels.first_where(it => it.customer == "Pastor Eze") else panic("he's hers")
+  expect without.steps.last()?.notes.total() == 27_050 - eze.price and eze.place == :magodo
+  expect best_skip(day.riders, 1, day.minute) is none
 }
 
 fn meet(gives: Cash = Cash {}) -> Meeting {

@@ -196,3 +196,36 @@ test "a rider who'll be called in is offered a skip, which says what it leaves u
   expect tab.texts(css(".cut-short:has(+ .skip)")) == ["Tunde will be called in with 2 undelivered"]
   expect skips(tab) == ["Skip the deposit in Yaba", "1 undelivered at 17:00", "Saves 12 min"]
 }
+
+test "a deposit that only the worst case needs is skipped, if the route is then clear" {
+  tab = open_console(day: 82)
+  pick_rider(tab, "Tunde")
+  tab.click(css(".fix", showing: "Deposit in Ikeja twice"))
+  expect skips(tab) == ["Skip the deposit in Ikeja", "Saves 12 min"]
+  before = stops(tab)
+  dayo = before.find_where(it => it.starts_with("Dayo")) else panic("he has a parcel")
+  tab.click(css(skip))
+  expect before[dayo + 1] == "Deposit in Ikeja"
+  expect stops(tab) == before[..dayo + 1] + before[dayo + 2..]
+  expect tab.texts(css(".clear.rider-0")) == ["Tunde has a clear route"] and skips(tab).is_empty()
+  expect tab.has_text(css(".home"), "Back at the hub by 12:20.")
+}
+
+test "a refusal brings the skip of a second deposit, though it leaves the pouch just full" {
+  tab = open_console(day: 21)
+  pick_rider(tab, "Amaka")
+  tab.click(css(".fix", showing: "Deposit in Gbagada twice"))
+  tab.click("Send riders out")
+  wait(250ms)
+  while tab.texts(css("time")) != ["09:29"] {
+    expect skips(tab).is_empty()
+    if tab.is_visible("Resume") { tab.click("Resume") }
+    wait(500ms)
+  }
+
+  if tab.is_visible("Pause") { tab.click("Pause") }
+  expect skips(tab) == ["Skip the deposit in Gbagada", "Saves 36 min"]
+  tab.click(css(skip))
+  pick_rider(tab, "Amaka")
+  expect skips(tab).is_empty() and tab.has_text(css(".home"), "Back at the hub by 12:13.")
+}
