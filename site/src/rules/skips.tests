@@ -202,14 +202,29 @@ fn model_skip(day: Day, rider: Size) -> (List<Rider>, Size, Int)? {
     var trial = copy day
     expect trial.give(:replan([Plan { rider, route }]))
     saved = look_ahead(day).sum(it => it.home_at) - look_ahead(trial).sum(it => it.home_at)
+    left = warnings(trial)
+    is_clear = left.all(it => it.0 != rider)
     if saved > (best?.2 else 0)
-        and warnings(trial).all(it => known.has(it))
-        and first_breach(day.riders[rider].load, route) is none {
+        and left.all(it => known.has(it))
+        and (is_clear or first_breach(day.riders[rider].load, route) is none) {
       best = (trial.riders, position, saved)
     }
   }
 
   best
+}
+
+fn expect_model_skips(day: Day) {
+  for rider in 0..4 {
+    found = best_skip(day.riders, rider, day.minute).map(skip => {
+      :skip_deposit(position) = skip.remedy else panic("it's a skip")
+      var trial = copy day
+      expect trial.give(skip.order())
+      (trial.riders, position, -skip.extra_minutes)
+    })
+
+    expect found == model_skip(day, rider)
+  }
 }
 
 test "after any orders, the skip is the one that a slow model finds" (
@@ -224,15 +239,20 @@ test "after any orders, the skip is the one that a slow model finds" (
   arrange(edit day, appointment)
   play(edit day, moves)
   add_deposits(edit day, deposits)
-  for rider in 0..4 {
-    found = best_skip(day.riders, rider, day.minute).map(skip => {
-      :skip_deposit(position) = skip.remedy else panic("it's a skip")
-      var trial = copy day
-      expect trial.give(skip.order())
-      (trial.riders, position, -skip.extra_minutes)
-    })
+  expect_model_skips(day)
+}
 
-    expect found == model_skip(day, rider)
+// Suggested deposits leave little room to spare, which deposits at random seldom do.
+test "on days that follow the suggestions, the skip is the one that a slow model finds" {
+  set_time_limit(120s)
+  level = each(Level.all)
+  for number in 1..=100 {
+    var day = new_day(number, level)
+    play(edit day, List.filled_by(4, rider => :follow_advice(rider)))
+    for _ in 0..4 {
+      expect_model_skips(day)
+      run_until(edit day, day.minute + 30)
+    }
   }
 }
 
