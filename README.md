@@ -74,7 +74,8 @@ When a customer refuses or pays by phone, a planned deposit often loses its poin
 
 - **When.** The look-ahead suggests skipping a deposit, whoever added it, if it would show nobody a
   new warning without it, and the riders would be home sooner in total. Like any suggested route,
-  the one that's left has to plan within the limit.
+  the one that's left has to plan within the limit. It does if the look-ahead would show no warning
+  on it at all. One that would still have a warning has to fit in the worst case, as a fix does.
 - **Which.** A rider gets one skip at most: the one that saves the most minutes, and of equals the
   first on the route.
 - **Where.** On a route with no warning, it's under the rider's line, whoever is selected. On one
@@ -135,9 +136,11 @@ passed these checks.
 - **A suggested route never plans to exceed the carrying limit.** That covers fixes and skips, and
   the look-ahead then shows no door over the limit on that route. The check assumes the worst:
   everyone who said cash pays cash, a top-up is carried from the start, a deposit leaves a full
-  ₦3,000, and a meeting or a call never lightens the pouch. So it turns down some routes that would
-  keep to the limit, which is an open bug for skips (see REVIEWS.md). A customer who said "phone"
-  and then pays cash can still stop a rider.
+  ₦3,000, and a meeting or a call never lightens the pouch. So it turns down some fixes that would
+  keep to the limit. A skip can pass in a second way: the look-ahead has every payment and exchange
+  on the route being made, and the pouch within the limit after each stop. That goes by the notes
+  that it expects, and that those are the right ones is only tested. A customer who doesn't do as
+  they said, such as one who said "phone" and pays cash, can still stop a rider.
 - **A skip brings no new warning, and saves the minutes that it says, as the look-ahead sees it.**
   The minutes are the total for all the riders, and assume that every stop is made. A rider who
   stays stopped, or is called in at 17:00, may be home no sooner.

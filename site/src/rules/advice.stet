@@ -105,10 +105,13 @@ pub fn advise(riders: [Rider], index: Size, now: Int, free: Cash = Cash {}) -> L
 // Of the deposits that the rider can do without, the one that saves the most minutes, and of equals
 // the first on the route. It isn't a fix, so it's no part of `advise`.
 pub fn best_skip(riders: [Rider], index: Size, now: Int) -> Suggestion? {
+  claim if result is some(skip) { drops_one_deposit(riders, index, skip) }
+
   // Like any suggested route, what's left never plans to exceed the limit.
-  claim if result is some(skip) {
-    drops_one_deposit(riders, index, skip)
-      and is_within_limit(riders[index].load, skip.plans[0].route)
+  claim if result is some(skip)
+      and forecast_for(riders, index, now, plans: skip.plans) returns seen {
+    is_within_limit(riders[index].load, skip.plans[0].route)
+      or is_clear_within(riders[index].load.pouch.limit, seen)
   }
 
   claim if result is some(skip)
@@ -134,6 +137,14 @@ spec fn drops_one_deposit(riders: [Rider], index: Size, skip: Suggestion) -> Boo
     and skip.plans.size == 1
     and skip.plans[0].rider == index
     and skip.plans[0].route == riders[index].route.without(position)
+}
+
+// Every payment and exchange is made, so the look-ahead leaves no money out, and the pouch is within
+// the limit after each stop.
+spec fn is_clear_within(limit: Int, seen: Forecast) -> Bool {
+  every step in seen.steps {
+    step.outlook is :fine(_) and step.partner_stuck_in is none and step.notes.total() <= limit
+  }
 }
 
 // The riders are home sooner in total, by just the minutes that it says, and none has a new
@@ -164,6 +175,17 @@ pub proof fn advice_clears_the_limit(riders: [Rider], index: Size, now: Int, fre
           every step in seen.steps { step.outlook is not :trouble(:over_limit(_)) }
         }
       }
+    }
+  }
+}
+
+// Nor is anyone who takes a skip.
+pub proof fn skip_clears_the_limit(riders: [Rider], index: Size, now: Int) {
+  claim if best_skip(riders, index, now) returns some(skip)
+      and forecast_for(riders, index, now, plans: skip.plans) returns seen {
+    every step in seen.steps {
+      step.outlook is not :trouble(:over_limit(_))
+        and step.notes.total() <= riders[index].load.pouch.limit
     }
   }
 }
@@ -296,9 +318,11 @@ fn Desk.hub_calls(self, free: Cash) -> List<Suggestion> {
 
 fn Desk.skip(self, position: Size) -> Suggestion? {
   proved require @riders[@index].route.get(position) is some(:bank(_))
-  claim if result is some(skip) {
-    drops_one_deposit(@riders, @index, skip)
-      and is_within_limit(@riders[@index].load, skip.plans[0].route)
+  claim if result is some(skip) { drops_one_deposit(@riders, @index, skip) }
+  claim if result is some(skip)
+      and forecast_for(@riders, @index, @now, plans: skip.plans) returns seen {
+    is_within_limit(@riders[@index].load, skip.plans[0].route)
+      or is_clear_within(@riders[@index].load.pouch.limit, seen)
   }
 
   claim if result is some(skip)
@@ -309,24 +333,25 @@ fn Desk.skip(self, position: Size) -> Suggestion? {
   }
 
   plans = without_stop(@riders, @index, position)
-  skip = try @compare(:skip_deposit(position), plans)
   after = forecast_for(@riders, @index, @now, plans: plans)
+
+  // A warning may hide a payment from the look-ahead, so a route with one has to fit at the worst.
+  if after.trouble_count() > 0 and not are_within_limits(@riders, plans) { return none }
+  skip = try @compare(:skip_deposit(position), plans)
   if skip.extra_minutes < 0 and not after.has_new_trouble(@outlooks[@index]) { skip } else { none }
 }
 
-// Adds the deposits that the plans need, before they're compared.
+// Adds the deposits that the plans need, before they're compared. It's none if they'd still break
+// the limit.
 fn Desk.weigh(self, remedy: Remedy, proposed: [Plan]) -> Suggestion? {
   plans = proposed.map(it => Plan { ..it, route: with_deposits(@riders[it.rider], it.route) })
-  @compare(remedy, plans)
+  if are_within_limits(@riders, plans) { @compare(remedy, plans) } else { none }
 }
 
-// Works out what the plans would gain and cost. It's none if they'd break the limit, or make
-// trouble for another rider.
+// Works out what the plans would gain and cost. It's none if they'd make trouble for another rider.
 fn Desk.compare(self, remedy: Remedy, take plans: List<Plan>) -> Suggestion? {
   claim if result is some(suggestion) {
-    identical(suggestion.remedy, remedy)
-      and identical(suggestion.plans, plans)
-      and every plan in plans { is_within_limit(@riders[plan.rider].load, plan.route) }
+    identical(suggestion.remedy, remedy) and identical(suggestion.plans, plans)
   }
 
   // The outlooks are those of these very riders, except while a top-up is weighed.
@@ -339,8 +364,6 @@ fn Desk.compare(self, remedy: Remedy, take plans: List<Plan>) -> Suggestion? {
         each == @index or warns_no_more(before[each], after[each])
       }
   }
-
-  if not are_within_limits(@riders, plans) { return none }
 
   var suggestion = Suggestion { remedy, plans }
   for each, before in @outlooks {

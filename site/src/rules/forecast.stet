@@ -72,6 +72,7 @@ data Arrival { minute: Int = 0, can_exchange: Bool = true, stuck_in: Place? = no
 pub fn forecast_for(riders: [Rider], index: Size, now: Int, plans: [Plan] = []) -> Forecast {
   spec planned = plans.first_where(plan => plan.rider == index)?.route else riders[index].route
   claim is_forecast_of(riders[index].load, planned, result.steps)
+  claim every step in result.steps { step.notes.total() <= riders[index].load.pouch.limit }
   claim if is_within_limit(riders[index].load, planned) {
     every step in result.steps { step.outlook is not :trouble(:over_limit(_)) }
   }
@@ -175,6 +176,7 @@ fn arrival(rider: Rider, route: [Stop], now: Int) -> Arrival {
 // that trouble further along shows too.
 fn walk(rider: Rider, route: [Stop], now: Int, partner: Arrival) -> Forecast {
   claim is_forecast_of(rider.load, route, result.steps)
+  claim every step in result.steps { step.notes.total() <= rider.load.pouch.limit }
 
   // A route that's within the limit is never stopped by it, whichever notes change hands.
   claim if is_within_limit(rider.load, route) {
