@@ -8,9 +8,9 @@ pub fn open_console(day: Int = 3) -> BrowserTab {
   open_saved(`{"level": "market", "number": ` + "{day}\}")
 }
 
-// Opens the console partway through market day 3, with these orders given.
-pub fn open_at(minute: Int, orders: [Given] = []) -> BrowserTab {
-  open_saved(json.encode(Logbook { number: 3, level: :market, minute, orders }))
+// Opens the console partway through a market day, with these orders given.
+pub fn open_at(minute: Int, day: Int = 3, orders: [Given] = []) -> BrowserTab {
+  open_saved(json.encode(Logbook { number: day, level: :market, minute, orders }))
 }
 
 fn open_saved(logbook: Str) -> BrowserTab {

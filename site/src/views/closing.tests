@@ -1,5 +1,6 @@
-import test_tabs { BrowserTab, css }
+import test_tabs { BrowserTab, css, wait }
 import ../rules/plan { Plan }
+import ../rules/route { Stop }
 import ../rules/shift { Given }
 import ../steps { open_at, open_console, pick_rider, run_until_halt }
 
@@ -81,4 +82,37 @@ test "the safe's receipt needs no click" {
   expect tab.texts(css(".safe .money dd")) == ["₦2,400", "₦0", "₦2,400"]
   expect tab.texts(css(".safe .count")) == ["0 of", "2 of", "4 of", "4 of", "4 of"]
   expect tab.texts(css(".stamp")) == ["Counted ₦2,400 · Balanced"]
+}
+
+// Day 269 at its end, with Pastor Eze moved from the start of Musa's route to the end.
+fn with_late_parcel() -> BrowserTab {
+  route = List.filled_by(7, position => Stop.door((position + 1) % 7))
+  open_at(24 * 60, day: 269, orders: [
+    Given { minute: 9 * 60, order: :replan([Plan { rider: 2, route }]) },
+  ])
+}
+
+fn customers(tab: BrowserTab) -> List<Text> { tab.texts(css(".manifest tbody td:first-child")) }
+
+fn search(tab: BrowserTab, words: Str) -> List<Text> {
+  tab.type(css(".manifest input[type='search']"), words)
+  wait(1s)
+  customers(tab)
+}
+
+test "the search finds a late parcel, and a price with or without its sign and comma" {
+  tab = with_late_parcel()
+  expect tab.texts(css(".manifest .danger")) == ["11:37, late"]
+  for price in ["5700", "5,700"] { expect search(tab, price) == ["Ifeoma"] }
+  expect search(tab, "undelivered").size == 10
+  expect search(tab, "late") == ["Pastor Eze"]
+  expect search(tab, "₦5,700") == ["Ifeoma"]
+}
+
+test "the parcels sort by the amount of their price" {
+  tab = with_late_parcel()
+  tab.click(css(".manifest th button", showing: "Price"))
+  prices = tab.texts(css(".manifest tbody td:last-child"))
+  expect (customers(tab)[0], prices[0]) == ("Yetunde", "₦1,850")
+  expect (customers(tab)[27], prices[27]) == ("Mrs Ojo", "₦8,400")
 }
