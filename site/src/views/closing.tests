@@ -109,6 +109,18 @@ test "the search finds a late parcel, and a price with or without its sign and c
   expect search(tab, "₦5,700") == ["Ifeoma"]
 }
 
+// A search finds a row only if it has every word, so this tries each word of each row.
+test "every row is found by all that it shows" {
+  set_time_limit(120s)
+  tab = with_late_parcel()
+  rows = tab.texts(css(".manifest tbody tr:has(td)"))
+  for outcome in ["Paid cash", "Paid by phone", "Refused", "Undelivered", "late"] {
+    expect rows.any(row => row.contains(outcome))
+  }
+
+  for position, customer in customers(tab) { expect search(tab, rows[position]) == [customer] }
+}
+
 test "the parcels sort by the amount of their price" {
   tab = with_late_parcel()
   tab.click(css(".manifest th button", showing: "Price"))
