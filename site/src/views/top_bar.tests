@@ -36,3 +36,28 @@ test "on a small phone, the main button holds its icon and its label, and the sp
     wait(1s)
   }
 }
+
+// The widths go up from the smallest phone, and past each one at which the bar's layout changes.
+test "at any width, nothing in the top bar is cut off or lies over anything else" {
+  set_time_limit(120s)
+  tab = open_phone()
+  for _ in ["at 09:00", "running", "paused"] {
+    for width in List.filled_by(12, step => 320 + 8 * step) + [700, 701, 1100, 1101] {
+      tab.resize(width, 640)
+      parts = css(".top-bar :is(hgroup, time, button, dl)")
+      expect not tab.overflows_horizontally(parts)
+      boxes = tab.bounding_boxes(parts)
+      for position, box in boxes {
+        expect is_inside(box, BoundingBox { x: 0.0, y: 0.0, width: F64(width), height: 640.0 })
+        expect not boxes[..position].any(other => other.overlaps(box))
+      }
+
+      for icon in tab.bounding_boxes(css(".top-bar button svg")) {
+        expect icon.width >= 14.0 and boxes.any(box => is_inside(icon, box))
+      }
+    }
+
+    tab.tap(css(".play"))
+    wait(1s)
+  }
+}
