@@ -196,6 +196,7 @@ The brief left these open.
   just as for pausing the clock. A skip never says that it clears the route.
 - The star for at most one stoppage also needs at least half of the wanted parcels delivered.
 - The map is a sketch, and there's no traffic.
+- On a phone, the main button's label may take two lines. Under 350 px it's just "Send out".
 
 The owner settled these.
 

@@ -45,6 +45,15 @@ dd { margin: 0; font-size: 1.05rem; font-weight: 800; line-height: 1.2 }
   .tools { margin-left: auto }
   .clock { position: fixed; z-index: 5; inset: auto 0 0; padding: 9px 12px; background: var(--danfo); border-top: 3px solid var(--ink) }
   .clock:not(:has(.play)) { display: none }
-  .play { flex: 1; min-width: 0 }
+  .play { flex: 1; min-width: 0; padding: 0 6px; line-height: 1.1; white-space: normal }
   .totals { order: 2; width: 100%; justify-content: space-between }
+}
+
+@media (max-width: 389px) {
+  .clock { gap: 6px; padding-inline: 8px }
+}
+
+/* Here the whole label would take three lines. */
+@media (max-width: 349px) {
+  .if-room { display: none }
 }

@@ -28,7 +28,11 @@ view ClockControls() {
           "Pause"
         } else {
           <Icon name={icons.play}/>
-          if console.day.minute == opening_time { "Send riders out" } else { "Resume" }
+          if console.day.minute == opening_time {
+            <span>"Send " <span class="if-room">"riders "</span> "out"</span>
+          } else {
+            "Resume"
+          }
         }
       </button>
       <div class="speeds" role="group" aria-label="Speed">

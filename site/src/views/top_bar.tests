@@ -24,8 +24,9 @@ fn expect_main_button_fits(tab: BrowserTab, label: Str) {
 
 test "on a small phone, the main button holds its icon and its label, and the speeds can be tapped" {
   tab = open_phone()
-  tab.resize(each(320, 360, 375, 390), 640)
-  for label in ["Send riders out", "Pause", "Resume"] {
+  width = each(320, 360, 375, 390)
+  tab.resize(width, 640)
+  for label in [if width == 320 { "Send out" } else { "Send riders out" }, "Pause", "Resume"] {
     expect_main_button_fits(tab, label)
     for speed in ["8×", "3×", "1×"] {
       tab.tap(speed)
