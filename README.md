@@ -12,16 +12,6 @@ only been tried in Chromium.
     stet prove
     stet release        # writes the site to site/dist
 
-## Questions for the owner
-
-- **Should a skip be offered on a route that would plan to exceed the limit?** It isn't, even if it
-  would bring no new warning, because a suggested route never plans to exceed the limit. So a rider
-  with a "Too much cash" warning gets no skip until that's mended. Nor does one whose deposit makes
-  room for a payment that there's no change for yet.
-- **Should a skip's minutes allow for the 17:00 call-in?** They're the look-ahead's, as for other
-  suggestions, and its times assume that every stop is made. A rider who's called in, or stays
-  stopped at a door, may be home no sooner.
-
 ## Using it
 
 1. **Read the look-ahead.** It names the next door on each route where the change or the limit will
@@ -33,7 +23,8 @@ only been tried in Chromium.
 3. **Send the riders out.** Some customers pay another way than they said, or refuse the parcel. The
    clock pauses when that puts a warning on a stop that had none, and when a rider is stopped.
 4. **Close the day.** Count each pouch against its book, see what became of every parcel, and
-   download the books. Three goals earn a star each.
+   download the books. The parcels can be searched for any word or price that a row shows. Three
+   goals earn a star each.
 
 The day is saved in the browser, and shared by its tabs. A day's number and kind decide all of its
 customers, so you can try one again, or set it for a friend.
@@ -165,8 +156,11 @@ aboard, a customer for each, and routes that make sense. The proofs above start 
   off each deposit in turn. With honest customers it loses no delivery, and if everyone would be
   home before 17:00, its minutes are really saved.
 - A stopped rider's customer can be asked for a transfer, and a pouch can be counted at the close.
-- Saving, resuming, undoing, and two tabs on one day. A saved day is replayed from its number and
-  orders, so two tests pin how some days turn out.
+- Saving, resuming and undoing. A saved day is replayed from its number and orders, so two tests pin
+  how some days turn out.
+- Several tabs: that an order acts only on its own day, and that one that's overwritten is reported.
+  The tests hold back each window's saves from the other, and try each kind of change against
+  another window's clock, order and Undo.
 - The downloaded books have a header, and a line for each rider's statement and the safe's.
 - All that the page draws and says, including the score, the radio and when the clock pauses.
 
@@ -189,7 +183,7 @@ The brief left these open.
 - A suggested top-up or call only takes notes, and hands none in. It takes no spare notes just
   because their weight would lead to quicker deposits.
 - A rider who has a call ahead isn't offered another. If that call won't work, cancelling it is
-  offered.
+  usually offered (see Limits).
 - Of the calls that mend equally many problems, one that frees a stopped rider comes before a
   quicker one. A call that would bring them back to the same trouble is ranked last.
 - A skip's warning counts as new if it's on a stop that had none, or is a new wait for a partner,
@@ -205,8 +199,17 @@ The owner settled these.
 - A fix that leaves fewer problems ranks first, however long it takes. Its extra minutes are shown.
 - A saved day has no version, and is replayed from its number and orders. So the customers, the
   starting floats, the map and the timings have to stay as they are.
+- A skip is never offered on a route that would plan to exceed the limit, so "Too much cash" has to
+  be mended first.
+- A skip's minutes are the look-ahead's, and needn't allow for a stopped rider or the call-in.
 
 ## Limits
+
+The owner has left these as they are.
+
+- Cancelling a call that won't work isn't always offered. It can still be removed by hand.
+- A fix may show only under a meeting's other rider.
+- The first fix under a warning may mend a later one instead.
 
 A browser has no lock on its storage, so a window learns that its order was overwritten from the
 other's save, a few milliseconds later. That leaves these gaps.
