@@ -36,10 +36,10 @@ pub fn Changes.are_lost(self, mine: Logbook, theirs: Logbook) -> Bool {
 
 // Whether one new day, Undo, order or minute could have made `after` out of `before`.
 fn is_one_step(before: Logbook, after: Logbook) -> Bool {
+  new_orders: Int = after.orders.size - before.orders.size
   after.is_untouched()
     or is_undo(before, after)
-    or (leads_to(before, after)
-      and after.orders.size - before.orders.size + after.minute - before.minute <= 1)
+    or (leads_to(before, after) and after.minute <= before.minute + 1 - new_orders)
 }
 
 fn is_same_day(one: Logbook, other: Logbook) -> Bool {

@@ -101,3 +101,10 @@ test "starting again is lost to an order from before this tab ran its clock" {
   (mine, changes) = noted(shared, [:tick, :start(1)])
   expect changes.are_lost(mine.logbook, after(shared, [:order(0)]).logbook)
 }
+
+test "a save with a nonsense minute in it can still be compared" {
+  (mine, changes) = noted(played([]), [:order(0)])
+  minute = each(Int.min_value(), Int.max_value())
+  theirs = Logbook { ..after(mine, [:order(1)]).logbook, minute }
+  expect not changes.are_lost(mine.logbook, theirs) and not is_new_day(mine.logbook, theirs)
+}
