@@ -139,8 +139,8 @@ spec fn drops_one_deposit(riders: [Rider], index: Size, skip: Suggestion) -> Boo
     and skip.plans[0].route == riders[index].route.without(position)
 }
 
-// Every payment and exchange is made, so the look-ahead leaves no money out, and the pouch is within
-// the limit after each stop.
+// Every payment and exchange is made, so the look-ahead leaves no money out, and the pouch is
+// within the limit after each stop.
 spec fn is_clear_within(limit: Int, seen: Forecast) -> Bool {
   every step in seen.steps {
     step.outlook is :fine(_) and step.partner_stuck_in is none and step.notes.total() <= limit
