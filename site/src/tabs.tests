@@ -166,3 +166,13 @@ test "a save that fails isn't taken for another window's change" {
   expect tab.texts(css("time")) == ["09:03"] and stops(tab).size == 5
   expect not tab.is_visible(not_taken)
 }
+
+test "on a phone, the word that an order wasn't taken stays, and leaves the clock clear" {
+  tab = open_console(day: 269)
+  tab.resize(360, 640)
+  tab.click("Remove Chinedu, Ilupeju")
+  tab.store(:local, "logbook", `{"level": "market", "number": 269, "minute": 541}`)
+  wait(1m)
+  expect tab.is_visible(not_taken)
+  expect not tab.bounding_box(css(".toast")).overlaps(tab.bounding_box(css(".clock")))
+}
