@@ -24,7 +24,8 @@
 
 /* The clock's controls are fixed along the bottom of a phone's screen. */
 @media (max-width: 700px) {
-  .app { padding-bottom: 60px; --toasts-inset: auto 1rem 4.5rem auto }
+  .app { padding-bottom: 60px }
+  .app :global(.toasts) { --toasts-inset: auto 1rem 5.5rem auto }
 }
 
 @media (min-width: 760px) {
