@@ -34,7 +34,8 @@ customers, so you can try one again, or set it for a friend.
 - **An order acts only on the day that it was given for.** The question "Call everyone in?" closes,
   with nothing done, as soon as another tab changes the day in any way. A form, the menu of banks or
   a stop that's being moved follows another tab's orders, but goes when that tab starts a day, even
-  the same one again. Undoing a morning's only order counts as starting again.
+  the same one again. Undoing a morning's only order counts as starting again, and starting an
+  untouched day again changes nothing.
 - **An order is never lost without a word.** One that's given while another window runs the clock
   stays, and pauses it. But if two windows save at the same moment, only one save is kept, and both
   then show that day. The window whose order, Undo or new day was overwritten says that it wasn't
