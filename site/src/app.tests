@@ -1,5 +1,5 @@
 import test_tabs { css, open_tab, wait }
-import ./steps { open_at, open_console, run_for, run_until_halt, stops }
+import ./steps { add_deposit, open_at, open_console, run_for, run_until_halt, stops }
 
 with test_tabs
 
@@ -67,11 +67,7 @@ test "stops can be moved, removed and put back, and each change undone" {
 
 test "a deposit goes in where the bank is on the way, even twice" {
   tab = open_console()
-  for _ in 0..2 {
-    tab.click("Add a deposit")
-    tab.click("Bank in Ikeja")
-  }
-
+  for _ in 0..2 { add_deposit(tab, "Ikeja") }
   expect stops(tab).count(stop => stop == "Deposit in Ikeja") == 2
   expect tab.texts(css(".home"))[0].starts_with("Back at the hub by 12:31.")
 }

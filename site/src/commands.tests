@@ -1,13 +1,15 @@
 import test_tabs { BrowserTab, css, open_tab, wait }
-import ./steps { open_console, run_for, run_until_halt, start_day, stops }
+import ./steps {
+  ask_to_call_in, call_everyone_in, count_pouches, open_console, open_new_day_form, run_for,
+  start_day, stops,
+}
 
 with test_tabs
 
 test "a new day replaces the old one, after a warning" {
   tab = open_console()
   run_for(tab, 3)
-  tab.click("More")
-  tab.click("Start a new day…")
+  open_new_day_form(tab)
   expect tab.is_visible("The day that's under way will be lost.")
   expect tab.value(css("input[inputmode]")) == "4"
   for wrong in ["", "0", "10000", "soon"] {
@@ -31,26 +33,17 @@ test "calling everyone in ends the day, with a handover on both riders' receipts
   tab.click("Arrange it")
   run_for(tab, 6)
 
-  tab.click("More")
-  tab.click("Call everyone in…")
+  ask_to_call_in(tab)
   tab.press("escape")
   expect stops(tab).size == 7
-  tab.click("More")
-  tab.click("Call everyone in…")
-  tab.click("Call them in")
+  call_everyone_in(tab)
   wait(20s)
   expect tab.texts(css(".rider-0 .money dd")) == ["₦2,500", "₦0", "₦0", "+₦500", "₦3,000"]
   expect tab.texts(css(".rider-1 .money dd")) == ["₦2,550", "₦0", "₦0", "−₦500", "₦2,050"]
   expect tab.texts(css(".rider-0 .parcels dd")) == ["0", "0", "0", "7", "7"]
-  for name in ["Tunde", "Amaka", "Musa", "Efe"] { tab.click("Count {name}'s pouch") }
+  count_pouches(tab)
   expect tab.texts(css(".goals li:not(.met) small"))
     == ["0 of 28 delivered", "0 of 28 on time", "0 stoppages, under half delivered"]
-}
-
-fn ask_to_call_in(tab: BrowserTab) {
-  tab.click("More")
-  tab.click("Call everyone in…")
-  expect tab.is_visible("Call them in")
 }
 
 test "the question goes, with nobody called in, when another tab starts a day" {

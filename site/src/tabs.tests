@@ -1,6 +1,6 @@
 // How tabs share one day.
 import test_tabs { BrowserTab, css, open_tab, wait }
-import ./steps { open_console, run_for, start_day, stops }
+import ./steps { ask_to_call_in, open_console, run_for, start_day, stops }
 
 with test_tabs
 
@@ -13,8 +13,7 @@ type Draft = call_in | meeting | hub_call | deposit | move
 fn begin(tab: BrowserTab, draft: Draft) -> Text {
   match draft {
     :call_in => {
-      tab.click("More")
-      tab.click("Call everyone in…")
+      ask_to_call_in(tab)
       "Call them in"
     }
     :meeting => {

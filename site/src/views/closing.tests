@@ -2,14 +2,16 @@ import test_tabs { BrowserTab, css, wait }
 import ../rules/plan { Plan }
 import ../rules/route { Stop }
 import ../rules/shift { Given }
-import ../steps { open_at, open_console, pick_rider, run_until_halt }
+import ../steps {
+  count_pouches, open_at, open_console, open_with_plans, pick_rider, rider_names, run_until_halt,
+}
 
 with test_tabs
 
 // Whenever the clock stops, this takes the first suggestion for each rider.
 fn play_to_the_end(tab: BrowserTab) {
   while tab.count(css(".play")) > 0 {
-    for name in ["Tunde", "Amaka", "Musa", "Efe"] {
+    for name in rider_names {
       pick_rider(tab, name)
       best = css(".fix:nth-child(1 of .fix:not(.transfer))")
       if tab.count(best) > 0 { tab.click(best) }
@@ -71,7 +73,7 @@ test "a poor day shows each parcel that was late, refused or brought back, and e
     "Ngozi shea butter Ebute Metta Efe Paid by phone 10:30 09:11 ₦8,500",
   ]
 
-  for name in ["Tunde", "Amaka", "Musa", "Efe"] { tab.click("Count {name}'s pouch") }
+  count_pouches(tab)
   expect tab.texts(css(".result .eyebrow")) == ["Day closed · 1 of 3 stars"]
   expect tab.texts(css(".goals small")) == ["18 of 26 delivered", "17 of 26 on time", "1 stoppage"]
   expect tab.texts(css(".takings")) == ["₦98,650 taken, and every naira accounted for."]
@@ -87,9 +89,7 @@ test "the safe's receipt needs no click" {
 // Day 269 at its end, with Pastor Eze moved from the start of Musa's route to the end.
 fn with_late_parcel() -> BrowserTab {
   route = List.filled_by(7, position => Stop.door((position + 1) % 7))
-  open_at(24 * 60, day: 269, orders: [
-    Given { minute: 9 * 60, order: :replan([Plan { rider: 2, route }]) },
-  ])
+  open_with_plans([Plan { rider: 2, route }], minute: 24 * 60, day: 269)
 }
 
 fn customers(tab: BrowserTab) -> List<Text> { tab.texts(css(".manifest tbody td:first-child")) }

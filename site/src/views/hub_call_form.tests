@@ -1,20 +1,11 @@
 import test_tabs { BrowserTab, css, open_tab, wait }
-import ../steps { open_at, open_console, pick_rider, run_for, run_until_halt, stops }
+import ../steps { fill_in_call, open_at, open_console, pick_rider, run_for, run_until_halt, stops }
 
 with test_tabs
 
-// Opens the form, and picks each note that's named.
-fn fill_in(tab: BrowserTab, name: Str, when: Str, gives: [Text], gets: [Text]) {
-  pick_rider(tab, name)
-  tab.click("Add a call at the hub")
-  tab.type("When", when)
-  for note in gives { tab.click("One more {note} from {name}") }
-  for note in gets { tab.click("One more {note} from The safe") }
-}
-
 fn with_efes_call() -> BrowserTab {
   tab = open_console(day: 269)
-  fill_in(tab, "Efe", "First", ["₦1,000"], ["₦500", "₦200", "₦200", "₦50", "₦50"])
+  fill_in_call(tab, "Efe", "First", ["₦1,000"], ["₦500", "₦200", "₦200", "₦50", "₦50"])
   tab.click("Arrange it")
   tab
 }
@@ -61,7 +52,7 @@ test "a call that's made shows in the safe, on the radio and in the pouch book" 
 
 test "a refusal that spoils a call pauses the clock, and at the hub nothing moves" {
   tab = open_console(day: 269)
-  fill_in(tab, "Musa", "After 3. Chief Coker, Mile 2", ["₦500", "₦500", "₦500"], ["₦200"])
+  fill_in_call(tab, "Musa", "After 3. Chief Coker, Mile 2", ["₦500", "₦500", "₦500"], ["₦200"])
   tab.click("Arrange it")
   expect tab.texts(css(".clear.rider-2")) == ["Musa has a clear route"]
 
@@ -98,7 +89,7 @@ test "a call is dragged like any other stop, and keeps its notes" {
 test "the form holds the clock, and refuses an empty call or notes that the rider won't have" {
   tab = open_console(day: 269)
   tab.click("Send riders out")
-  fill_in(tab, "Musa", "After 3. Chief Coker, Mile 2", [], [])
+  fill_in_call(tab, "Musa", "After 3. Chief Coker, Mile 2", [], [])
   wait(5s)
   expect tab.is_disabled("Arrange it") and tab.texts(css("time")) == ["09:00"]
   for _ in 0..2 { tab.click("One more ₦500 from Musa") }
@@ -110,7 +101,7 @@ test "the form holds the clock, and refuses an empty call or notes that the ride
 // Musa has ₦24,300, and may carry ₦25,000.
 test "a call that would break the limit can't be arranged" {
   tab = open_at(10 * 60 + 55)
-  fill_in(tab, "Musa", "First", [], ["₦500", "₦200"])
+  fill_in_call(tab, "Musa", "First", [], ["₦500", "₦200"])
   expect not tab.is_disabled("Arrange it")
   tab.click("One more ₦50 from The safe")
   expect tab.texts(css(".verdict")) == ["That would put the pouch over the limit."]
@@ -120,10 +111,10 @@ test "a call that would break the limit can't be arranged" {
 test "an open form follows another tab that takes its notes and shortens its route" {
   first = open_console(day: 269)
   second = open_tab("/")
-  fill_in(first, "Tunde", "After 7. Chinedu, Ilupeju", ["₦1,000"], ["₦500", "₦500"])
+  fill_in_call(first, "Tunde", "After 7. Chinedu, Ilupeju", ["₦1,000"], ["₦500", "₦500"])
   second.click("Remove Ifeoma, Ajao Estate")
   expect first.value("When") == "6" and not first.is_disabled("Arrange it")
-  fill_in(second, "Efe", "First", [], ["₦500"])
+  fill_in_call(second, "Efe", "First", [], ["₦500"])
   second.click("Arrange it")
   expect first.texts(css(".verdict")) == ["The safe no longer has all of those notes free."]
   expect first.is_disabled("Arrange it")

@@ -2,8 +2,10 @@ import test_tabs { BrowserTab, css }
 import ../rules/cash { Cash }
 import ../rules/plan { Plan }
 import ../rules/route { Meeting }
-import ../rules/shift { Given }
-import ../steps { open_at, open_console, pick_rider, run_for, run_until_halt, stops }
+import ../steps {
+  call_everyone_in, count_pouches, download_books, fill_in_call, open_at, open_console,
+  open_with_plans, pick_rider, run_day_out, run_for, run_until_halt, stops, take_suggestion,
+}
 
 with test_tabs
 
@@ -94,7 +96,7 @@ test "a rider whose partner won't get to their meeting isn't shown a clear route
     Plan { rider: 3, route: [:meeting(meeting.mirrored(0)), :door(0)] },
   ]
 
-  tab = open_at(9 * 60, orders: [Given { minute: 9 * 60, order: :replan(plans) }])
+  tab = open_with_plans(plans)
   expect tab.texts(css(".clear")).is_empty()
   pick_rider(tab, "Efe")
   expect tab.texts(css(".rider-3 .summary strong")) == ["Left waiting in Ikeja"]
@@ -104,8 +106,7 @@ test "a rider whose partner won't get to their meeting isn't shown a clear route
   expect tab.texts(css(".chart .trouble .step")) == ["1"]
   expect tab.texts(css(".fix b")) == ["Call off the meeting"]
 
-  pick_rider(tab, "Tunde")
-  tab.click(css(".fix", showing: "Deposit in Ikeja"))
+  take_suggestion(tab, "Tunde", "Deposit in Ikeja")
   expect tab.texts(css(".clear")) == ["Tunde has a clear route", "Efe has a clear route"]
 }
 
@@ -167,14 +168,11 @@ test "a top-up is previewed on the pouch chart, and moves no note until it's tak
 test "topped-up floats are the opening cash of a day that's called in at 09:00" {
   tab = open_console(day: 269)
   take_both_top_ups(tab)
-  tab.click("More")
-  tab.click("Call everyone in…")
-  tab.click("Call them in")
+  call_everyone_in(tab)
   expect tab.is_visible("Everyone was back by 09:00") and not tab.is_visible("Float")
-  for name in ["Tunde", "Amaka", "Musa", "Efe"] { tab.click("Count {name}'s pouch") }
+  count_pouches(tab)
   expect tab.texts(css(".result .eyebrow")) == ["Day closed · 0 of 3 stars"]
-  tab.click("Download the books")
-  lines = tab.downloads()[0].text().lines()
+  lines = download_books(tab)
   expect lines[1] == "Tunde,3150,0,0,0,3150,3150,0,7,0,0,0,7"
   expect lines.last() == "Hub safe,2150,0,0,0,2150,2150,0,0,0,0,0,0"
 }
@@ -194,8 +192,8 @@ test "a stopped rider is offered a call at the hub, which is an exchange in both
   expect tab.texts(css(".stop .how"))[0] == "Gets ₦200"
   expect tab.texts(css(".safe p")) == ["Set aside for Tunde: ₦200"]
 
-  while tab.count(css(".play")) > 0 { run_until_halt(tab) }
-  for name in ["Tunde", "Amaka", "Musa", "Efe"] { tab.click("Count {name}'s pouch") }
+  run_day_out(tab)
+  count_pouches(tab)
 
   // Chinedu had promised the exact ₦2,800, but pays in thousands, and no small note is left by
   // then.
@@ -203,16 +201,12 @@ test "a stopped rider is offered a call at the hub, which is an exchange in both
   expect tab.texts(css(".rider-0 .parcels dd")) == ["4", "2", "0", "1", "7"]
   expect tab.texts(css(".safe .money dd")) == ["₦2,400", "−₦200", "₦2,200"]
   expect tab.texts(css(".safe .count")) == ["0 of", "2 of", "3 of", "4 of", "4 of"]
-  tab.click("Download the books")
-  expect tab.downloads()[0].text().lines().last() == "Hub safe,2400,0,0,-200,2200,2200,0,0,0,0,0,0"
+  expect download_books(tab).last() == "Hub safe,2400,0,0,-200,2200,2200,0,0,0,0,0,0"
 }
 
 test "notes that are set aside for a call aren't suggested to anyone else" {
   tab = open_console(day: 269)
-  pick_rider(tab, "Musa")
-  tab.click("Add a call at the hub")
-  tab.type("When", "First")
-  for _ in 0..4 { tab.click("One more ₦50 from The safe") }
+  fill_in_call(tab, "Musa", "First", [], ["₦50", "₦50", "₦50", "₦50"])
   tab.click("Arrange it")
   pick_rider(tab, "Efe")
   expect tab.texts(css(".fix b")) == ["Meet Tunde in Yaba"]

@@ -3,8 +3,7 @@ import ../rules/cash { Cash }
 import ../rules/city { Place }
 import ../rules/plan { Plan }
 import ../rules/safe { Swap }
-import ../rules/shift { Given }
-import ../steps { open_at, open_console, run_for, run_until_halt }
+import ../steps { open_console, open_with_plans, run_for, run_until_halt }
 
 with test_tabs
 
@@ -40,16 +39,12 @@ test "the hub's sign is drawn over everything, and the waiting riders' bikes are
   }
 }
 
-fn overlap(tab: BrowserTab, one: Str, other: Str) -> Bool {
-  (a, b) = (tab.bounding_box(one), tab.bounding_box(other))
-  a.x < b.x + b.width and b.x < a.x + a.width and a.y < b.y + b.height and b.y < a.y + a.height
-}
-
 test "riders who wait at the hub don't cover the names around it" {
   tab = open_console()
   for name in ["Shomolu", "Mushin", "Bariga"] {
+    label = tab.bounding_box(css(".name", text: name))
     for rider in 0..4 {
-      expect not overlap(tab, css(".marker.rider-{rider}"), css(".name", text: name))
+      expect not tab.bounding_box(css(".marker.rider-{rider}")).overlaps(label)
     }
   }
 }
@@ -68,14 +63,17 @@ test "each call's pin is nearer to the hub than to any other place, and hides no
   callers: List<Size> = each([3], [1, 3], [0, 1, 2, 3])
   call = Swap { gets: Cash { n50: 1 } }
   plans = callers.map(rider => Plan { rider, route: [:hub_call(call)] })
-  tab = open_at(9 * 60, orders: [Given { minute: 9 * 60, order: :replan(plans) }])
+  tab = open_with_plans(plans)
   for rider in callers {
     pin = css(".rider-{rider} .hub-call > rect")
     (x, y) = middle_of(tab, pin)
     expect Place.all.min_by(it => (F64(it.x) - x).hypot(F64(it.y) - y)) == city.hub
-    expect not overlap(tab, pin, css(".hub")) and not overlap(tab, pin, css(".name", text: "Yaba"))
+    box = tab.bounding_box(pin)
+    expect not box.overlaps(tab.bounding_box(css(".hub")))
+    expect not box.overlaps(tab.bounding_box(css(".name", text: "Yaba")))
     for other in callers {
-      expect other == rider or not overlap(tab, pin, css(".rider-{other} .hub-call > rect"))
+      expect other == rider
+        or not box.overlaps(tab.bounding_box(css(".rider-{other} .hub-call > rect")))
     }
   }
 }

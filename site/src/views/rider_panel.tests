@@ -2,8 +2,7 @@ import test_tabs { css, role, wait }
 import ../rules/cash { Cash }
 import ../rules/plan { Plan }
 import ../rules/route { Meeting }
-import ../rules/shift { Given }
-import ../steps { open_at, open_console, pick_rider, run_until_halt }
+import ../steps { open_at, open_console, open_with_plans, pick_rider, run_until_halt }
 
 with test_tabs
 
@@ -55,7 +54,7 @@ test "the pouch book's balance follows a meeting and a deposit too" {
     Plan { rider: 1, route: [:meeting(meeting.mirrored(0))] },
   ]
 
-  tab = open_at(10 * 60, orders: [Given { minute: 9 * 60, order: :replan(plans) }])
+  tab = open_with_plans(plans, minute: 10 * 60)
   tab.click("Pouch book")
   expect tab.texts(css(".book .amount")) == ["+₦2,500", "+₦500", "+₦7,200", "−₦8,000"]
   expect tab.texts(css(".book .balance")) == ["₦2,500", "₦3,000", "₦10,200", "₦2,200"]

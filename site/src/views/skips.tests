@@ -6,7 +6,10 @@ import ../rules/plan { Plan }
 import ../rules/route { Stop }
 import ../rules/safe { Swap }
 import ../rules/shift { Given }
-import ../steps { open_at, open_console, pick_rider, run_until_halt, stops }
+import ../steps {
+  add_deposit, count_pouches, download_books, open_at, open_console, pick_rider, run_day_out, stops,
+  take_suggestion,
+}
 
 with test_tabs
 
@@ -19,11 +22,7 @@ fn skips(tab: BrowserTab) -> List<Text> { tab.texts(css(".skip b, .skip .badge")
 fn with_deposits(name: Str, places: [Text]) -> BrowserTab {
   tab = open_console(day: 269)
   pick_rider(tab, name)
-  for place in places {
-    tab.click("Add a deposit")
-    tab.click("Bank in {place}")
-  }
-
+  for place in places { add_deposit(tab, place) }
   tab
 }
 
@@ -69,8 +68,7 @@ test "a skip previews its own rider's route, and the chart only if that's theirs
 test "a skip that goes from under the pointer isn't in preview when it comes back" {
   tab = with_deposits("Musa", ["Mile 2"])
   tab.click("Remove Deposit in Mile 2")
-  tab.click("Add a deposit")
-  tab.click("Bank in Marina")
+  add_deposit(tab, "Marina")
   tab.hover(css(skip))
   expect tab.count(css(".proposal")) == 1
   tab.press("ctrl+z")
@@ -87,8 +85,7 @@ test "a payment by phone brings a skip without pausing the clock, and it waits f
   )
 
   tab = open_console(day: 8)
-  pick_rider(tab, "Amaka")
-  tab.click(css(".fix", showing: "Deposit in Gbagada"))
+  take_suggestion(tab, "Amaka", "Deposit in Gbagada")
   tab.click("Send riders out")
   wait(250ms)
   for minute in 0..15 {
@@ -111,16 +108,14 @@ test "a payment by phone brings a skip without pausing the clock, and it waits f
 
   expect tab.texts(css(".radio .rider-1 .at"))[0] == home
   if tab.is_visible("Pause") { tab.click("Pause") }
-  while tab.count(css(".play")) > 0 { run_until_halt(tab) }
-  for name in ["Tunde", "Amaka", "Musa", "Efe"] { tab.click("Count {name}'s pouch") }
-  tab.click("Download the books")
-  expect tab.downloads()[0].text().lines()[2] == line
+  run_day_out(tab)
+  count_pouches(tab)
+  expect download_books(tab)[2] == line
 }
 
 test "a skip comes and goes with the need for the deposit" {
   tab = open_console(day: 269)
-  pick_rider(tab, "Amaka")
-  tab.click(css(".fix", showing: "Deposit in Gbagada"))
+  take_suggestion(tab, "Amaka", "Deposit in Gbagada")
   expect skips(tab).is_empty()
   [ngozi] = stops(tab).filter(it => it.starts_with("Ngozi")) else panic("she has one parcel")
   tab.click("Remove {ngozi}")
@@ -199,8 +194,7 @@ test "a rider who'll be called in is offered a skip, which says what it leaves u
 
 test "a deposit that only the worst case needs is skipped, if the route is then clear" {
   tab = open_console(day: 82)
-  pick_rider(tab, "Tunde")
-  tab.click(css(".fix", showing: "Deposit in Ikeja twice"))
+  take_suggestion(tab, "Tunde", "Deposit in Ikeja twice")
   expect skips(tab) == ["Skip the deposit in Ikeja", "Saves 12 min"]
   before = stops(tab)
   dayo = before.find_where(it => it.starts_with("Dayo")) else panic("he has a parcel")
@@ -213,8 +207,7 @@ test "a deposit that only the worst case needs is skipped, if the route is then 
 
 test "a refusal brings the skip of a second deposit, though it leaves the pouch just full" {
   tab = open_console(day: 21)
-  pick_rider(tab, "Amaka")
-  tab.click(css(".fix", showing: "Deposit in Gbagada twice"))
+  take_suggestion(tab, "Amaka", "Deposit in Gbagada twice")
   tab.click("Send riders out")
   wait(250ms)
   while tab.texts(css("time")) != ["09:29"] {
