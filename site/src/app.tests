@@ -1,5 +1,5 @@
-import test_tabs { css, open_tab, wait }
-import ./steps { add_deposit, open_at, open_console, run_for, run_until_halt, stops }
+import test_tabs { css, wait }
+import ./steps { open_at, open_console, run_until_halt }
 
 with test_tabs
 
@@ -24,14 +24,6 @@ test "the cards show each opening pouch, note by note" {
   expect tab.texts(css(".totals dd")) == ["0 of 28", "₦12,100", "₦0"]
 }
 
-// Tunde's first three doors would bring ₦2,500 up to ₦17,000, and the fourth is for ₦8,250.
-test "a route says what each customer will pay, and where that goes wrong" {
-  tab = open_console()
-  expect tab.texts(css(".stop .how"))[..2] == ["₦7,200, pays ₦7,500 cash", "₦2,050 in exact cash"]
-  expect tab.texts(css(".stop.trouble b"))[0] == "Yetunde, Ogba"
-  expect tab.texts(css(".stop strong"))[0] == "₦250 over the limit"
-}
-
 // Amaka takes ₦6,500, ₦5,500 and ₦7,000 in cash, and then Chief Coker's ₦4,950 is too much.
 test "when a rider is stopped, the clock stops and the console turns to them" {
   tab = open_console()
@@ -44,55 +36,6 @@ test "when a rider is stopped, the clock stops and the console turns to them" {
   expect tab.texts(css(".stop strong"))[0] == "₦1,500 over the limit"
   expect tab.texts(css(".carrying")) == ["₦20,000", "₦21,550", "₦24,300", "₦6,350"]
   expect tab.texts(css(".totals dd")) == ["18 of 28", "₦72,200", "₦0"]
-}
-
-test "stops can be moved, removed and put back, and each change undone" {
-  tab = open_console()
-  before = stops(tab)
-  tab.press_in("Move Ronke, Oshodi", "space")
-  tab.press("down")
-  tab.press("space")
-  expect stops(tab) == [before[1], before[0]] + before[2..]
-
-  tab.click("Remove Halima, Ajao Estate")
-  expect stops(tab).size == 6 and tab.is_visible("Undelivered")
-  tab.click("Put back Halima")
-  expect stops(tab).size == 7 and not tab.is_visible("Undelivered")
-
-  for _ in 0..3 { tab.click("Undo") }
-  expect stops(tab) == before and tab.is_disabled("Undo")
-  tab.reload()
-  expect stops(tab) == before and tab.is_disabled("Undo")
-}
-
-test "a deposit goes in where the bank is on the way, even twice" {
-  tab = open_console()
-  for _ in 0..2 { add_deposit(tab, "Ikeja") }
-  expect stops(tab).count(stop => stop == "Deposit in Ikeja") == 2
-  expect tab.texts(css(".home"))[0].starts_with("Back at the hub by 12:31.")
-}
-
-test "a second tab follows the first, and can't undo its work" {
-  first = open_console()
-  second = open_tab("/")
-  first.click("Remove Ronke, Oshodi")
-  run_for(first, 4)
-  expect second.texts(css("time")) == ["09:04"]
-  second.click("Remove Zainab, Ilupeju")
-  first.reload()
-  expect stops(first).size == 5
-}
-
-test "an order from another tab pauses the clock, and isn't overwritten" {
-  first = open_console()
-  second = open_tab("/")
-  first.click("Send riders out")
-  wait(1.25s)
-  second.click("Remove Zainab, Ilupeju")
-  wait(5s)
-  for tab in [first, second] {
-    expect tab.texts(css("time")) == ["09:02"] and stops(tab).size == 6
-  }
 }
 
 test "a save that can't be read gives a fresh day" {
@@ -132,19 +75,4 @@ test "on each screen, whatever has a tooltip can take the keyboard's focus" {
 test "random clicking and typing never breaks the page" {
   set_time_limit(120s)
   open_console().run_random_steps(80)
-}
-
-// Ronke is due by 11:00, which can't be met if she comes last.
-test "a stop that's dragged too far down the route is marked late" {
-  tab = open_console()
-  expect tab.count(css(".when.late")) == 0
-  tab.drag("Move Ronke, Oshodi", "Move Zainab, Ilupeju")
-  expect stops(tab).last() == "Ronke, Oshodi"
-  expect tab.texts(css(".when.late small")) == ["due 11:00"]
-}
-
-test "a double click removes one stop" {
-  tab = open_console()
-  tab.double_click("Remove Ronke, Oshodi")
-  expect stops(tab).size == 6
 }

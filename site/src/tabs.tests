@@ -1,8 +1,99 @@
 // How tabs share one day.
 import test_tabs { BrowserTab, css, open_tab, wait }
-import ./steps { ask_to_call_in, open_console, run_for, start_day, stops }
+import ./steps { ask_to_call_in, fill_in_call, open_console, run_for, start_day, stops }
 
 with test_tabs
+
+test "a second tab follows the first, and can't undo its work" {
+  first = open_console()
+  second = open_tab("/")
+  first.click("Remove Ronke, Oshodi")
+  run_for(first, 4)
+  expect second.texts(css("time")) == ["09:04"]
+  second.click("Remove Zainab, Ilupeju")
+  first.reload()
+  expect stops(first).size == 5
+}
+
+test "an order from another tab pauses the clock, and isn't overwritten" {
+  first = open_console()
+  second = open_tab("/")
+  first.click("Send riders out")
+  wait(1.25s)
+  second.click("Remove Zainab, Ilupeju")
+  wait(5s)
+  for tab in [first, second] {
+    expect tab.texts(css("time")) == ["09:02"] and stops(tab).size == 6
+  }
+}
+
+test "two tabs draw on one safe" {
+  first = open_console(day: 269)
+  second = open_tab("/")
+  for tab in [first, second] { tab.click("Float") }
+  for tab in [first, second] { tab.click("Add ₦500 to Tunde's float") }
+  for tab in [first, second] {
+    expect tab.is_disabled("Add ₦500 to Tunde's float")
+    expect tab.texts(css(".rider-0 .carrying")) == ["₦3,950"]
+  }
+}
+
+test "if two tabs arrange a meeting for one rider, the second is told that it's too late" {
+  first = open_console()
+  second = open_tab("/")
+  for (tab, partner) in [(first, "Musa"), (second, "Efe")] {
+    tab.click("Arrange a meeting")
+    tab.type("With", partner)
+    tab.type("Where", "Yaba")
+    tab.click("One more ₦100 from Tunde")
+  }
+
+  first.click("Arrange it")
+  second.click("Arrange it")
+  expect second.is_visible("It's too late for that order.")
+  for tab in [first, second] {
+    expect stops(tab).filter(stop => stop.starts_with("Meet")) == ["Meet Musa in Yaba"]
+  }
+}
+
+test "an open form follows another tab that takes its notes and shortens its route" {
+  first = open_console(day: 269)
+  second = open_tab("/")
+  fill_in_call(first, "Tunde", "After 7. Chinedu, Ilupeju", ["₦1,000"], ["₦500", "₦500"])
+  second.click("Remove Ifeoma, Ajao Estate")
+  expect first.value("When") == "6" and not first.is_disabled("Arrange it")
+  fill_in_call(second, "Efe", "First", [], ["₦500"])
+  second.click("Arrange it")
+  expect first.texts(css(".verdict")) == ["The safe no longer has all of those notes free."]
+  expect first.is_disabled("Arrange it")
+}
+
+test "the question goes, with nobody called in, when another tab starts a day" {
+  (number, has_order) = each((12, false), (269, true))
+  first = open_console(day: 269)
+  if has_order { first.click("Remove Chinedu, Ilupeju") }
+  ask_to_call_in(first)
+  start_day(open_tab("/"), number)
+  expect not first.is_visible("Call them in")
+  wait(5s)
+  expect first.is_visible("Day {number} · Market day")
+  expect first.texts(css("time")) == ["09:00"] and first.is_visible("Send riders out")
+  for _ in 0..4 {
+    expect stops(first).size == 7
+    first.press("n")
+  }
+}
+
+test "the question goes when another tab only removes a stop, and can be asked again" {
+  first = open_console(day: 269)
+  ask_to_call_in(first)
+  open_tab("/").click("Remove Chinedu, Ilupeju")
+  expect not first.is_visible("Call them in") and stops(first).size == 6
+
+  ask_to_call_in(first)
+  first.click("Call them in")
+  expect first.texts(css(".closing h2")) == ["Everyone was back by 09:00"]
+}
 
 fn save_of(tab: BrowserTab) -> Text? { tab.stored(:local, "logbook") }
 

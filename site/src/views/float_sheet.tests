@@ -1,4 +1,4 @@
-import test_tabs { css, open_tab }
+import test_tabs { css }
 import ../steps { open_console, run_for, stops }
 
 with test_tabs
@@ -35,15 +35,4 @@ test "a note can only be moved from where it is, and each move can be undone" {
   expect tab.texts(css(".safe .worth")) == ["₦3,400"]
   tab.click("Undo")
   expect tab.texts(css(".safe .worth")) == ["₦2,400"] and tab.is_disabled("Undo")
-}
-
-test "two tabs draw on one safe" {
-  first = open_console(day: 269)
-  second = open_tab("/")
-  for tab in [first, second] { tab.click("Float") }
-  for tab in [first, second] { tab.click("Add ₦500 to Tunde's float") }
-  for tab in [first, second] {
-    expect tab.is_disabled("Add ₦500 to Tunde's float")
-    expect tab.texts(css(".rider-0 .carrying")) == ["₦3,950"]
-  }
 }

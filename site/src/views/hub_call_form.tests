@@ -1,4 +1,4 @@
-import test_tabs { BrowserTab, css, open_tab, wait }
+import test_tabs { BrowserTab, css, wait }
 import ../steps { fill_in_call, open_at, open_console, pick_rider, run_for, run_until_halt, stops }
 
 with test_tabs
@@ -106,16 +106,4 @@ test "a call that would break the limit can't be arranged" {
   tab.click("One more ₦50 from The safe")
   expect tab.texts(css(".verdict")) == ["That would put the pouch over the limit."]
   expect tab.is_disabled("Arrange it")
-}
-
-test "an open form follows another tab that takes its notes and shortens its route" {
-  first = open_console(day: 269)
-  second = open_tab("/")
-  fill_in_call(first, "Tunde", "After 7. Chinedu, Ilupeju", ["₦1,000"], ["₦500", "₦500"])
-  second.click("Remove Ifeoma, Ajao Estate")
-  expect first.value("When") == "6" and not first.is_disabled("Arrange it")
-  fill_in_call(second, "Efe", "First", [], ["₦500"])
-  second.click("Arrange it")
-  expect first.texts(css(".verdict")) == ["The safe no longer has all of those notes free."]
-  expect first.is_disabled("Arrange it")
 }

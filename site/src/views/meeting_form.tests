@@ -1,4 +1,4 @@
-import test_tabs { css, open_tab, wait }
+import test_tabs { css, wait }
 import ../steps { open_at, open_console, pick_rider, run_for, stops }
 
 with test_tabs
@@ -79,22 +79,4 @@ test "a meeting that the call-in would come before says so" {
   expect tab.texts(css(".verdict")) == ["They'd meet at 16:58."]
   tab.type("Where", "Ikate")
   expect tab.texts(css(".verdict")) == ["They'd be called in at 17:00, before they could meet."]
-}
-
-test "if two tabs arrange a meeting for one rider, the second is told that it's too late" {
-  first = open_console()
-  second = open_tab("/")
-  for (tab, partner) in [(first, "Musa"), (second, "Efe")] {
-    tab.click("Arrange a meeting")
-    tab.type("With", partner)
-    tab.type("Where", "Yaba")
-    tab.click("One more ₦100 from Tunde")
-  }
-
-  first.click("Arrange it")
-  second.click("Arrange it")
-  expect second.is_visible("It's too late for that order.")
-  for tab in [first, second] {
-    expect stops(tab).filter(stop => stop.starts_with("Meet")) == ["Meet Musa in Yaba"]
-  }
 }

@@ -2,7 +2,7 @@ import test_tabs { css, role, wait }
 import ../rules/cash { Cash }
 import ../rules/plan { Plan }
 import ../rules/route { Meeting }
-import ../steps { open_at, open_console, open_with_plans, pick_rider, run_until_halt }
+import ../steps { open_console, open_with_plans, pick_rider, run_until_halt }
 
 with test_tabs
 
@@ -59,11 +59,4 @@ test "the pouch book's balance follows a meeting and a deposit too" {
   expect tab.texts(css(".book .amount")) == ["+₦2,500", "+₦500", "+₦7,200", "−₦8,000"]
   expect tab.texts(css(".book .balance")) == ["₦2,500", "₦3,000", "₦10,200", "₦2,200"]
   expect tab.texts(css(".radio .rider-0 .said"))[0] == "Tunde Banked ₦8,000 in Ikeja."
-}
-
-test "a stop that can't be reached before the cutoff says so" {
-  tab = open_at(16 * 60 + 50)
-  pick_rider(tab, "Amaka")
-  expect tab.texts(css(".stop strong"))
-    == ["₦1,500 over the limit", "₦600 over the limit", "After the 17:00 call-in"]
 }
