@@ -1,7 +1,34 @@
-import test_tabs { css, wait }
-import ./steps { open_at, open_console, run_until_halt }
+import test_tabs { css, open_tab, wait }
+import ./steps {
+  count_pouches, download_books, open_at, open_console, run_until_halt, take_suggestion,
+}
 
 with test_tabs
+
+// README.md walks through this day.
+test "a first day, worked by the suggestions, earns three stars" {
+  set_time_limit(120s)
+  tab = open_tab("/")
+  tab.resize(1440, 900)
+  tab.set_frame_rate(4)
+  expect tab.is_visible("Day 269 · Market day")
+  take_suggestion(tab, "Tunde", "Top up the float with ₦200")
+  take_suggestion(tab, "Amaka", "Deposit in Gbagada")
+  take_suggestion(tab, "Efe", "Top up the float with ₦50")
+  run_until_halt(tab)
+  expect tab.texts(css("time")) == ["11:42"]
+  expect tab.is_visible("Paused: Tunde is stopped at a door.")
+
+  tab.click(css(".fix", showing: "Call at the hub before Chinedu"))
+  run_until_halt(tab)
+  expect tab.is_visible("Everyone was back by 12:49")
+  count_pouches(tab)
+  expect tab.texts(css(".result .eyebrow")) == ["Day closed · 3 of 3 stars"]
+  expect tab.texts(css(".takings")) == ["₦121,100 taken, and every naira accounted for."]
+  books = download_books(tab)
+  expect books[1] == "Tunde,3150,21650,0,200,25000,25000,9400,7,5,2,0,0"
+  expect books.last() == "Hub safe,2150,0,0,-200,1950,1950,0,0,0,0,0,0"
+}
 
 test "the clock runs only between Send and Pause" {
   tab = open_console()

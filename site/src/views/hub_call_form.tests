@@ -1,5 +1,7 @@
 import test_tabs { BrowserTab, css, wait }
-import ../steps { fill_in_call, open_at, open_console, pick_rider, run_for, run_until_halt, stops }
+import ../steps {
+  fill_in_call, open_at, open_console, pick_rider, run_for, run_until_halt, stops, take_suggestion,
+}
 
 with test_tabs
 
@@ -106,4 +108,29 @@ test "a call that would break the limit can't be arranged" {
   tab.click("One more ₦50 from The safe")
   expect tab.texts(css(".verdict")) == ["That would put the pouch over the limit."]
   expect tab.is_disabled("Arrange it")
+}
+
+test "a call that's moved to where the pouch is full says why it won't work" {
+  tab = open_console(day: 269)
+  take_suggestion(tab, "Tunde", "Top up the float with ₦200")
+  fill_in_call(tab, "Tunde", "First", [], ["₦500"])
+  tab.click("Arrange it")
+  expect tab.texts(css(".rider-0 .summary strong")) == ["Too much cash in Ilupeju"]
+
+  tab.press_in("Move Call at the hub", "space")
+  for _ in 0..7 { tab.press("down") }
+  tab.press("space")
+  expect stops(tab).last() == "Call at the hub"
+  expect tab.texts(css(".rider-0 .summary strong")) == ["Call at the hub won't work"]
+  expect tab.texts(css(".why"))[0]
+    == "The call would take the pouch to ₦25,300, and the limit is ₦25,000, so no notes will move."
+  expect tab.texts(css(".fix b"))[0] == "Cancel the call at the hub"
+}
+
+test "a call that the call-in would come before says so, and can still be arranged" {
+  tab = open_at(16 * 60 + 35)
+  fill_in_call(tab, "Amaka", "First", [], ["₦100"])
+  expect tab.texts(css(".verdict")) == ["Amaka would be called in at 17:00, before the call."]
+  tab.click("Arrange it")
+  expect stops(tab)[0] == "Call at the hub"
 }

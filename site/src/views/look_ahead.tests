@@ -71,6 +71,36 @@ test "a stopped rider can ask for a transfer, which frees them" {
   expect tab.texts(css(".rider-1 .carrying")) == ["₦21,550"]
 }
 
+test "a transfer that fails pauses the clock again, and isn't offered twice" {
+  tab = open_console(day: 269)
+  run_until_halt(tab)
+  expect tab.texts(css("time")) == ["10:07"] and tab.is_visible("Paused: Efe is stopped at a door.")
+  tab.click(css(".transfer"))
+  run_until_halt(tab)
+  expect tab.texts(css("time")) == ["10:22"] and tab.is_visible("Paused: Efe is stopped at a door.")
+  expect tab.texts(css(".radio .rider-3 .said"))
+    .has("Efe Network no dey. Baba Sikiru can't do a transfer.")
+  expect tab.texts(css(".radio .rider-3 .at"))[..2] == ["10:22", "10:22"]
+  expect tab.texts(css(".rider-3 .carrying")) == ["₦8,800"]
+  expect tab.count(css(".fixes")) == 1 and not tab.is_visible("Ask for a transfer")
+}
+
+test "taking a parcel back brings the deposit that's still needed, and leaves it undelivered" {
+  tab = open_console()
+  run_until_halt(tab)
+  expect tab.texts(css("time")) == ["10:55"]
+  take_back = css(".fix", showing: "Take Chief Coker's parcel back")
+  expect tab.has_text(
+    take_back,
+    "The sale is lost, but the route goes on. Amaka also deposits in Gbagada.",
+  )
+  expect tab.has_text(take_back, "+28 min")
+  tab.click(take_back)
+  expect stops(tab) == ["Deposit in Gbagada", "Dr Okafor, Bariga"]
+  expect tab.texts(css(".clear.rider-1")) == ["Amaka has a clear route"]
+  expect tab.texts(css(".off-route li")).last() == "Chief Coker, ₦4,950 Undelivered Put back"
+}
+
 test "a suggestion that doesn't mend everything says what's left, and what it makes late" {
   tab = open_console(day: 15)
   pick_rider(tab, "Efe")

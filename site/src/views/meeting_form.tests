@@ -80,3 +80,25 @@ test "a meeting that the call-in would come before says so" {
   tab.type("Where", "Ikate")
   expect tab.texts(css(".verdict")) == ["They'd be called in at 17:00, before they could meet."]
 }
+
+test "a meeting whose note goes back to the safe warns both riders, and then moves nothing" {
+  tab = open_console(day: 269)
+  tab.click("Arrange a meeting")
+  tab.type("With", "Musa")
+  tab.type("Where", "Yaba")
+  tab.click("One more ₦1,000 from Tunde")
+  tab.click("Arrange it")
+  expect tab.texts(css(".stop .how"))[0] == "Hands over ₦1,000"
+
+  tab.click("Float")
+  tab.click("Return ₦1,000 from Tunde's float")
+  for rider in [0, 2] {
+    expect tab.texts(css(".rider-{rider} .summary strong")) == ["Meeting won't work"]
+  }
+
+  expect tab.texts(css(".fix b"))[0] == "Call off the meeting"
+  run_for(tab, 2)
+  expect tab.texts(css("time")) == ["09:02"] and tab.texts(css(".radio .at")) == ["09:01"]
+  expect tab.texts(css(".radio .said")) == ["Tunde Met Musa, but we couldn't make the exchange."]
+  expect tab.texts(css(".rider-0 .carrying, .rider-2 .carrying")) == ["₦1,950", "₦2,400"]
+}

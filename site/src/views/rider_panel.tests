@@ -2,7 +2,9 @@ import test_tabs { css, role, wait }
 import ../rules/cash { Cash }
 import ../rules/plan { Plan }
 import ../rules/route { Meeting }
-import ../steps { open_console, open_with_plans, pick_rider, run_until_halt }
+import ../steps {
+  add_deposit, open_console, open_with_plans, pick_rider, run_for, run_until_halt, stops,
+}
 
 with test_tabs
 
@@ -59,4 +61,18 @@ test "the pouch book's balance follows a meeting and a deposit too" {
   expect tab.texts(css(".book .amount")) == ["+₦2,500", "+₦500", "+₦7,200", "−₦8,000"]
   expect tab.texts(css(".book .balance")) == ["₦2,500", "₦3,000", "₦10,200", "₦2,200"]
   expect tab.texts(css(".radio .rider-0 .said"))[0] == "Tunde Banked ₦8,000 in Ikeja."
+}
+
+test "a deposit with nothing to bank takes its time, and makes no line in the book" {
+  tab = open_console(day: 269)
+  pick_rider(tab, "Musa")
+  add_deposit(tab, "Yaba")
+  expect stops(tab)[0] == "Deposit in Yaba" and tab.texts(css(".stop .how"))[0] == "Keeps ₦2,400"
+  run_for(tab, 2)
+  expect tab.texts(css("time")) == ["09:02"]
+  expect tab.texts(css(".rider-2 .doing")) == ["Banking in Yaba"]
+  expect tab.texts(css(".radio .said")) == ["Musa I had nothing to bank in Yaba."]
+  tab.click("Pouch book")
+  expect tab.texts(css(".book .entry b")) == ["09:00 Opening float"]
+  expect tab.texts(css(".totals div")).last() == "Banked ₦0"
 }
