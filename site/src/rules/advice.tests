@@ -3,10 +3,11 @@ import ./day { Day, opening_time }
 import ./morning { DayNumber, Level, new_day }
 import ./moves { Appointment, Moves, Who, advice_for, arrange, play }
 import ./parcel { Parcel }
-import ./route { Meeting, meeting_in }
+import ./route { meeting_in }
 import ./safe { Swap }
 import ./samples {
-  cash_in_hand, cash_parcel, finish, honest_day, phone_parcel, rider_with, run_until,
+  cash_in_hand, cash_parcel, finish, honest_day, meet_first, meeting_at, phone_parcel, replan,
+  rider_with, run_until,
 }
 
 test "a clear route needs no advice" {
@@ -68,15 +69,9 @@ test "a call that will fail doesn't hide a meeting that comes after it" {
   expect found.any(it => it.remedy == :meeting and it.troubles_left == 1)
 }
 
-fn with_meeting(take asker: Rider, take helper: Rider, gives: Cash) -> List<Rider> {
-  meeting = Meeting { place: :yaba, partner: 1, gives, gets: Cash {} }
-  asker.route.insert(0, :meeting(meeting))
-  helper.route.insert(0, :meeting(meeting.mirrored(0)))
-  [asker, helper]
-}
-
 test "a meeting that can't work is called off, for both riders" {
-  riders = with_meeting(rider_with(Cash {}, []), rider_with(Cash {}, []), Cash { n500: 1 })
+  meeting = meeting_at(:yaba, gives: Cash { n500: 1 })
+  riders = meet_first(rider_with(Cash {}, []), rider_with(Cash {}, []), meeting)
   [only] = advise(riders, 0, opening_time) else panic("one suggestion")
   expect only.remedy == :call_off_meeting
   expect only.plans == [Plan { rider: 0, route: [] }, Plan { rider: 1, route: [] }]
@@ -94,7 +89,7 @@ test "a call that can't work is cancelled" {
 test "no reordering is suggested that would let another rider down" {
   promised = Cash { n200: 2 }
   asker = rider_with(promised, [cash_parcel(:mushin, 1800), cash_parcel(:isolo, 1800)])
-  riders = with_meeting(asker, rider_with(Cash {}, []), promised)
+  riders = meet_first(asker, rider_with(Cash {}, []), meeting_at(:yaba, gives: promised))
   expect forecast_for(riders, 0, opening_time).trouble_count() == 2
   expect advise(riders, 0, opening_time).is_empty()
 }
@@ -116,11 +111,8 @@ test "no deposit is suggested that would bank the notes promised to another ride
 // rider would be stuck there, without the ₦100 that the partner is bringing.
 test "no reordering is suggested that would leave a partner waiting" {
   parcels = [cash_parcel(:mushin, 1500), cash_parcel(:ogba, 1800), cash_parcel(:ketu, 1800)]
-  meeting = Meeting { place: :ikeja, partner: 1, gives: Cash {}, gets: Cash { n100: 1 } }
-  var asker = rider_with(Cash { n200: 2 }, parcels), helper = rider_with(Cash { n100: 1 }, [])
-  asker.route.insert(0, :meeting(meeting))
-  helper.route.push(:meeting(meeting.mirrored(0)))
-  var day = honest_day([asker, helper])
+  (asker, helper) = (rider_with(Cash { n200: 2 }, parcels), rider_with(Cash { n100: 1 }, []))
+  var day = honest_day(meet_first(asker, helper, meeting_at(:ikeja, gets: Cash { n100: 1 })))
   [only] = advise(day.riders, 0, day.minute) else panic("one suggestion")
   expect day.give(:replan(only.plans))
   run_until(edit day, 12 * 60)
@@ -210,7 +202,7 @@ test "a fix isn't withheld because two other riders will be out late at a meetin
   exact = Parcel { ..cash_parcel(:mushin, 1500), payment: :cash(Cash { n1000: 1, n500: 1 }) }
   rider = rider_with(Cash {}, [cash_parcel(:surulere, 2500), exact])
   far = rider_with(Cash {}, [phone_parcel(:ikate, 900)])
-  riders = with_meeting(far, rider_with(Cash {}, []), Cash {}) + [rider]
+  riders = meet_first(far, rider_with(Cash {}, []), meeting_at(:yaba)) + [rider]
   expect advise(riders, 2, 15 * 60 + 30).map(it => it.plans[0].route) == [[:door(1), :door(0)]]
 }
 
@@ -326,7 +318,7 @@ test "however late it's taken, a suggestion that clears the route gets its parce
 test "advice still comes at once for a route with a thousand deposits" {
   var day = new_day(269, :market)
   route = day.riders[0].route + List.filled(1000, Stop.bank(:ikeja))
-  expect day.give(:replan([Plan { rider: 0, route }]))
+  expect day.give(replan(route))
   expect advice_for(day, 0).map(it => it.remedy) == [:top_up(Cash { n200: 1 })]
 }
 
@@ -342,7 +334,7 @@ test "whoever has a long route, everyone's advice comes within the test's limits
   set_time_limit(120s)
   var day = new_day(number, level)
   route = List.filled(deposits, Stop.bank(:yaba)) + day.riders[rider].route
-  expect day.give(:replan([Plan { rider, route }]))
+  expect day.give(replan(route, rider: rider))
   for index in 0..4 {
     for suggestion in advice_for(day, index) {
       var trial = copy day

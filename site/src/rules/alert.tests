@@ -1,8 +1,9 @@
 import ./cash { Cash }
 import ./morning { DayNumber, Level, new_day }
 import ./parcel { Customer }
-import ./route { Meeting }
-import ./samples { cash_parcel, honest_day, phone_parcel, rider_with, run_until }
+import ./samples {
+  cash_parcel, honest_day, meet_last, meeting_at, phone_parcel, rider_with, run_until,
+}
 
 test "a surprise that uses up the change is heard at once, and so is the stoppage after it" {
   parcels = [phone_parcel(:surulere, 1500), cash_parcel(:mushin, 2500)]
@@ -37,11 +38,8 @@ test "when a surprise leaves a partner waiting, the alert names the rider who'll
   parcels = [phone_parcel(:surulere, 1500), cash_parcel(:mushin, 2500)]
   var customers = parcels.map(it => Customer { payment: it.payment })
   customers[0].payment = :cash(Cash { n1000: 2 })
-  meeting = Meeting { place: :isolo, partner: 1, gives: Cash {}, gets: Cash {} }
-  var waiting = rider_with(Cash {}, []), stuck = rider_with(Cash { n500: 1 }, parcels)
-  waiting.route.push(:meeting(meeting))
-  stuck.route.push(:meeting(meeting.mirrored(0)))
-  var day = Day([waiting, stuck], [[], customers])
+  (waiting, stuck) = (rider_with(Cash {}, []), rider_with(Cash { n500: 1 }, parcels))
+  var day = Day(meet_last(waiting, stuck, meeting_at(:isolo)), [[], customers])
   run_until(edit day, 9 * 60 + 14)
   before = copy day
   day.tick()

@@ -3,8 +3,9 @@ import ./day { opening_time }
 import ./morning { DayNumber, Level, new_day }
 import ./parcel { Customer }
 import ./rider { Rider }
-import ./route { Meeting }
-import ./samples { cash_parcel, finish, honest_day, phone_parcel, rider_with, run_until }
+import ./samples {
+  cash_parcel, finish, honest_day, meet_first, meeting_at, phone_parcel, rider_with, run_until,
+}
 
 test "a statement accounts for every naira and every parcel" {
   parcels = [
@@ -26,12 +27,10 @@ test "a statement accounts for every naira and every parcel" {
 }
 
 test "the books have a line for each rider and the safe, under a header that names each figure" {
-  meeting = Meeting { place: :yaba, partner: 1, gives: Cash { n200: 1 }, gets: Cash { n500: 1 } }
-  var tunde = rider_with(Cash { n200: 2 }, [cash_parcel(:surulere, 2500)])
-  var amaka = Rider { ..rider_with(Cash { n500: 3 }, [phone_parcel(:mushin, 900)]), name: "Amaka" }
-  tunde.route.insert(0, :meeting(meeting))
-  amaka.route.insert(0, :meeting(meeting.mirrored(0)))
-  var day = honest_day([tunde, amaka])
+  meeting = meeting_at(:yaba, gives: Cash { n200: 1 }, gets: Cash { n500: 1 })
+  tunde = rider_with(Cash { n200: 2 }, [cash_parcel(:surulere, 2500)])
+  amaka = Rider { ..rider_with(Cash { n500: 3 }, [phone_parcel(:mushin, 900)]), name: "Amaka" }
+  var day = honest_day(meet_first(tunde, amaka, meeting))
   finish(edit day)
   expect as_csv(day).lines() == [
     "rider,opening,collected,deposited,exchanged,expected,counted,paid_by_phone,parcels_loaded,"

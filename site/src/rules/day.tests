@@ -1,7 +1,10 @@
 import ./cash { Cash }
 import ./parcel { Payment }
 import ./plan { without_stop }
-import ./samples { cash_parcel, finish, honest_day, phone_parcel, rider_with, run_until }
+import ./samples {
+  cash_parcel, finish, honest_day, meet_last, meeting_at, phone_parcel, replan, rider_with,
+  run_until,
+}
 
 // Surulere is 14 minutes from the hub, and Mushin is 10 from there and 15 from the hub.
 test "a rider goes from door to door, and home" {
@@ -45,12 +48,9 @@ test "too much cash stops a route, unless there's a deposit first" {
 }
 
 fn day_with_meeting(helper_float: Cash) -> Day {
-  meeting = Meeting { place: :mushin, partner: 1, gives: Cash { n1000: 1 }, gets: Cash { n500: 2 } }
-  var asker = rider_with(Cash { n1000: 1 }, [])
-  var helper = rider_with(helper_float, [phone_parcel(:surulere, 900)])
-  asker.route.push(:meeting(meeting))
-  helper.route.push(:meeting(meeting.mirrored(0)))
-  honest_day([asker, helper])
+  meeting = meeting_at(:mushin, gives: Cash { n1000: 1 }, gets: Cash { n500: 2 })
+  helper = rider_with(helper_float, [phone_parcel(:surulere, 900)])
+  honest_day(meet_last(rider_with(Cash { n1000: 1 }, []), helper, meeting))
 }
 
 test "the first rider at a meeting waits for the second, and they swap once" {
@@ -77,8 +77,6 @@ fn stuck_day(can_transfer: Bool) -> Day {
   day
 }
 
-fn replan(route: [Stop]) -> Order { :replan([Plan { rider: 0, route }]) }
-
 test "a transfer frees a stuck rider" {
   var day = stuck_day(true)
   expect day.give(:ask_for_transfer(0)) and not day.give(:ask_for_transfer(0))
@@ -99,7 +97,7 @@ test "a meeting at the same door waits for a transfer that's under way" {
   customer = Customer { payment: parcel.payment, can_transfer: true }
   var day = Day([rider_with(Cash {}, []), rider_with(Cash {}, [parcel])], [[], [customer]])
   run_until(edit day, opening_time + 20)
-  meeting = Meeting { place: :surulere, partner: 1, gives: Cash {}, gets: Cash {} }
+  meeting = meeting_at(:surulere)
   expect day.give(:ask_for_transfer(1)) and day.give(meeting_order(meeting, meeting.mirrored(0)))
   finish(edit day)
   expect day.reports[1..3].map(it => (it.minute - opening_time, it.news))
@@ -121,12 +119,12 @@ test "a parcel that's left off the route comes back to the hub" {
 
 test "routes that make no sense are refused" {
   var day = stuck_day(false)
-  alone = Meeting { place: :yaba, partner: 0, gives: Cash {}, gets: Cash {} }
+  alone = Meeting { ..meeting_at(:yaba), partner: 0 }
   expect not day.give(replan([:door(1), :door(1)]))
   expect not day.give(replan([:door(2)]))
   expect not day.give(replan([:bank(:agege)]))
   expect not day.give(replan([:meeting(alone)]))
-  expect not day.give(:replan([Plan { rider: 1, route: [] }]))
+  expect not day.give(replan([], rider: 1))
   expect not day.give(:ask_for_transfer(1))
 }
 

@@ -5,9 +5,10 @@ import ./day { Day, Order, cutoff_time, opening_time }
 import ./morning { DayNumber, Level, new_day }
 import ./moves { Appointment, Moves, Who, advice_for, arrange, play }
 import ./plan { with_float }
-import ./route { Meeting }
 import ./safe { starting_notes }
-import ./samples { cash_parcel, finish, honest_day, phone_parcel, rider_with, run_until }
+import ./samples {
+  cash_parcel, finish, honest_day, meet_last, meeting_at, phone_parcel, rider_with, run_until,
+}
 
 // The notes, the problems left and the route.
 fn top_up_for(rider: Rider, free: Cash) -> (Cash, Int, List<Stop>)? {
@@ -100,12 +101,10 @@ test "on market day 269, one ₦200 gets Tunde to the end of his route if Chined
 
 // With one ₦100, the door would take the note that the partner has been promised.
 test "a top-up is found though the meeting already has a warning for the partner's sake" {
-  meeting = Meeting { place: :ikeja, partner: 1, gives: Cash { n100: 1 }, gets: Cash {} }
-  var asker = rider_with(Cash { n100: 1 }, [cash_parcel(:mushin, 1800)])
-  var partner = rider_with(Cash {}, [cash_parcel(:surulere, 1500)])
-  asker.route.push(:meeting(meeting))
-  partner.route.push(:meeting(meeting.mirrored(0)))
-  found = advise([asker, partner], 0, opening_time, free: Cash { n100: 4 })
+  asker = rider_with(Cash { n100: 1 }, [cash_parcel(:mushin, 1800)])
+  partner = rider_with(Cash {}, [cash_parcel(:surulere, 1500)])
+  riders = meet_last(asker, partner, meeting_at(:ikeja, gives: Cash { n100: 1 }))
+  found = advise(riders, 0, opening_time, free: Cash { n100: 4 })
   expect found.any(it => it.remedy == :top_up(Cash { n100: 2 }))
 }
 

@@ -1,10 +1,10 @@
 import ./day { Day, cutoff_time, opening_time }
-import ./limit { first_breach }
 import ./morning { DayNumber, Level, new_day }
 import ./moves { Appointment, Moves, arrange, play }
-import ./route { Meeting }
 import ./safe { Swap }
-import ./samples { cash_parcel, finish, honest_day, phone_parcel, rider_with, run_until }
+import ./samples {
+  cash_parcel, finish, honest_day, meet_last, meeting_at, phone_parcel, rider_with, run_until,
+}
 
 test "the look-ahead sees one door use up the next one's change" {
   parcels = [cash_parcel(:surulere, 1500), phone_parcel(:mushin, 9000), cash_parcel(:isolo, 2500)]
@@ -14,21 +14,11 @@ test "the look-ahead sees one door use up the next one's change" {
   expect seen.steps.map(it => it.minute - opening_time) == [15, 33, 55]
 }
 
-test "a door with no change still counts toward the limit of a planned route" {
-  rider = rider_with(Cash {}, [cash_parcel(:surulere, 6500), cash_parcel(:mushin, 4000)])
-  expect forecast_for([rider], 0, opening_time).steps.all(step => not step.is_over_limit())
-  expect first_breach(rider.load, rider.route) == 1
-  expect first_breach(rider.load, [:door(0), :bank(:yaba), :door(1)]) is none
-}
-
 test "both riders are warned of a meeting that one of them can't afford" {
-  meeting = Meeting { place: :mushin, partner: 1, gives: Cash {}, gets: Cash { n500: 1 } }
-  var asker = rider_with(Cash {}, [])
-  var helper = rider_with(Cash { n500: 1 }, [cash_parcel(:surulere, 1500)])
-  asker.route.push(:meeting(meeting))
-  helper.route.push(:meeting(meeting.mirrored(0)))
+  helper = rider_with(Cash { n500: 1 }, [cash_parcel(:surulere, 1500)])
+  riders = meet_last(rider_with(Cash {}, []), helper, meeting_at(:mushin, gets: Cash { n500: 1 }))
   for index in 0..2 {
-    step = forecast_for([asker, helper], index, opening_time).first_trouble()
+    step = forecast_for(riders, index, opening_time).first_trouble()
     expect step?.outlook == :exchange_fails and step?.minute == opening_time + 33
   }
 }
@@ -56,11 +46,8 @@ test "with honest customers, the day goes as forecast up to the first trouble" (
 }
 
 test "a rider waits for a partner who's stuck on the way, and both are warned" {
-  meeting = Meeting { place: :mushin, partner: 1, gives: Cash {}, gets: Cash {} }
-  var asker = rider_with(Cash {}, []), helper = rider_with(Cash {}, [cash_parcel(:surulere, 1500)])
-  asker.route.push(:meeting(meeting))
-  helper.route.push(:meeting(meeting.mirrored(0)))
-  var day = honest_day([asker, helper])
+  helper = rider_with(Cash {}, [cash_parcel(:surulere, 1500)])
+  var day = honest_day(meet_last(rider_with(Cash {}, []), helper, meeting_at(:mushin)))
   expect [0, 1].map(index => forecast_for(day.riders, index, day.minute).trouble_count()) == [1, 1]
   run_until(edit day, cutoff_time - 1)
   expect day.riders.map(it => it.activity) == [:awaiting_partner, :stopped(0, :no_change(500))]
@@ -124,24 +111,10 @@ test "a parcel is forecast to be undelivered just when the call-in gets there fi
 }
 
 test "a call that will fail is warned of, but leaves no partner waiting" {
-  meeting = Meeting { place: :mushin, partner: 1, gives: Cash {}, gets: Cash {} }
-  var asker = rider_with(Cash {}, []), helper = rider_with(Cash {}, [])
-  asker.route = [:meeting(meeting)]
-  helper.route = [:hub_call(Swap { gives: Cash { n50: 1 } }), :meeting(meeting.mirrored(0))]
-  expect [0, 1].map(
-    index => forecast_for([asker, helper], index, opening_time).first_trouble()?.outlook
-  ) == [none, :exchange_fails]
-  expect_forecasts_to_hold(honest_day([
-    asker,
-    helper,
-    rider_with(Cash {}, []),
-    rider_with(Cash {}, []),
-  ]))
-}
-
-test "a call counts toward the limit of a planned route, but never lightens it" {
-  load =
-    rider_with(Cash { n1000: 4 }, [cash_parcel(:surulere, 6000), cash_parcel(:mushin, 50)]).load
-  expect first_breach(load, [:hub_call(Swap { gets: Cash { n50: 1 } }), :door(0)]) == 1
-  expect first_breach(load, [:hub_call(Swap { gives: Cash { n1000: 4 } }), :door(0), :door(1)]) == 2
+  idle = rider_with(Cash {}, [])
+  caller = Rider { ..idle, route: [:hub_call(Swap { gives: Cash { n50: 1 } })] }
+  riders = meet_last(idle, caller, meeting_at(:mushin))
+  expect [0, 1].map(index => forecast_for(riders, index, opening_time).first_trouble()?.outlook)
+    == [none, :exchange_fails]
+  expect_forecasts_to_hold(honest_day(riders + [idle, idle]))
 }

@@ -3,7 +3,7 @@ import ./morning { DayNumber, Level, new_day }
 import ./moves { Moves, play }
 import ./plan { Plan }
 import ./route { Stop }
-import ./samples { cash_parcel, finish, honest_day, phone_parcel, rider_with, run_until }
+import ./samples { cash_parcel, finish, honest_day, phone_parcel, replan, rider_with, run_until }
 
 // Each rider has one parcel, and may carry ₦10,000.
 fn day_with(floats: [Cash]) -> Day {
@@ -44,11 +44,9 @@ test "a float that comes with a route that makes no sense moves no notes" {
 
 test "no float can be changed once everyone has been called in, even at 09:00" {
   var day = day_with([Cash {}])
-  expect day.give(:replan([Plan { rider: 0, route: [] }]))
+  expect day.give(replan([]))
   expect not day.give(float(Swap { gets: Cash { n50: 1 } }))
 }
-
-fn replan(route: [Stop], rider: Size = 0) -> Order { :replan([Plan { rider, route }]) }
 
 fn taking(gets: Cash) -> Stop { :hub_call(Swap { gets }) }
 

@@ -2,11 +2,11 @@ import ./day { opening_time }
 import ./plan { Plan, with_stop }
 import ./shift { Shift }
 
-type Day = Int where 1 <= it <= 2
-type Rider = Int where 0 <= it <= 1
+type SomeDayNumber = Int where 1 <= it <= 2
+type SomeRiderIndex = Int where 0 <= it <= 1
 
 // All that a tab can do to the day. There are few of each, so that logbooks are often alike.
-type Act = tick | order(Rider) | undo | start(Day)
+type Act = tick | order(SomeRiderIndex) | undo | start(SomeDayNumber)
 type Acts = List<Act> where it.size <= 8
 
 const all_acts: List<Act> = [:tick, :order(0), :order(1), :undo, :start(1), :start(2)]

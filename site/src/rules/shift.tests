@@ -1,8 +1,7 @@
 import ./books { as_csv }
 import ./cash { Cash }
 import ./moves { Move, order_for }
-import ./plan { Plan }
-import ./samples { cash_in_hand }
+import ./samples { cash_in_hand, replan }
 
 test "whatever the dispatcher does, the day can be saved and resumed, and it ends balanced" (
   number: DayNumber,
@@ -29,10 +28,10 @@ test "an order can be undone until the clock moves" {
   fresh = Shift(Logbook { number: 1, level: :market })
   var shift = copy fresh
   expect not shift.can_undo()
-  expect shift.give(:replan([Plan { rider: 0, route: [] }]))
+  expect shift.give(replan([]))
   shift.undo()
   expect shift == fresh
-  expect shift.give(:replan([Plan { rider: 0, route: [] }]))
+  expect shift.give(replan([]))
   shift.tick()
   expect not shift.can_undo()
   later = copy shift

@@ -8,10 +8,13 @@ import ./forecast { Forecast, forecast_for }
 import ./limit { first_breach }
 import ./morning { DayNumber, Level, new_day }
 import ./moves { Appointment, Few, Moves, Who, advice_for, arrange, play }
-import ./plan { Plan, inserted, with_stop }
+import ./plan { inserted, with_stop }
 import ./rider { Rider }
-import ./route { Meeting, Stop }
-import ./samples { cash_parcel, finish, honest_day, phone_parcel, rider_with, run_until }
+import ./route { Stop }
+import ./samples {
+  cash_parcel, finish, honest_day, meet_last, meeting_at, phone_parcel, replan, rider_with,
+  run_until,
+}
 
 // The position of the deposit that the first rider should skip, and the minutes that it saves.
 fn skip_for(riders: [Rider]) -> (Size, Int)? {
@@ -108,7 +111,7 @@ test "on day 82, Tunde can skip one of his two suggested deposits at once" {
 test "on day 25, Amaka has a warning either way, so her skip is judged by the worst case" {
   var day = new_day(25, :market)
   (rider, without) = (copy day.riders[1], forecast_for(day.riders, 1, day.minute))
-  expect day.give(:replan([Plan { rider: 1, route: with_stop(rider, :bank(:gbagada)) }]))
+  expect day.give(replan(with_stop(rider, :bank(:gbagada)), rider: 1))
   for forecast in [without, forecast_for(day.riders, 1, day.minute)] {
     [warning] = forecast.steps.filter(step => step.is_trouble()) else panic("there's one")
     expect warning.place == :magodo and warning.outlook is :trouble(:no_change(_))
@@ -120,20 +123,12 @@ test "on day 25, Amaka has a warning either way, so her skip is judged by the wo
   expect best_skip(day.riders, 1, day.minute) is none
 }
 
-fn meet(gives: Cash = Cash {}) -> Meeting {
-  Meeting { place: :yaba, partner: 1, gives, gets: Cash {} }
-}
-
 // The partner's door is 15 minutes away, so they get to the meeting after 38.
 test "before a meeting, a skip saves both riders just the time that the partner would wait" {
-  partner = on_route(rider_with(Cash {}, [phone_parcel(:mushin, 900)]), [
-    :door(0),
-    :meeting(meet().mirrored(0)),
-  ])
-
+  partner = rider_with(Cash {}, [phone_parcel(:mushin, 900)])
   saved = [3, 4, 5].map(count => {
-    route = List.filled(count, Stop.bank(:yaba)) + [:meeting(meet())]
-    skip_for([on_route(rider_with(Cash {}, []), route), partner])
+    rider = on_route(rider_with(Cash {}, []), List.filled(count, Stop.bank(:yaba)))
+    skip_for(meet_last(rider, partner, meeting_at(:yaba)))
   })
 
   expect saved == [none, (0, 20), (0, 24)]
@@ -142,7 +137,7 @@ test "before a meeting, a skip saves both riders just the time that the partner 
 // With the deposit, the rider lacks the ₦4,000, so nothing changes hands. Without it, the partner
 // gets them, and has no room for their customer's ₦7,000.
 test "no skip is suggested that would give another rider a warning" {
-  meeting = meet(gives: Cash { n1000: 4 })
+  meeting = meeting_at(:yaba, gives: Cash { n1000: 4 })
   rider = on_route(rider_with(Cash { n1000: 4 }, []), [:bank(:yaba), :meeting(meeting)])
   found = [6000, 7000].map(price => {
     partner = rider_with(Cash {}, [cash_parcel(:mushin, price)])
@@ -154,7 +149,7 @@ test "no skip is suggested that would give another rider a warning" {
 
 // Without the deposit the meeting would work, and would take the ₦100 that the customer needs.
 test "no skip is suggested that would swap one of the rider's warnings for another" {
-  meeting = meet(gives: Cash { n1000: 4, n100: 1 })
+  meeting = meeting_at(:yaba, gives: Cash { n1000: 4, n100: 1 })
   rider = rider_with(Cash { n1000: 4, n100: 1 }, [cash_parcel(:mushin, 900)])
   partner = on_route(rider_with(Cash {}, []), [:meeting(meeting.mirrored(0))])
   expect skip_for([on_route(rider, [:bank(:yaba), :meeting(meeting), :door(0)]), partner]) is none
@@ -170,7 +165,7 @@ fn add_deposits(edit day: Day, deposits: Deposits) {
   for (rider, position, bank) in deposits {
     route = day.riders[rider].route
     longer = inserted(route, min(position, route.size), :bank(city.banks[bank]))
-    _ = day.give(:replan([Plan { rider, route: longer }]))
+    _ = day.give(replan(longer, rider: rider))
   }
 }
 
@@ -200,7 +195,7 @@ fn model_skip(day: Day, rider: Size) -> (List<Rider>, Size, Int)? {
     if stop is not :bank(_) { continue }
     route = day.riders[rider].route[..position] + day.riders[rider].route[position + 1..]
     var trial = copy day
-    expect trial.give(:replan([Plan { rider, route }]))
+    expect trial.give(replan(route, rider: rider))
     saved = look_ahead(day).sum(it => it.home_at) - look_ahead(trial).sum(it => it.home_at)
     left = warnings(trial)
     is_clear = left.all(it => it.0 != rider)
