@@ -30,8 +30,7 @@ pub fn warning_text(riders: [Rider], rider: Rider, step: Step) -> Text {
       return "{rider.name} won't have {notes_text(swap.gives)} to hand in, so no notes will move."
     }
 
-    would_hold = step.notes.total() - swap.gives.total() + swap.gets.total()
-    return "The call would take the pouch to {naira(would_hold)}, "
+    return "The call would take the pouch to {naira(swap.total_after(step.notes))}, "
       + "and the limit is {naira(rider.load.pouch.limit)}, so no notes will move."
   }
 
@@ -79,8 +78,8 @@ pub fn suggestion_text(riders: [Rider], suggestion: Suggestion) -> Text {
   match suggestion.remedy {
     :deposit => sentences.push("Banks the large notes and keeps the change.")
     :meeting if meeting_in(route) is some(meeting) => {
-      deal = if meeting.gives.total() == 0 { "hands over" } else { "breaks a ₦1,000 into" }
-      sentences.push("{riders[meeting.partner].name} {deal} {notes_text(meeting.gets)}.")
+      deal = if meeting.swap.gives.total() == 0 { "hands over" } else { "breaks a ₦1,000 into" }
+      sentences.push("{riders[meeting.partner].name} {deal} {notes_text(meeting.swap.gets)}.")
     }
     :reorder(_, _) => sentences.push("In this order, the pouch goes further.")
     :top_up(_) => sentences.push("From the safe, before setting out.")

@@ -8,9 +8,9 @@ import ./rules/forecast { forecasts_for }
 import ./rules/morning { DayNumber, Level }
 import ./rules/plan { Plan }
 import ./rules/route { Stop }
-import ./rules/safe { Swap }
 import ./rules/sharing { Changes, is_new_day }
 import ./rules/shift { Logbook, Shift }
+import ./rules/swap { Swap }
 
 // This day opens with a top-up, a reorder, a meeting and a deposit all on offer.
 const first_day = Logbook { number: 269, level: :market }

@@ -4,6 +4,7 @@ import ./rules/parcel { Fate }
 import ./rules/pouch { Trouble }
 import ./rules/rider { Rider }
 import ./rules/route { Stop }
+import ./rules/swap { Swap }
 
 pub fn naira(amount: Int) -> Text {
   if amount < 0 { "−₦{amount.abs().with_commas()}" } else { "₦{amount.with_commas()}" }
@@ -50,10 +51,10 @@ pub fn stop_title(riders: [Rider], index: Size, stop: Stop) -> Text {
   }
 }
 
-pub fn exchange_text(gives: Cash, gets: Cash) -> Text {
-  if gives.total() == 0 { return "Gets {notes_text(gets)}" }
-  if gets.total() == 0 { return "Hands over {notes_text(gives)}" }
-  "Swaps {notes_text(gives)} for {notes_text(gets)}"
+pub fn exchange_text(swap: Swap) -> Text {
+  if swap.gives.total() == 0 { return "Gets {notes_text(swap.gets)}" }
+  if swap.gets.total() == 0 { return "Hands over {notes_text(swap.gives)}" }
+  "Swaps {notes_text(swap.gives)} for {notes_text(swap.gets)}"
 }
 
 // What a rider is doing now.

@@ -10,7 +10,7 @@ import ./meetings
 import ./plan { Plan, inserted, moved, with_float, without_stop }
 import ./rider { Rider }
 import ./route { Stop }
-import ./safe { Swap }
+import ./swap { Swap }
 
 // When suggestions are ranked, a late parcel counts as this many minutes of riding.
 const minutes_for_late_parcel = 30
@@ -295,7 +295,7 @@ fn Desk.draws(self, free: Cash) -> List<Suggestion> {
 // A top-up does to the pouch just what a call would that came first, so that's how it's found.
 fn Desk.top_ups(self, free: Cash) -> List<Suggestion> {
   draws.for_change(@riders, @index, @now, 0, free).filter_map(notes => {
-    if not @riders[@index].load.can_exchange(Cash {}, notes) { return none }
+    if not @riders[@index].load.can_exchange(Swap { gets: notes }) { return none }
     riders = with_float(@riders, @index, Swap { gets: notes })
     topped_up = Desk { riders, index: @index, now: @now, outlooks: copy @outlooks }
     topped_up.weigh(:top_up(notes), @alone(@riders[@index].route))

@@ -4,11 +4,11 @@ import ./morning { DayNumber, Level, new_day }
 import ./moves { Appointment, Moves, Who, advice_for, arrange, play }
 import ./parcel { Parcel }
 import ./route { meeting_in }
-import ./safe { Swap }
 import ./samples {
   cash_in_hand, cash_parcel, finish, honest_day, meet_first, meeting_at, phone_parcel, replan,
   rider_with, run_until,
 }
+import ./swap { Swap }
 
 test "a clear route needs no advice" {
   expect advise([rider_with(Cash {}, [cash_parcel(:ikeja, 3000)])], 0, opening_time).is_empty()
@@ -49,7 +49,7 @@ fn meeting_advice(helper: Rider) -> List<(Cash, Cash)> {
   asker = rider_with(Cash { n1000: 1, n100: 1 }, [cash_parcel(:mushin, 2700)])
   advise([asker, helper], 0, opening_time)
     .filter_map(it => meeting_in(it.plans[0].route))
-    .map(it => (it.gives, it.gets))
+    .map(it => (it.swap.gives, it.swap.gets))
 }
 
 test "a rider with notes to spare breaks a thousand, or else hands over just what's missing" {

@@ -8,8 +8,9 @@ import ./pouch { Entry, Pouch, gains_add_up, kept_after_deposit }
 import ./radio { News, Report }
 import ./rider { Rider }
 import ./route { Meeting, Stop }
-import ./safe { Safe, Swap, starting_notes }
+import ./safe { Safe, starting_notes }
 import ./soundness { are_sound, covers_calls, cross_off, frees_notes, promised_to }
+import ./swap { Swap }
 
 pub const opening_time = 9 * 60
 
@@ -150,7 +151,7 @@ pub fn Day.can_change_float(self, index: Size, swap: Swap) -> Bool {
   @takes_new_floats()
     and index < @riders.size
     and @free_notes().holds(swap.gets)
-    and @riders[index].load.can_exchange(swap.gives, swap.gets)
+    and @riders[index].load.can_exchange(swap)
 }
 
 // The number of doors at which a rider has been stopped, however many times they tried each.
@@ -282,7 +283,7 @@ pub fn Day.give(edit self, order: Order) -> Bool {
     :change_float(plan, swap) => {
       if not @can_change_float(plan.rider, swap) { return false }
       after = replanned(with_float(@riders, plan.rider, swap), [plan]) else return false
-      notes = @safe.notes.minus(swap.gets).plus(swap.gives)
+      notes = swap.mirrored().applied_to(@safe.notes)
       if left_after_calls(notes, after) is none { return false }
       @riders = after
       @safe = Safe(notes)
@@ -444,10 +445,10 @@ fn Day.meet(edit self, index: Size, meeting: Meeting) {
   proof cross_off(before[index], @riders[index], :meeting(meeting))
   proof cross_off(before[partner], @riders[partner], :meeting(meeting.mirrored(index)))
   prove are_sound(@riders)
-  if @riders[index].load.can_exchange(meeting.gives, meeting.gets)
-      and @riders[partner].load.can_exchange(meeting.gets, meeting.gives) {
-    @riders[index].load.exchange(@minute, :rider(partner), meeting.gives, meeting.gets)
-    @riders[partner].load.exchange(@minute, :rider(index), meeting.gets, meeting.gives)
+  if @riders[index].load.can_exchange(meeting.swap)
+      and @riders[partner].load.can_exchange(meeting.swap.mirrored()) {
+    @riders[index].load.exchange(@minute, :rider(partner), meeting.swap)
+    @riders[partner].load.exchange(@minute, :rider(index), meeting.swap.mirrored())
     @report(index, :exchanged(meeting))
   } else {
     @report(index, :exchange_failed(meeting))
@@ -456,8 +457,9 @@ fn Day.meet(edit self, index: Size, meeting: Meeting) {
 
 // Whether the rider has the notes that they agreed to give, and room for those that they'd get.
 spec fn can_keep(load: Load, meeting: Meeting) -> Bool {
-  load.pouch.notes.holds(meeting.gives)
-    and load.pouch.notes.total() - meeting.gives.total() + meeting.gets.total() <= load.pouch.limit
+  load.pouch.notes.holds(meeting.swap.gives)
+    and load.pouch.notes.total() - meeting.swap.gives.total() + meeting.swap.gets.total()
+      <= load.pouch.limit
 }
 
 // Whether the rider's book has gained just the line for their side of the meeting.
@@ -465,8 +467,8 @@ spec fn has_kept(before: Load, after: Load, meeting: Meeting, minute: Int) -> Bo
   line = Entry {
     minute,
     reason: :exchange(:rider(meeting.partner)),
-    took: meeting.gets,
-    gave: meeting.gives,
+    took: meeting.swap.gets,
+    gave: meeting.swap.gives,
   }
 
   after.pouch.entries == before.pouch.entries + [line] and after.parcels == before.parcels
@@ -503,8 +505,8 @@ fn Day.call_at_hub(edit self, index: Size, swap: Swap) {
   proof cross_off(before[index], @riders[index], :hub_call(swap))
   proof frees_notes(before, @riders, index, swap)
   prove covers_calls(@safe.notes, @riders)
-  if @riders[index].load.can_exchange(swap.gives, swap.gets) {
-    @riders[index].load.exchange(@minute, :safe, swap.gives, swap.gets)
+  if @riders[index].load.can_exchange(swap) {
+    @riders[index].load.exchange(@minute, :safe, swap)
     proof frees_notes(before, @riders, index, swap)
     @safe.exchange(swap)
     @report(index, :called_at_hub(swap))

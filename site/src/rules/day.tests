@@ -148,15 +148,16 @@ fn meeting_order(first: Meeting, second: Meeting) -> Order {
 
 test "a meeting is refused unless both sides agree on who, where and which notes" {
   var day = honest_day(List.filled(3, rider_with(Cash {}, [phone_parcel(:ikeja, 900)])))
-  mine = Meeting { place: :mushin, partner: 1, gives: Cash { n1000: 1 }, gets: Cash { n500: 2 } }
-  theirs = Meeting { place: :mushin, partner: 0, gives: Cash { n500: 2 }, gets: Cash { n1000: 1 } }
+  mine = meeting_at(:mushin, gives: Cash { n1000: 1 }, gets: Cash { n500: 2 })
+  swap = Swap { gives: Cash { n500: 2 }, gets: Cash { n1000: 1 } }
+  theirs = Meeting { place: :mushin, partner: 0, swap }
   for wrong in [
     Meeting { ..theirs, partner: 2 },
     Meeting { ..theirs, partner: 3 },
     Meeting { ..theirs, place: :isolo },
     // These are worth the same as the agreed notes.
-    Meeting { ..theirs, gives: Cash { n200: 5 } },
-    Meeting { ..theirs, gets: Cash { n500: 2 } },
+    Meeting { ..theirs, swap: Swap { ..swap, gives: Cash { n200: 5 } } },
+    Meeting { ..theirs, swap: Swap { ..swap, gets: Cash { n500: 2 } } },
     Meeting { ..mine, partner: 0 },
   ] {
     expect not day.give(meeting_order(mine, wrong))

@@ -8,8 +8,8 @@ import ./forecast { Step, forecast_for }
 import ./limit { first_breach }
 import ./plan { Plan, inserted }
 import ./rider { Rider }
-import ./route { Stop }
-import ./safe { Swap }
+import ./route { Meeting, Stop }
+import ./swap { Swap }
 
 // Whether some door on the rider's route would have no change, even with the limit kept.
 pub fn is_short(riders: [Rider], index: Size, now: Int) -> Bool {
@@ -77,7 +77,6 @@ fn owed_at(rider: Rider, stop: Stop) -> Int {
       :phone => 0
     }
     :bank(_) => 0
-    :meeting(meeting) => meeting.gives.total()
-    :hub_call(swap) => swap.gives.total()
+    :meeting(Meeting { swap, .. }) | :hub_call(swap) => swap.gives.total()
   }
 }

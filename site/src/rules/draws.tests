@@ -9,6 +9,7 @@ import ./safe { starting_notes }
 import ./samples {
   cash_parcel, finish, honest_day, meet_last, meeting_at, phone_parcel, rider_with, run_until,
 }
+import ./swap { Swap }
 
 // The notes, the problems left and the route.
 fn top_up_for(rider: Rider, free: Cash) -> (Cash, Int, List<Stop>)? {

@@ -7,7 +7,7 @@ import ./load { Load }
 import ./plan { Plan }
 import ./pouch { Trouble, can_exchange, kept_after_deposit, quote }
 import ./rider { Rider }
-import ./route { Stop, meeting_in }
+import ./route { Meeting, Stop, meeting_in }
 
 // `change` is what the rider gives at a door, and is empty anywhere else.
 pub type Outlook = fine(change: Cash) | trouble(Trouble) | exchange_fails
@@ -113,8 +113,8 @@ spec fn is_right(load: Load, notes: Cash, step: Step) -> Bool {
     :meeting(meeting) => if step.outlook == :exchange_fails {
       step.notes == notes
     } else {
-      notes.holds(meeting.gives)
-        and is_swap(notes, meeting.gives, meeting.gets, step.notes)
+      notes.holds(meeting.swap.gives)
+        and is_swap(notes, meeting.swap.gives, meeting.swap.gets, step.notes)
         and step.notes.total() <= load.pouch.limit
     }
     :hub_call(swap) => step.place == :yaba
@@ -220,16 +220,11 @@ fn make_stop(rider: Rider, stop: Stop, edit notes: Cash, partner: Arrival) -> Ou
       }
     }
     :bank(_) => notes = notes.smallest_within(kept_after_deposit)
-    :meeting(meeting) => {
-      if not (partner.can_exchange and can_exchange(notes, limit, meeting.gives, meeting.gets)) {
-        return :exchange_fails
-      }
-
-      notes = notes.minus(meeting.gives).plus(meeting.gets)
-    }
-    :hub_call(swap) => {
-      if not can_exchange(notes, limit, swap.gives, swap.gets) { return :exchange_fails }
-      notes = notes.minus(swap.gives).plus(swap.gets)
+    :meeting(Meeting { swap, .. }) | :hub_call(swap) => {
+      // The safe always has its side ready, as that was set aside.
+      is_other_ready = stop is :hub_call(_) or partner.can_exchange
+      if not (is_other_ready and can_exchange(notes, limit, swap)) { return :exchange_fails }
+      notes = swap.applied_to(notes)
     }
   }
 

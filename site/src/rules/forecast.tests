@@ -1,10 +1,10 @@
 import ./day { Day, cutoff_time, opening_time }
 import ./morning { DayNumber, Level, new_day }
 import ./moves { Appointment, Moves, arrange, play }
-import ./safe { Swap }
 import ./samples {
   cash_parcel, finish, honest_day, meet_last, meeting_at, phone_parcel, rider_with, run_until,
 }
+import ./swap { Swap }
 
 test "the look-ahead sees one door use up the next one's change" {
   parcels = [cash_parcel(:surulere, 1500), phone_parcel(:mushin, 9000), cash_parcel(:isolo, 2500)]

@@ -5,7 +5,7 @@
 // the pouch.
 import ./load { Load }
 import ./pouch { kept_after_deposit }
-import ./route { Stop }
+import ./route { Meeting, Stop }
 
 // The most that the rider plans to be carrying after the first `count` stops.
 pub spec fn planned_cash(load: Load, route: [Stop], count: Int) -> Int {
@@ -20,7 +20,8 @@ pub spec fn planned_cash(load: Load, route: [Stop], count: Int) -> Int {
       else => before
     }
     :bank(_) => min(before, kept_after_deposit)
-    :meeting(meeting) => max(before, before - meeting.gives.total() + meeting.gets.total())
+    :meeting(meeting) =>
+      max(before, before - meeting.swap.gives.total() + meeting.swap.gets.total())
     :hub_call(swap) => max(before, before - swap.gives.total() + swap.gets.total())
   }
 }
@@ -43,8 +44,7 @@ pub fn first_breach(load: Load, route: [Stop]) -> Size? {
         carrying += load.parcels[index].price
       }
       :bank(_) => carrying = min(carrying, kept_after_deposit)
-      :meeting(meeting) => carrying += max(0, meeting.gets.total() - meeting.gives.total())
-      :hub_call(swap) => carrying += max(0, swap.gets.total() - swap.gives.total())
+      :meeting(Meeting { swap, .. }) | :hub_call(swap) => carrying += max(0, swap.gain())
     }
 
     prove carrying == planned_cash(load, route, position + 1)

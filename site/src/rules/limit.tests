@@ -1,8 +1,8 @@
 import ./cash { Cash }
 import ./day { opening_time }
 import ./forecast { forecast_for }
-import ./safe { Swap }
 import ./samples { cash_parcel, rider_with }
+import ./swap { Swap }
 
 test "a door with no change still counts toward the limit of a planned route" {
   rider = rider_with(Cash {}, [cash_parcel(:surulere, 6500), cash_parcel(:mushin, 4000)])

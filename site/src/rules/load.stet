@@ -2,6 +2,7 @@
 import ./cash { Cash, Note }
 import ./parcel { Fate, Parcel, Payment }
 import ./pouch { Party, Pouch, Trouble, can_exchange, keeps_book, quote }
+import ./swap { Swap }
 
 pub type Load { pub readonly pouch: Pouch, pub readonly parcels: List<Parcel> }
   // The cash collected is exactly the price of the parcels that were handed over for cash.
@@ -110,14 +111,14 @@ pub fn Load.mark_asked_to_transfer(edit self, index: Size) {
 
 pub fn Load.deposit(edit self, minute: Int) { @pouch.deposit(minute) }
 
-pub fn Load.exchange(edit self, minute: Int, party: Party, gives: Cash, gets: Cash) {
-  require @can_exchange(gives, gets)
+pub fn Load.exchange(edit self, minute: Int, party: Party, swap: Swap) {
+  require @can_exchange(swap)
 
-  @pouch.exchange(minute, party, gives, gets)
+  @pouch.exchange(minute, party, swap)
 }
 
-pub fn Load.can_exchange(self, gives: Cash, gets: Cash) -> Bool {
-  can_exchange(@pouch.notes, @pouch.limit, gives, gets)
+pub fn Load.can_exchange(self, swap: Swap) -> Bool {
+  can_exchange(@pouch.notes, @pouch.limit, swap)
 }
 
 pub fn Load.is_aboard(self, index: Size) -> Bool {

@@ -6,6 +6,7 @@ import ./forecast { Step, forecast_for }
 import ./plan { Plan, inserted, leg }
 import ./rider { Rider }
 import ./route { Meeting, Stop }
+import ./swap { Swap }
 
 // With each helper, only this many places are looked into.
 const places_to_try = 3
@@ -18,8 +19,8 @@ data Side { index: Size, route: List<Stop>, gap: Gap }
 // `cost` is the minutes that the two riders lose between them, in riding and in waiting.
 data Rendezvous { asker: Side, helper: Side, place: Place, cost: Int }
 
-fn Rendezvous.plans(self, gives: Cash, gets: Cash) -> List<Plan> {
-  meeting = Meeting { place: @place, partner: @helper.index, gives, gets }
+fn Rendezvous.plans(self, swap: Swap) -> List<Plan> {
+  meeting = Meeting { place: @place, partner: @helper.index, swap }
   [@asker.plan(meeting), @helper.plan(meeting.mirrored(@asker.index))]
 }
 
@@ -72,7 +73,7 @@ pub fn at_place(riders: [Rider], index: Size, meeting: Meeting, now: Int) -> Lis
   }
 
   best = options.min_by(option => option.cost) else panic("even an empty route has a gap")
-  best.plans(meeting.gives, meeting.gets)
+  best.plans(meeting.swap)
 }
 
 // The gaps that a rider can reach before any snag.
@@ -131,16 +132,16 @@ fn exchanges_at(riders: [Rider], meeting: Rendezvous, now: Int) -> List<List<Pla
   var proposals = List<List<Plan>>(), gets = Cash {}
   var spare = Cash { ..meeting.helper.gap.spare, n1000: 0 }
   loop {
-    seen = forecast_for(riders, meeting.asker.index, now, plans: meeting.plans(Cash {}, gets))
+    seen = forecast_for(riders, meeting.asker.index, now, plans: meeting.plans(Swap { gets }))
     shortage = seen.steps.first_where(step => step.is_snag()) else return proposals
     more = top_up(shortage, spare) else return proposals
     gets = gets.plus(more)
     spare = spare.minus(more)
     if spare.change_for(1000 - gets.total()) is some(rest) {
-      proposals.push(meeting.plans(Cash { n1000: 1 }, gets.plus(rest)))
+      proposals.push(meeting.plans(Swap { gives: Cash { n1000: 1 }, gets: gets.plus(rest) }))
     }
 
-    proposals.push(meeting.plans(Cash {}, gets))
+    proposals.push(meeting.plans(Swap { gets }))
   }
 }
 

@@ -6,8 +6,8 @@ import ./day { Day, Order }
 import ./meetings
 import ./plan { Plan, inserted, moved, with_stop, without_stop }
 import ./route { Meeting, Stop }
-import ./safe { Swap }
 import ./samples { run_until }
+import ./swap { Swap }
 
 pub type Who = Int where 0 <= it <= 3
 pub type Few = Int where 0 <= it <= 9
@@ -20,6 +20,8 @@ pub fn cash_of(notes: [Note]) -> Cash {
   for note in notes { cash.set_count(note, cash.count(note) + 1) }
   cash
 }
+
+fn swap_of(n1000: Few, n100: Few) -> Swap { Swap { gives: Cash { n1000 }, gets: Cash { n100 } } }
 
 pub type Move =
   | wait(u8)
@@ -51,7 +53,7 @@ pub fn order_for(day: Day, move: Move) -> Order? {
     :deposit(rider, place) =>
       :replan([Plan { rider, route: with_stop(riders[rider], :bank(place)) }])
     :meet(rider, partner, place, n1000, n100) => {
-      meeting = Meeting { place, partner, gives: Cash { n1000 }, gets: Cash { n100 } }
+      meeting = Meeting { place, partner, swap: swap_of(n1000, n100) }
       :replan(meetings.at_place(riders, rider, meeting, day.minute))
     }
     :float(rider, gives, gets) => :change_float(
@@ -91,7 +93,7 @@ pub data Appointment {
 // Nothing is arranged if the two riders are the same.
 pub fn arrange(edit day: Day, appointment: Appointment) {
   Appointment { rider, position, partner, partner_position, place, n1000, n100 } = appointment
-  meeting = Meeting { place, partner, gives: Cash { n1000 }, gets: Cash { n100 } }
+  meeting = Meeting { place, partner, swap: swap_of(n1000, n100) }
   _ = day.give(:replan([
     plan_with(day, rider, position, :meeting(meeting)),
     plan_with(day, partner, partner_position, :meeting(meeting.mirrored(rider))),

@@ -4,8 +4,8 @@ import ./cash { Cash, Note }
 import ./city { Place, detour }
 import ./rider { Rider }
 import ./route { Stop }
-import ./safe { Swap }
 import ./soundness { are_sound, covers_calls, promised_to }
+import ./swap { Swap }
 
 // A parcel that's left off its rider's route goes back to the hub.
 pub data Plan { rider: Size, route: List<Stop> }
@@ -52,7 +52,7 @@ pub fn with_plans(riders: [Rider], plans: [Plan]) -> List<Rider>? {
 pub fn with_float(riders: [Rider], index: Size, swap: Swap) -> List<Rider> {
   var after: List<Rider> = riders
   load = riders[index].load
-  after[index].load = load.with_float(load.pouch.notes.minus(swap.gives).plus(swap.gets))
+  after[index].load = load.with_float(swap.applied_to(load.pouch.notes))
   after
 }
 

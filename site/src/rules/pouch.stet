@@ -1,5 +1,6 @@
 // A rider's pouch, and the book that explains every note in it.
 import ./cash { Cash, Note }
+import ./swap { Swap }
 
 // At a bank, a rider hands in everything above this many naira.
 pub const kept_after_deposit = 3000
@@ -39,9 +40,9 @@ pub fn quote(notes: Cash, limit: Int, price: Int, tender: Cash) -> Quote {
   :change(change)
 }
 
-// Whether a rider with these notes can hand over `gives` and take `gets`.
-pub fn can_exchange(notes: Cash, limit: Int, gives: Cash, gets: Cash) -> Bool {
-  notes.holds(gives) and notes.total() - gives.total() + gets.total() <= limit
+// Whether a rider with these notes has all that the swap gives, and room for all that it gets.
+pub fn can_exchange(notes: Cash, limit: Int, swap: Swap) -> Bool {
+  notes.holds(swap.gives) and swap.total_after(notes) <= limit
 }
 
 pub type Pouch {
@@ -138,23 +139,24 @@ pub fn Pouch.deposit(edit self, minute: Int) {
   if gave.total() > 0 { @record(Entry { minute, reason: :deposit, gave }) }
 }
 
-pub fn Pouch.exchange(edit self, minute: Int, party: Party, gives: Cash, gets: Cash) {
-  require can_exchange(@notes, @limit, gives, gets)
-  claim @exchanged == old @exchanged + gets.total() - gives.total()
+pub fn Pouch.exchange(edit self, minute: Int, party: Party, swap: Swap) {
+  require can_exchange(@notes, @limit, swap)
+  claim @exchanged == old @exchanged + swap.gets.total() - swap.gives.total()
   claim @collected == old @collected
   claim @entries
-    == old @entries + [Entry { minute, reason: :exchange(party), took: gets, gave: gives }]
+    == old @entries
+      + [Entry { minute, reason: :exchange(party), took: swap.gets, gave: swap.gives }]
   claim every note: Note {
     @gain_from_exchanges(note)
-      == (old self).gain_from_exchanges(note) + gets.count(note) - gives.count(note)
+      == (old self).gain_from_exchanges(note) + swap.gets.count(note) - swap.gives.count(note)
   }
 
-  @record(Entry { minute, reason: :exchange(party), took: gets, gave: gives })
+  @record(Entry { minute, reason: :exchange(party), took: swap.gets, gave: swap.gives })
 }
 
 // This is the only code that changes the notes, and it can only give out those that were there.
 fn Pouch.record(edit self, entry: Entry) {
-  proved require can_exchange(@notes, @limit, entry.gave, entry.took)
+  proved require can_exchange(@notes, @limit, Swap { gives: entry.gave, gets: entry.took })
   proved require entry.reason != :deposit or entry.took == Cash {}
 
   @notes = @notes.minus(entry.gave).plus(entry.took)

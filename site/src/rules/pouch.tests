@@ -24,7 +24,7 @@ test "a deposit keeps the small notes, and the book adds up" {
   expect pouch.sell(0, 0, 8800, Cash { n1000: 9 }) is none
   pouch.deposit(30)
   expect pouch.notes == Cash { n1000: 2, n500: 1, n200: 1, n100: 1, n50: 1 }
-  pouch.exchange(45, :rider(2), Cash { n1000: 2 }, Cash { n100: 3 })
+  pouch.exchange(45, :rider(2), Swap { gives: Cash { n1000: 2 }, gets: Cash { n100: 3 } })
   expect (pouch.collected, pouch.deposited, pouch.exchanged) == (8800, 7000, -1700)
   expect pouch.notes.total() == 1150
 }

@@ -2,7 +2,7 @@
 import ./city { Place }
 import ./pouch { Trouble }
 import ./route { Meeting }
-import ./safe { Swap }
+import ./swap { Swap }
 
 pub type News =
   | delivered(parcel: Size, was_surprise: Bool)

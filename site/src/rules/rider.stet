@@ -3,7 +3,7 @@ import ./city { Place, hub }
 import ./load { Load }
 import ./pouch { Trouble }
 import ./route { Meeting, Stop, hub_call_in, meeting_in }
-import ./safe { Swap }
+import ./swap { Swap }
 
 pub type Activity =
   | at_hub

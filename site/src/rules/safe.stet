@@ -1,14 +1,8 @@
 // The safe at the hub, which has notes for floats and change.
-import json { Json }
 import ./cash { Cash, Note }
+import ./swap { Swap }
 
 pub const starting_notes = Cash { n500: 2, n200: 4, n100: 4, n50: 4 }
-
-// The notes that move between a pouch and the safe. The rider gives one bundle and gets the other.
-pub data Swap { gives: Cash = Cash {}, gets: Cash = Cash {} }
-pub Swap is Json
-
-pub fn Swap.is_empty(self) -> Bool { @gives.total() + @gets.total() == 0 }
 
 pub type Safe {
   pub readonly opening: Cash,
@@ -28,6 +22,6 @@ pub fn Safe.exchange(edit self, swap: Swap) {
     @notes.count(note) == old @notes.count(note) - swap.gets.count(note) + swap.gives.count(note)
   }
 
-  @notes = @notes.minus(swap.gets).plus(swap.gives)
-  @exchanged += swap.gives.total() - swap.gets.total()
+  @notes = swap.mirrored().applied_to(@notes)
+  @exchanged -= swap.gain()
 }

@@ -4,6 +4,7 @@ import ./moves { Moves, play }
 import ./plan { Plan }
 import ./route { Stop }
 import ./samples { cash_parcel, finish, honest_day, phone_parcel, replan, rider_with, run_until }
+import ./swap { Swap }
 
 // Each rider has one parcel, and may carry ₦10,000.
 fn day_with(floats: [Cash]) -> Day {

@@ -7,6 +7,7 @@ import ./parcel { Customer, Parcel }
 import ./plan { Plan }
 import ./rider { Rider }
 import ./route { Meeting, Stop }
+import ./swap { Swap }
 
 pub fn phone_parcel(place: Place, price: Int) -> Parcel {
   Parcel { customer: "Ada", item: "Sandals", place, price, due: 12 * 60, payment: :phone }
@@ -25,7 +26,7 @@ pub fn rider_with(float: Cash, parcels: [Parcel]) -> Rider {
 
 // Rider 0's side of a meeting with rider 1.
 pub fn meeting_at(place: Place, gives: Cash = Cash {}, gets: Cash = Cash {}) -> Meeting {
-  Meeting { place, partner: 1, gives, gets }
+  Meeting { place, partner: 1, swap: Swap { gives, gets } }
 }
 
 // Riders 0 and 1, with the meeting before their other stops.

@@ -1,7 +1,8 @@
 import ./books { as_csv }
 import ./cash { Cash }
 import ./moves { Move, order_for }
-import ./samples { cash_in_hand, replan }
+import ./route { Stop }
+import ./samples { cash_in_hand, meeting_at, replan }
 
 test "whatever the dispatcher does, the day can be saved and resumed, and it ends balanced" (
   number: DayNumber,
@@ -65,6 +66,15 @@ test "a day that the first version saved still ends the same way" {
     "Efe,2350,6450,0,0,8800,8800,8000,7,2,1,0,4",
     "Hub safe,2400,0,0,0,2400,2400,0,0,0,0,0,0",
   ]
+}
+
+test "a meeting is saved in the form that the first version gave it, and needs all of it" {
+  saved = `{"meeting":{"place":"yaba","partner":1,`
+    + `"gives":{"n1000":1,"n500":0,"n200":0,"n100":0,"n50":0},`
+    + `"gets":{"n1000":0,"n500":0,"n200":1,"n100":0,"n50":0}}}`
+  stop = Stop.meeting(meeting_at(:yaba, gives: Cash { n1000: 1 }, gets: Cash { n200: 1 }))
+  expect json.encode(stop) == saved and json.decode<Stop>(saved) == stop
+  expect json.try_decode<Stop>(`{"meeting":{"place":"yaba","partner":1,"gives":{}}}`) is none
 }
 
 // These figures were recorded from the last version that had no safe.

@@ -4,7 +4,7 @@ import ./cash { Cash, Note }
 import ./city
 import ./rider { Rider }
 import ./route { Meeting, Stop }
-import ./safe { Swap }
+import ./swap { Swap }
 
 pub spec fn are_sound(riders: [Rider]) -> Bool {
   every index in 0..riders.size {
@@ -33,12 +33,11 @@ pub spec fn has_sound_stops(rider: Rider) -> Bool {
 // that this one gives and to give those that this one gets.
 pub spec fn is_expected(riders: [Rider], index: Size) -> Bool {
   every stop in riders[index].route {
-    if stop is :meeting(Meeting { place, partner, gives, gets }) {
+    if stop is :meeting(Meeting { place, partner, swap }) {
       partner != index and partner < riders.size and riders[partner].route.has(:meeting(Meeting {
         place,
         partner: index,
-        gives: gets,
-        gets: gives,
+        swap: Swap { gives: swap.gets, gets: swap.gives },
       }))
     }
   }

@@ -4,8 +4,8 @@ import ../advice_wording { warning_title }
 import ../console
 import ../rules/cash { Note, one }
 import ../rules/rider { Rider }
-import ../rules/safe { Swap }
 import ../wording { naira }
+import ../rules/swap { Swap }
 
 pub view FloatSheet(index: Size, rider: Rider) {
   <div class="float">

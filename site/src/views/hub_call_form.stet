@@ -6,9 +6,9 @@ import ../rules/day { cutoff_time }
 import ../rules/forecast { Step, forecast_for }
 import ../rules/plan { Plan, inserted }
 import ../rules/rider { Rider }
-import ../rules/safe { Swap }
 import ../wording { clock, stop_title }
 import ./note_picker { NotePicker }
+import ../rules/swap { Swap }
 
 fn plan_for(index: Size, position: Size, swap: Swap) -> Plan {
   route = console.day.riders[index].route

@@ -2,6 +2,7 @@ import test_tabs { BrowserTab, css }
 import ../rules/cash { Cash }
 import ../rules/plan { Plan }
 import ../rules/route { Meeting }
+import ../rules/swap { Swap }
 import ../steps {
   call_everyone_in, count_pouches, download_books, fill_in_call, open_at, open_console,
   open_with_plans, pick_rider, run_day_out, run_for, run_until_halt, stops, take_suggestion,
@@ -120,7 +121,7 @@ test "a surprise that makes trouble further on pauses the clock" {
 
 // Tunde's fourth door is in Ogba, and would take him over the limit.
 test "a rider whose partner won't get to their meeting isn't shown a clear route" {
-  meeting = Meeting { place: :ikeja, partner: 3, gives: Cash { n1000: 1 }, gets: Cash {} }
+  meeting = Meeting { place: :ikeja, partner: 3, swap: Swap { gives: Cash { n1000: 1 } } }
   plans: List<Plan> = [
     Plan { rider: 0, route: [:door(0), :door(1), :door(2), :door(3), :meeting(meeting)] },
     Plan { rider: 3, route: [:meeting(meeting.mirrored(0)), :door(0)] },

@@ -2,8 +2,8 @@ import test_tabs { BrowserTab, css }
 import ../rules/cash { Cash }
 import ../rules/city { Place }
 import ../rules/plan { Plan }
-import ../rules/safe { Swap }
 import ../steps { open_console, open_with_plans, run_for, run_until_halt }
+import ../rules/swap { Swap }
 
 with test_tabs
 

@@ -8,6 +8,7 @@ import ../rules/forecast { Step, forecast_for }
 import ../rules/meetings
 import ../rules/plan { Plan }
 import ../rules/route { Meeting }
+import ../rules/swap { Swap }
 import ../wording { clock }
 import ./note_picker { NotePicker }
 
@@ -37,14 +38,17 @@ pub view MeetingForm(index: Size, on.close) {
   var gets = Cash {}
 
   live riders = console.day.riders
-  live plans =
-    plans_for(index, Meeting { place: @place, partner: @partner, gives: @gives, gets: @gets })
+  live plans = plans_for(index, Meeting {
+    place: @place,
+    partner: @partner,
+    swap: Swap { gives: @gives, gets: @gets },
+  })
+
   live step = meeting_step(index, @plans)
   live is_blank = @gives.total() + @gets.total() == 0
 
   // With nothing exchanged, the notes after the meeting are those that each rider brings to it.
-  live bare =
-    plans_for(index, Meeting { place: @place, partner: @partner, gives: Cash {}, gets: Cash {} })
+  live bare = plans_for(index, Meeting { place: @place, partner: @partner, swap: Swap {} })
   live own_notes = meeting_step(index, @bare).notes
   live partner_notes = meeting_step(@partner, @bare).notes
 

@@ -50,7 +50,7 @@ fn report_text(riders: [Rider], report: Report) -> Text {
     :transfer_failed(parcel) => "Network no dey. {parcels[parcel].customer} can't do a transfer."
     :deposited(place, 0) => "I had nothing to bank in {place.title}."
     :deposited(place, amount) => "Banked {naira(amount)} in {place.title}."
-    :exchanged(meeting) => "Met {riders[meeting.partner].name}. I gave {notes_text(meeting.gives)} and got {notes_text(meeting.gets)}."
+    :exchanged(meeting) => "Met {riders[meeting.partner].name}. I gave {notes_text(meeting.swap.gives)} and got {notes_text(meeting.swap.gets)}."
     :exchange_failed(meeting) =>
       "Met {riders[meeting.partner].name}, but we couldn't make the exchange."
     :called_at_hub(swap) =>

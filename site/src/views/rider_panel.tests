@@ -2,6 +2,7 @@ import test_tabs { css, role, wait }
 import ../rules/cash { Cash }
 import ../rules/plan { Plan }
 import ../rules/route { Meeting }
+import ../rules/swap { Swap }
 import ../steps {
   add_deposit, open_console, open_with_plans, pick_rider, run_for, run_until_halt, stops,
 }
@@ -50,7 +51,7 @@ test "the pouch book and the radio tell what happened at each door" {
 
 // After Ronke's door, Tunde's small notes come to ₦2,200, so there's no room to keep a ₦1,000.
 test "the pouch book's balance follows a meeting and a deposit too" {
-  meeting = Meeting { place: :yaba, partner: 1, gives: Cash {}, gets: Cash { n500: 1 } }
+  meeting = Meeting { place: :yaba, partner: 1, swap: Swap { gets: Cash { n500: 1 } } }
   plans: List<Plan> = [
     Plan { rider: 0, route: [:meeting(meeting), :door(0), :bank(:ikeja)] },
     Plan { rider: 1, route: [:meeting(meeting.mirrored(0))] },

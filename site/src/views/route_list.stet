@@ -11,6 +11,7 @@ import ../rules/forecast { Step }
 import ../rules/parcel { Parcel }
 import ../rules/plan { moved, with_stop, without_stop }
 import ../rules/rider { Rider }
+import ../rules/route { Meeting }
 import ../wording { clock, exchange_text, fate_text, naira, notes_text, stop_title, trouble_text }
 
 // A route can call at one bank twice, so `repeat` tells those calls apart.
@@ -136,8 +137,7 @@ fn plan_text(rider: Rider, step: Step) -> Text {
       "{naira(parcel.price)}, pays {naira(tender.total())} cash"
     }
     :bank(_) => "Keeps {naira(step.notes.total())}"
-    :meeting(meeting) => exchange_text(meeting.gives, meeting.gets)
-    :hub_call(swap) => exchange_text(swap.gives, swap.gets)
+    :meeting(Meeting { swap, .. }) | :hub_call(swap) => exchange_text(swap)
   }
 }
 

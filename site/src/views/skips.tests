@@ -4,12 +4,12 @@ import ../rules/cash { Cash }
 import ../rules/day { Order }
 import ../rules/plan { Plan }
 import ../rules/route { Stop }
-import ../rules/safe { Swap }
 import ../rules/shift { Given }
 import ../steps {
   add_deposit, count_pouches, download_books, open_at, open_console, pick_rider, run_day_out, stops,
   take_suggestion,
 }
+import ../rules/swap { Swap }
 
 with test_tabs
 
