@@ -1,10 +1,9 @@
-// New routes for riders, and which of those can be followed.
+// New routes and floats for riders, and which routes can be followed.
 import json { Json }
-import ./cash { Cash, Note }
 import ./city { Place, detour }
 import ./rider { Rider }
 import ./route { Stop }
-import ./soundness { are_sound, covers_calls, promised_to }
+import ./soundness { are_sound }
 import ./swap { Swap }
 
 // A parcel that's left off its rider's route goes back to the hub.
@@ -80,28 +79,6 @@ fn can_follow_route(riders: [Rider], index: Size) -> Bool {
         and riders[meeting.partner].meeting() == meeting.mirrored(index)
       :hub_call(swap) => not swap.is_empty()
     })
-}
-
-// What's left of the safe's notes once each call's are set aside, or none if there aren't enough.
-// Only the routes say what's set aside, so a call that leaves its route in any way frees its notes.
-pub fn left_after_calls(notes: Cash, riders: [Rider]) -> Cash? {
-  claim (result is not none) == covers_calls(notes, riders)
-  claim if result is some(free) {
-    every note: Note {
-      free.count(note) == notes.count(note) - promised_to(riders, note)
-    }
-  }
-
-  var free = notes
-  for rider in riders {
-    for stop in rider.route {
-      :hub_call(swap) = stop else continue
-      if not free.holds(swap.gets) { return none }
-      free = free.minus(swap.gets)
-    }
-  }
-
-  free
 }
 
 // Plans that take one stop off a route. A meeting comes off the partner's route too.

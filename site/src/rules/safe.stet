@@ -1,5 +1,7 @@
-// The safe at the hub, which has notes for floats and change.
+// The safe at the hub, which has notes for floats and change, and which of those are free.
 import ./cash { Cash, Note }
+import ./rider { Rider }
+import ./soundness { covers_calls, promised_to }
 import ./swap { Swap }
 
 pub const starting_notes = Cash { n500: 2, n200: 4, n100: 4, n50: 4 }
@@ -24,4 +26,26 @@ pub fn Safe.exchange(edit self, swap: Swap) {
 
   @notes = swap.mirrored().applied_to(@notes)
   @exchanged -= swap.gain()
+}
+
+// What's left of the safe's notes once each call's are set aside, or none if there aren't enough.
+// Only the routes say what's set aside, so a call that leaves its route in any way frees its notes.
+pub fn left_after_calls(notes: Cash, riders: [Rider]) -> Cash? {
+  claim (result is not none) == covers_calls(notes, riders)
+  claim if result is some(free) {
+    every note: Note {
+      free.count(note) == notes.count(note) - promised_to(riders, note)
+    }
+  }
+
+  var free = notes
+  for rider in riders {
+    for stop in rider.route {
+      :hub_call(swap) = stop else continue
+      if not free.holds(swap.gets) { return none }
+      free = free.minus(swap.gets)
+    }
+  }
+
+  free
 }
