@@ -20,8 +20,6 @@ pub const opening_time = 9 * 60
 // Anyone who's still out at this time is called in.
 pub const cutoff_time = 17 * 60
 
-pub const minutes_for_transfer = 15
-
 pub type Day {
   pub readonly minute: Int = opening_time,
   pub readonly riders: List<Rider>,
