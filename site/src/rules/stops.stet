@@ -165,15 +165,12 @@ fn Day.call_at_hub(edit self, index: Size, swap: Swap) {
   @riders[index].finish_stop(@minute)
   proof cross_off(before[index], @riders[index], :hub_call(swap))
 
-  // The call's notes are no longer set aside, so the safe covers the other calls if nothing moves.
+  // Just this call's notes are no longer set aside. So the safe has them, and it still covers the
+  // other calls whether or not they move.
   proof frees_notes(before, @riders, index, swap)
   prove covers_calls(@safe.notes, @riders)
   if @riders[index].load.can_exchange(swap) {
     @riders[index].load.exchange(@minute, :safe, swap)
-
-    // The exchange has changed `@riders`, so the lemma is needed of them as they are now. It shows
-    // that the safe can give these notes, and still cover the other calls.
-    proof frees_notes(before, @riders, index, swap)
     @safe.exchange(swap)
     @report(index, :called_at_hub(swap))
   } else {
