@@ -1,9 +1,9 @@
 // How the console explains trouble ahead, and the ways round it.
-import ./rules/advice { Suggestion }
 import ./rules/cash { Cash }
 import ./rules/forecast { Step }
 import ./rules/rider { Rider }
 import ./rules/route { Stop, meeting_in }
+import ./rules/suggestion { Suggestion }
 import ./wording { naira, notes_text, stop_title }
 
 pub fn warning_title(step: Step) -> Text {

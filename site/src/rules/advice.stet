@@ -1,91 +1,18 @@
 // Suggests ways round the trouble on a route, and deposits to skip. Other code proposes them, and
 // `advise` and `best_skip` decide.
 import ./cash { Cash }
-import ./day { Order, cutoff_time, opening_time }
+import ./day { cutoff_time, opening_time }
 import ./deposits { costliest_deposits, with_deposits }
 import ./draws
 import ./forecast { Forecast, forecast_for, forecasts_for }
-import ./limit { first_breach, is_within_limit }
+import ./limit { are_within_limits, is_within_limit }
 import ./meetings
 import ./plan { Plan, inserted, moved, with_float, without_stop }
+import ./ranking { rank, thrift }
 import ./rider { Rider }
 import ./route { Stop }
+import ./suggestion { Remedy, Suggestion }
 import ./swap { Swap }
-
-// When suggestions are ranked, a late parcel counts as this many minutes of riding.
-const minutes_for_late_parcel = 30
-
-pub type Remedy =
-  | deposit
-  | reorder(from: Size, to: Size)
-  | meeting
-  | call_off_meeting
-  | top_up(Cash)
-  | hub_call(Cash)
-  | cancel_hub_call
-  | take_back(parcel: Size)
-  | skip_deposit(position: Size)
-
-// The figures compare the plans with the routes that riders have now, and cover all the riders,
-// apart from `troubles_left` and `leaves_stopped`, which are only for the one who needs help.
-pub data Suggestion {
-  remedy: Remedy,
-  plans: List<Plan>,
-  troubles_left: Int = 0,
-  leaves_stopped: Bool = false,
-  extra_minutes: Int = 0,
-  extra_late: Int = 0,
-  // Of the riders that it affects: the parcels that they'd be called in with, and when the last of
-  // them would be back at the hub.
-  undelivered: Int = 0,
-  home_at: Int = 0,
-}
-
-// A top-up and its deposits are one order, so they're taken and undone together.
-pub fn Suggestion.order(self) -> Order {
-  match @remedy {
-    :top_up(gets) => :change_float(@plans[0], Swap { gets })
-    else => :replan(@plans)
-  }
-}
-
-// The riders with the pouches that they'd follow the plans with.
-pub fn Suggestion.equipped(self, riders: [Rider]) -> List<Rider> {
-  // The limit is checked against these, so they have to carry all that the order would give them.
-  claim result.size == riders.size and every i in 0..riders.size {
-    added = if @remedy is :top_up(notes) and @plans[0].rider == i { notes.total() } else { 0 }
-    result[i].load.pouch.notes.total() == riders[i].load.pouch.notes.total() + added
-      and result[i].load.pouch.limit == riders[i].load.pouch.limit
-      and result[i].load.parcels == riders[i].load.parcels
-  }
-
-  match @order() {
-    :change_float(plan, swap) => with_float(riders, plan.rider, swap)
-    else => riders
-  }
-}
-
-// A door that the call-in comes before is no better than one where the rider is stopped.
-fn Suggestion.shortfall(self) -> Int { @troubles_left + @undelivered }
-
-pub fn Suggestion.clears_route(self) -> Bool { @shortfall() == 0 }
-
-fn Suggestion.delay(self) -> Int { @extra_minutes + minutes_for_late_parcel * @extra_late }
-
-// Giving up a sale is quick, but it comes after anything else that gets the rider moving.
-fn Suggestion.rank(self) -> (Bool, Bool, Int, Int) {
-  (@leaves_stopped, @remedy is :take_back(_), @shortfall(), @delay())
-}
-
-// Chooses among the ways of drawing on the safe.
-fn Suggestion.thrift(self) -> (Int, Bool, Int, Int, Int) {
-  notes = match @remedy {
-    :top_up(notes) | :hub_call(notes) => notes
-    else => panic("it takes nothing from the safe")
-  }
-
-  (@shortfall(), @leaves_stopped, @delay(), notes.total(), notes.note_count())
-}
 
 // The best suggestion of each kind for one rider, with the best of all first. `free` is what the
 // safe has that isn't set aside.
@@ -98,7 +25,7 @@ pub fn advise(riders: [Rider], index: Size, now: Int, free: Cash = Cash {}) -> L
   }
 
   var found = Desk(riders, index, now).suggestions(free)
-  found.sort_by(suggestion => suggestion.rank())
+  found.sort_by(rank)
   found.filter(suggestion => are_within_limits(suggestion.equipped(riders), suggestion.plans))
 }
 
@@ -190,14 +117,6 @@ pub proof fn skip_clears_the_limit(riders: [Rider], index: Size, now: Int) {
   }
 }
 
-fn are_within_limits(riders: [Rider], plans: [Plan]) -> Bool {
-  claim if result {
-    every plan in plans { is_within_limit(riders[plan.rider].load, plan.route) }
-  }
-
-  plans.all(plan => first_breach(riders[plan.rider].load, plan.route) is none)
-}
-
 // The rider who needs help, and how things stand for everyone.
 type Desk { riders: [Rider], index: Size, now: Int, outlooks: List<Forecast> }
 
@@ -222,13 +141,11 @@ fn Desk.suggestions(self, free: Cash) -> List<Suggestion> {
 
   for options in [@reorderings(), @meetings()] {
     in_time = options.filter(option => option.home_at < cutoff_time)
-    best = in_time.min_by(option => option.rank()) else continue
+    best = in_time.min_by(rank) else continue
     if best.troubles_left < to_beat { found.push(best) }
   }
 
-  if @draws(free).min_by(option => option.thrift()) is some(best) and best.troubles_left < to_beat {
-    found.push(best)
-  }
+  if @draws(free).min_by(thrift) is some(best) and best.troubles_left < to_beat { found.push(best) }
 
   if steps.find_where(step => step.stop is :meeting(_) and step.is_trouble()) is some(position) {
     if @weigh(:call_off_meeting, without_stop(@riders, @index, position)) is some(call_off) {

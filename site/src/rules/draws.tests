@@ -1,4 +1,4 @@
-import ./advice { Suggestion, advise }
+import ./advice { advise }
 import ./books { as_csv }
 import ./cash { one }
 import ./day { Day, Order, cutoff_time, opening_time }
@@ -9,6 +9,7 @@ import ./safe { starting_notes }
 import ./samples {
   cash_parcel, finish, honest_day, meet_last, meeting_at, phone_parcel, rider_with, run_until,
 }
+import ./suggestion { Suggestion }
 import ./swap { Swap }
 
 // The notes, the problems left and the route.

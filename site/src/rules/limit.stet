@@ -4,7 +4,9 @@
 // cash does, whatever change they need, and that a meeting or a call at the hub only ever adds to
 // the pouch.
 import ./load { Load }
+import ./plan { Plan }
 import ./pouch { kept_after_deposit }
+import ./rider { Rider }
 import ./route { Meeting, Stop }
 
 // The most that the rider plans to be carrying after the first `count` stops.
@@ -52,4 +54,12 @@ pub fn first_breach(load: Load, route: [Stop]) -> Size? {
   }
 
   none
+}
+
+pub fn are_within_limits(riders: [Rider], plans: [Plan]) -> Bool {
+  claim if result {
+    every plan in plans { is_within_limit(riders[plan.rider].load, plan.route) }
+  }
+
+  plans.all(plan => first_breach(riders[plan.rider].load, plan.route) is none)
 }

@@ -1,5 +1,5 @@
 // What a dispatcher might do, for generated tests to share.
-import ./advice { Suggestion, advise }
+import ./advice { advise }
 import ./cash { Cash, Note }
 import ./city { Place }
 import ./day { Day, Order }
@@ -7,6 +7,7 @@ import ./meetings
 import ./plan { Plan, inserted, moved, with_stop, without_stop }
 import ./route { Meeting, Stop }
 import ./samples { run_until }
+import ./suggestion { Suggestion }
 import ./swap { Swap }
 
 pub type Who = Int where 0 <= it <= 3

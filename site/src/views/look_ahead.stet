@@ -5,10 +5,10 @@ import ../advice_wording {
   minutes_text, suggestion_text, suggestion_title, warning_text, warning_title,
 }
 import ../console { Offer }
-import ../rules/advice { Remedy, Suggestion }
 import ../rules/day { cutoff_time, minutes_for_transfer }
 import ../rules/forecast { Step }
 import ../rules/rider { Rider }
+import ../rules/suggestion { Remedy, Suggestion }
 import ../wording { clock }
 
 pub view LookAhead() {
