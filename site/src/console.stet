@@ -1,7 +1,7 @@
 // The console's state: the day being worked, its clock, and the rider in focus.
 import storage
 import widgets/toasts
-import ./rules/advice { advise, best_skip }
+import ./rules/advice { advise }
 import ./rules/alert { Alert, alert_between }
 import ./rules/day { Order }
 import ./rules/forecast { forecasts_for }
@@ -10,6 +10,7 @@ import ./rules/plan { Plan }
 import ./rules/route { Stop }
 import ./rules/sharing { Changes, is_new_day }
 import ./rules/shift { Logbook, Shift }
+import ./rules/skips { best_skip }
 import ./rules/swap { Swap }
 
 // This day opens with a top-up, a reorder, a meeting and a deposit all on offer.

@@ -1,9 +1,9 @@
-import ./cash { Cash }
-import ./day { Day, opening_time }
+import ./day { Day, cutoff_time, opening_time }
 import ./morning { DayNumber, Level, new_day }
 import ./moves { Appointment, Moves, Who, advice_for, arrange, play }
 import ./parcel { Parcel }
-import ./route { meeting_in }
+import ./plan { Plan }
+import ./route { Stop, meeting_in }
 import ./samples {
   cash_in_hand, cash_parcel, finish, honest_day, meet_first, meeting_at, phone_parcel, replan,
   rider_with, run_until,

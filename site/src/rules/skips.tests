@@ -1,5 +1,4 @@
 // Which deposit the look-ahead suggests skipping.
-import ./advice { best_skip }
 import ./books { as_csv }
 import ./cash { Cash }
 import ./city
