@@ -1,6 +1,4 @@
 // The console's state: the day being worked, its clock, and the rider in focus.
-import storage
-import widgets/toasts
 import ./rules/advice { advise }
 import ./rules/alert { Alert, alert_between }
 import ./rules/day { Order }
@@ -8,10 +6,10 @@ import ./rules/forecast { forecasts_for }
 import ./rules/morning { DayNumber, Level }
 import ./rules/plan { Plan }
 import ./rules/route { Stop }
-import ./rules/sharing { Changes, is_new_day }
-import ./rules/shift { Logbook, Shift }
+import ./rules/shift { Logbook }
 import ./rules/skips { best_skip }
 import ./rules/swap { Swap }
+import ./shared_shift { shared_shift }
 
 // This day opens with a top-up, a reorder, a meeting and a deposit all on offer.
 const first_day = Logbook { number: 269, level: :market }
@@ -22,20 +20,15 @@ pub table Speed | title: Str | minutes_a_second: F64 {
   rush          | "8×"       | 16.0
 }
 
-live saved = storage.slot("logbook", first_day, on.outside_change: follow_other_tab())
-var shift = Shift(@saved.value)
-var own_changes = Changes.since(@saved.value)
+live shared = shared_shift(first_day, on.outside_change: follow_other_tab())
 
-// How often another tab has changed the day, and how often that was to start a new one. An order
-// that's half given watches these, so that it doesn't outlast the day that it's for.
-pub var outside_changes = 0
-pub var outside_starts = 0
-
-pub live day = @shift.day
-pub live logbook = @shift.logbook
+pub live day = @shared.shift.day
+pub live logbook = @shared.shift.logbook
+pub live outside_changes = @shared.outside_changes
+pub live outside_starts = @shared.outside_starts
 
 pub live is_untouched = @logbook.is_untouched()
-pub live can_undo = @shift.can_undo()
+pub live can_undo = @shared.shift.can_undo()
 
 pub live forecasts = forecasts_for(@day.riders, @day.minute)
 
@@ -104,42 +97,14 @@ pub fn toggle_clock() {
   @alert = none
 }
 
-// There's one day for all of a browser's tabs, so that a forgotten tab can't overwrite it.
 fn follow_other_tab() {
-  @outside_changes += 1
-  if is_new_day(@logbook, @saved.value) { @outside_starts += 1 }
-  if @own_changes.are_lost(@logbook, @saved.value) { say_not_taken() }
-  @own_changes = Changes.since(@saved.value)
   halt()
-  @shift = Shift(@saved.value)
   drop_lapsed_preview()
 }
 
-// Follows any save of another tab's that this one has yet to hear of, and says if there was one.
-fn catch_up() -> Bool {
-  known = @outside_changes
-  @saved.read_again()
-  @outside_changes != known
-}
-
-// This stays until it's dismissed, since the dispatcher may be watching the other window.
-fn say_not_taken() {
-  text = "Another window changed the day, so your order wasn't taken."
-  toasts.show(text, kind: :warning, duration: 0s)
-}
-
-// Saves what the dispatcher has just done to `before`.
-fn save_change(before: Logbook) {
-  @own_changes.note(before, @logbook)
-  @saved.set(@logbook)
-}
-
 pub fn start_day(number: DayNumber, level: Level) {
-  _ = catch_up()
   halt()
-  before = copy @logbook
-  @shift = Shift(Logbook { number, level })
-  save_change(before)
+  @shared.decide(:start(Logbook { number, level }))
   select(@forecasts.find_where(it => it.trouble_count() > 0) else 0)
 }
 
@@ -147,19 +112,7 @@ pub fn start_day(number: DayNumber, level: Level) {
 pub fn give(order: Order) -> ignorable Bool {
   @alert = none
   @previewing = none
-  if catch_up() {
-    say_not_taken()
-    return false
-  }
-
-  before = copy @logbook
-  if not @shift.give(order) {
-    toasts.show("It's too late for that order.", kind: :warning)
-    return false
-  }
-
-  save_change(before)
-  true
+  @shared.decide(:give(order))
 }
 
 pub fn replan(plans: [Plan]) -> ignorable Bool { give(:replan(plans)) }
@@ -172,14 +125,7 @@ pub fn change_float(rider: Size, swap: Swap) {
 
 pub fn undo() {
   if not @can_undo { return }
-  if catch_up() {
-    say_not_taken()
-    return
-  }
-
-  before = copy @logbook
-  @shift.undo()
-  save_change(before)
+  @shared.decide(:undo)
   drop_lapsed_preview()
 }
 
@@ -201,10 +147,8 @@ task run_clock {
 }
 
 fn tick() {
-  if catch_up() { return }
   before = copy @day
-  @shift.tick()
-  @saved.set(@logbook)
+  if not @shared.tick() { return }
   if @day.is_over() { halt() }
   drop_lapsed_preview()
 

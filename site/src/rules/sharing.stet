@@ -36,10 +36,14 @@ pub fn Changes.are_lost(self, mine: Logbook, theirs: Logbook) -> Bool {
 
 // Whether one new day, Undo, order or minute could have made `after` out of `before`.
 fn is_one_step(before: Logbook, after: Logbook) -> Bool {
+  // An order takes no time, so one step is an order or a minute, and never both. Nothing is added
+  // to `after.minute` or taken from it, since a save that was edited by hand may have any number
+  // there.
   new_orders: Int = after.orders.size - before.orders.size
+  minutes_allowed = 1 - new_orders
   after.is_untouched()
     or is_undo(before, after)
-    or (leads_to(before, after) and after.minute <= before.minute + 1 - new_orders)
+    or (leads_to(before, after) and after.minute <= before.minute + minutes_allowed)
 }
 
 fn is_same_day(one: Logbook, other: Logbook) -> Bool {
