@@ -1,5 +1,6 @@
 // Finds where a route needs to call at a bank, and which of its deposits cost the most time.
 import ./city { detour }
+import ./forecast { Step, steps_on }
 import ./limit { first_breach }
 import ./plan { inserted, leg }
 import ./rider { Rider }
@@ -13,6 +14,14 @@ pub fn with_deposits(rider: Rider, route: [Stop]) -> List<Stop> {
   }
 
   stops
+}
+
+// The rider's own route with the deposits that it needs, and how its stops would then go. Those
+// show the trouble that deposits alone can't mend.
+pub fn with_limit_kept(riders: [Rider], index: Size, now: Int) -> (List<Stop>, List<Step>) {
+  route = with_deposits(riders[index], riders[index].route)
+  steps = steps_on(riders, index, now, route)
+  (route, steps)
 }
 
 // Chooses the deposit that gets the rider furthest, and of those, the one that's least out of the

@@ -3,17 +3,17 @@
 // More notes aren't always better: change prefers large ones, and a door that's been mended spends
 // notes that a later one wanted. So every bundle is tried, from the cheapest up.
 import ./cash { Cash, Note }
-import ./deposits { with_deposits }
-import ./forecast { Step, forecast_for }
+import ./deposits { with_deposits, with_limit_kept }
+import ./forecast { steps_on }
 import ./limit { first_breach }
-import ./plan { Plan, inserted }
+import ./plan { inserted }
 import ./rider { Rider }
 import ./route { Meeting, Stop }
 import ./swap { Swap }
 
 // Whether some door on the rider's route would have no change, even with the limit kept.
 pub fn is_short(riders: [Rider], index: Size, now: Int) -> Bool {
-  steps = steps_on(riders, index, now, with_deposits(riders[index], riders[index].route))
+  (_, steps) = with_limit_kept(riders, index, now)
   steps.any(step => step.outlook is :trouble(:no_change(_)))
 }
 
@@ -53,10 +53,6 @@ pub fn for_change(
   }
 
   draws
-}
-
-fn steps_on(riders: [Rider], index: Size, now: Int, route: [Stop]) -> List<Step> {
-  forecast_for(riders, index, now, plans: [Plan { rider: index, route }]).steps
 }
 
 // The most of each free note that these stops could hand out, and the most naira in all.

@@ -2,9 +2,10 @@ import ./advice { advise }
 import ./books { as_csv }
 import ./cash { one }
 import ./day { Day, Order, cutoff_time, opening_time }
+import ./forecast { forecast_for }
 import ./morning { DayNumber, Level, new_day }
 import ./moves { Appointment, Moves, Who, advice_for, arrange, play }
-import ./plan { with_float }
+import ./plan { Plan, with_float }
 import ./safe { starting_notes }
 import ./samples {
   cash_parcel, finish, honest_day, meet_last, meeting_at, phone_parcel, rider_with, run_until,

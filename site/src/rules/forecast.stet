@@ -29,7 +29,9 @@ pub data Step {
 
 pub fn Step.is_trouble(self) -> Bool { @outlook is not :fine(_) or @partner_stuck_in is not none }
 
-// A call at the hub that fails is trouble too, but the rider goes on as planned.
+// A snag is trouble at a door or a meeting, and no meeting is planned on a rider's getting past
+// one. A call at the hub that fails is trouble too, but isn't a snag, as the rider goes on as
+// planned.
 pub fn Step.is_snag(self) -> Bool { @is_trouble() and @stop is not :hub_call(_) }
 
 pub fn Step.is_over_limit(self) -> Bool { @outlook is :trouble(:over_limit(_)) }
@@ -70,7 +72,7 @@ data Arrival { minute: Int = 0, can_exchange: Bool = true, stuck_in: Place? = no
 
 // The forecast for one rider, as of `now`. Any `plans` stand in for the routes that riders have.
 pub fn forecast_for(riders: [Rider], index: Size, now: Int, plans: [Plan] = []) -> Forecast {
-  spec planned = plans.first_where(plan => plan.rider == index)?.route else riders[index].route
+  spec planned = plans.last_where(plan => plan.rider == index)?.route else riders[index].route
   claim is_forecast_of(riders[index].load, planned, result.steps)
   claim every step in result.steps { step.notes.total() <= riders[index].load.pouch.limit }
   claim if is_within_limit(riders[index].load, planned) {
@@ -89,6 +91,11 @@ pub fn forecast_for(riders: [Rider], index: Size, now: Int, plans: [Plan] = []) 
 
 pub fn forecasts_for(riders: [Rider], now: Int, plans: [Plan] = []) -> List<Forecast> {
   List.filled_by(riders.size, index => forecast_for(riders, index, now, plans: plans))
+}
+
+// How the stops would go if just this rider had another route.
+pub fn steps_on(riders: [Rider], index: Size, now: Int, route: [Stop]) -> List<Step> {
+  forecast_for(riders, index, now, plans: [Plan { rider: index, route }]).steps
 }
 
 // There's a step for each stop, and each step starts with the notes that the last one left.
@@ -149,13 +156,14 @@ spec fn is_swap(before: Cash, gave: Cash, took: Cash, after: Cash) -> Bool {
   }
 }
 
+// Of two plans for one rider, this takes the last, as `with_plans` does when they're given.
 fn route_for(riders: [Rider], index: Size, plans: [Plan]) -> List<Stop> {
   claim identical(
     result,
-    plans.first_where(plan => plan.rider == index)?.route else riders[index].route,
+    plans.last_where(plan => plan.rider == index)?.route else riders[index].route,
   )
 
-  for plan in plans {
+  for plan in reverse plans {
     if plan.rider == index { return plan.route }
   }
 

@@ -118,3 +118,11 @@ test "a call that will fail is warned of, but leaves no partner waiting" {
     == [none, :exchange_fails]
   expect_forecasts_to_hold(honest_day(riders + [idle, idle]))
 }
+
+test "of two plans for one rider, the look-ahead goes by the one that the order would keep" {
+  var day = honest_day([rider_with(Cash {}, [phone_parcel(:surulere, 900)])])
+  plans: List<Plan> = [Plan { rider: 0, route: [] }, Plan { rider: 0, route: [:bank(:ikeja)] }]
+  seen = forecast_for(day.riders, 0, day.minute, plans: plans)
+  expect day.give(:replan(plans)) and day.riders[0].route == [:bank(:ikeja)]
+  expect seen == forecast_for(day.riders, 0, day.minute)
+}

@@ -15,4 +15,5 @@ test "a parcel is on time up to its promised minute" {
   var load = Load(Cash {}, 20_000, [cash_parcel(:ikeja, 1000), cash_parcel(:ogba, 1000)])
   expect load.deliver(12 * 60, 0, :phone) is none and load.deliver(12 * 60 + 1, 1, :phone) is none
   expect load.parcels.map(it => it.was_on_time()) == [true, false]
+  expect load.parcels.map(it => it.was_late()) == [false, true]
 }

@@ -1,7 +1,7 @@
 // Finds where two riders could meet, and which notes one could spare for the other.
 import ./cash { Cash, Note }
 import ./city { Place, detour, minutes_between }
-import ./deposits { with_deposits }
+import ./deposits { with_limit_kept }
 import ./forecast { Step, forecast_for }
 import ./plan { Plan, inserted, leg }
 import ./rider { Rider }
@@ -45,7 +45,7 @@ pub fn for_change(riders: [Rider], asker: Size, helper: Size, now: Int) -> List<
   free_until = helper_steps.find_where(step => step.is_snag()) else helper_steps.size
   var options = List<Rendezvous>()
   for helper_gap in gaps(riders[helper], helper_route, helper_steps, now)[..=free_until] {
-    if top_up(steps[short_at], helper_gap.spare) is none { continue }
+    if missing_change(steps[short_at], helper_gap.spare) is none { continue }
     for gap in gaps(riders[asker], route, steps, now)[..=short_at] {
       options.push(
         rendezvous(
@@ -82,12 +82,6 @@ fn sides(riders: [Rider], index: Size, now: Int) -> List<Side> {
   steps = forecast_for(riders, index, now).steps
   free_until = steps.find_where(step => step.is_snag()) else steps.size
   gaps(riders[index], route, steps, now)[..=free_until].map(gap => Side { index, route, gap })
-}
-
-fn with_limit_kept(riders: [Rider], index: Size, now: Int) -> (List<Stop>, List<Step>) {
-  route = with_deposits(riders[index], riders[index].route)
-  steps = forecast_for(riders, index, now, plans: [Plan { rider: index, route }]).steps
-  (route, steps)
 }
 
 // There's a gap before each stop, and one on the way home.
@@ -134,7 +128,7 @@ fn exchanges_at(riders: [Rider], meeting: Rendezvous, now: Int) -> List<List<Pla
   loop {
     seen = forecast_for(riders, meeting.asker.index, now, plans: meeting.plans(Swap { gets }))
     shortage = seen.steps.first_where(step => step.is_snag()) else return proposals
-    more = top_up(shortage, spare) else return proposals
+    more = missing_change(shortage, spare) else return proposals
     gets = gets.plus(more)
     spare = spare.minus(more)
     if spare.change_for(1000 - gets.total()) is some(rest) {
@@ -146,7 +140,7 @@ fn exchanges_at(riders: [Rider], meeting: Rendezvous, now: Int) -> List<List<Pla
 }
 
 // The least that has to come out of `spare` for the rider to make change at this step.
-fn top_up(step: Step, spare: Cash) -> Cash? {
+fn missing_change(step: Step, spare: Cash) -> Cash? {
   :trouble(:no_change(needed)) = step.outlook else return none
   for amount in 50..=needed by 50 {
     if step.notes.change_for(needed - amount) is none { continue }

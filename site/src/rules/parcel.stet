@@ -25,5 +25,7 @@ pub fn Parcel.is_delivered(self) -> Bool { @fate is :paid_cash | :paid_phone }
 
 pub fn Parcel.was_on_time(self) -> Bool { @is_delivered() and @settled_at <= @due }
 
+pub fn Parcel.was_late(self) -> Bool { @is_delivered() and not @was_on_time() }
+
 // What will really happen at the door. A customer with no payment refuses the parcel.
 pub data Customer { payment: Payment?, can_transfer: Bool = false }

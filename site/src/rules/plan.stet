@@ -27,7 +27,9 @@ pub fn replanned(riders: [Rider], plans: [Plan]) -> List<Rider>? {
   if can_follow_routes(after) { after } else { none }
 }
 
-// The riders with their new routes, sound or not. It's none if a plan is for no rider.
+// The riders with their new routes, sound or not. It's none if a plan is for no rider. The page
+// never makes two plans for one rider, but a save that was edited by hand may, and then the last
+// counts.
 pub fn with_plans(riders: [Rider], plans: [Plan]) -> List<Rider>? {
   claim (result is none) == any plan in plans { plan.rider >= riders.size }
   claim if result is some(after) {

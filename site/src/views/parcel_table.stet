@@ -25,7 +25,7 @@ Row is fields.Fields
 fn rows_of(day: Day) -> List<Row> {
   day.riders.flat_map(rider => rider.load.parcels.map(parcel => {
     at = if parcel.fate == :aboard { "" } else { clock(parcel.settled_at) }
-    is_late = parcel.is_delivered() and not parcel.was_on_time()
+    is_late = parcel.was_late()
     Row {
       rider: rider.name,
       customer: parcel.customer,

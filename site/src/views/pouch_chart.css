@@ -4,7 +4,7 @@
 .key { flex: 0 0 36px; text-align: start }
 .key [class*="note-"] { border-radius: 2px; text-align: center; font-weight: 700; color: white; background: var(--note) }
 
-.plot { position: relative; height: 68px }
+.plot { position: relative }
 .bar, .excess { position: absolute; inset: auto 2px 0; border-radius: 3px 3px 0 0; transition: height 0.25s }
 .bar { background: var(--rider) }
 .excess { background: repeating-linear-gradient(135deg, var(--bad) 0 2px, transparent 2px 5px) }

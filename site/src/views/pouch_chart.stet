@@ -4,16 +4,19 @@ import ../rules/forecast { Step }
 import ../rules/pouch { Pouch }
 import ../wording { naira }
 
-// The chart has room above the limit, for a payment that would go over it.
-const limit_height = 75
+// The height of the part that has the bars, in pixels.
+const plot_height = 68
+
+// How far up that the limit is. It leaves room for a payment that would go over the limit.
+const limit_percent = 75
 
 pub view PouchChart(pouch: Pouch, steps: [Step]) {
   <figure class="chart" aria-label="The pouch after each stop">
-    <div class="limit" style.top="{(100 - limit_height) * 68 / 100}px">
+    <div class="limit" style.top="{(100 - limit_percent) * plot_height / 100}px">
       <span>"Limit {naira(pouch.limit)}"</span>
     </div>
     <div class="column key">
-      <span class="plot"></span>
+      <span class="plot" style.height="{plot_height}px"></span>
       <span class="step">"Stop"</span>
       for note in Note.all[1..] { <span class="note-{note.name}">{naira(note.value)}</span> }
     </div>
@@ -33,11 +36,11 @@ view Column(label: Str, notes: Cash, limit: Int, step: Step? = none) {
     tabindex="0"
     data-tip="{naira(notes.total())} in the pouch"
   >
-    <span class="plot">
+    <span class="plot" style.height="{plot_height}px">
       if step?.outlook is some(:trouble(:over_limit(would_hold))) {
-        <span class="excess" style.height="{min(100, limit_height * would_hold / limit)}%"></span>
+        <span class="excess" style.height="{min(100, limit_percent * would_hold / limit)}%"></span>
       }
-      <span class="bar" style.height="{limit_height * notes.total() / limit}%"></span>
+      <span class="bar" style.height="{limit_percent * notes.total() / limit}%"></span>
     </span>
     <span class="step">{label}</span>
     for note in Note.all[1..] {

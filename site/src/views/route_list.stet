@@ -147,7 +147,7 @@ view OffRoute(parcel: Parcel, on.restore) {
     <span class="who">"{parcel.customer}, {naira(parcel.price)}"</span>
     <span class="fate">
       {fate_text(parcel.fate)}
-      if parcel.is_delivered() and not parcel.was_on_time() { ", late" }
+      if parcel.was_late() { ", late" }
     </span>
     if parcel.fate == :aboard and console.day.takes_new_routes() {
       <button class="link" aria-label="Put back {parcel.customer}" on.click={on.restore()}>
