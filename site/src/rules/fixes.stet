@@ -64,7 +64,8 @@ fn reorderings(baseline: Baseline) -> List<Suggestion> {
   if not has_time(rider, baseline.now) { return options }
   for from in 0..rider.route.size {
     for to in 0..rider.route.size {
-      if to == from { continue }
+      // Moving a stop up by one is the same as moving its neighbor down, which has been tried.
+      if to == from or to + 1 == from { continue }
       route = moved(rider.route, from, to)
       options.push(weigh_route(baseline, :reorder(from, to), route) else continue)
     }
